@@ -1,0 +1,91 @@
+// The receiver is the part of the system that hears key tones, and decides what becomes of each.
+import ./caller { Delay, Press }
+import ./menu { Block, Choice, Kind, Question }
+
+pub type Reason = during_phrase | during_warning | during_silence | not_a_choice | forgotten
+
+// A turn is one playing of a question, and is known by its place in the call. A press that's still
+// on the line or remembered when the call ends was ignored, for that reason.
+pub type Fate = on_the_line | remembered | used(turn: Int) | ignored(turn: Int, reason: Reason)
+
+pub data Outcome { press: Press, fate: Fate = :on_the_line }
+
+// `outcome` is the position of the press that gave this answer, and `at` is when it was taken.
+pub data Answer { outcome: Int, choice: Choice, at: Int }
+
+table reason_during(kind: Kind) -> Reason {
+  :phrase             => :during_phrase
+  :warning            => :during_warning
+  :silence or :window => :during_silence
+}
+
+// Deals with the presses that are remembered or that arrive during a block, oldest first, and stops
+// at the first that answers the question.
+pub fn receive(
+  edit outcomes: List<Outcome>,
+  delay: Delay,
+  turn: Int,
+  question: Question,
+  block: Block,
+  start: Int,
+) -> Answer? {
+  claim outcomes.size == old outcomes.size
+  claim every i, outcome in outcomes { outcome.press == (old outcomes)[i].press }
+  claim every i, outcome in outcomes {
+    result?.outcome == i or has_same_use(outcome, (old outcomes)[i])
+  }
+
+  claim if result is some(answer) {
+    block.rule == :counted
+      and start <= answer.at < start + block.length
+      and is_given_by(answer, outcomes, delay, turn)
+      and (old outcomes)[answer.outcome].fate is not :used(_)
+  }
+
+  for i in 0..outcomes.size {
+    (press, fate) = (outcomes[i].press, outcomes[i].fate)
+    has_arrived =
+      fate is :on_the_line | :remembered and press.arrives_at(delay) < start + block.length
+    if not has_arrived { continue }
+
+    match block.rule {
+      :remembered => outcomes[i].fate = :remembered
+      :ignored => if fate is :on_the_line {
+        outcomes[i].fate = :ignored(turn, reason_during(block.kind))
+      }
+      :counted => if question.choice_for(press.phone_key) is some(choice) {
+        outcomes[i].fate = :used(turn)
+        return Answer { outcome: i, choice, at: max(start, press.arrives_at(delay)) }
+      } else {
+        outcomes[i].fate = :ignored(turn, :not_a_choice)
+      }
+    }
+  }
+
+  none
+}
+
+pub fn forget(edit outcomes: List<Outcome>, turn: Int) {
+  claim outcomes.size == old outcomes.size
+  claim every i, outcome in outcomes {
+    outcome.press == (old outcomes)[i].press and has_same_use(outcome, (old outcomes)[i])
+  }
+
+  for edit outcome in outcomes {
+    if outcome.fate is :remembered { outcome.fate = :ignored(turn, :forgotten) }
+  }
+}
+
+// The answer comes from a press of its own key, which had arrived and is shown as used in `turn`.
+pub spec fn is_given_by(answer: Answer, outcomes: [Outcome], delay: Delay, turn: Int) -> Bool {
+  outcome = outcomes.get(answer.outcome) else return false
+  outcome.fate is :used(used_in)
+    and used_in == turn
+    and outcome.press.phone_key == answer.choice.phone_key
+    and outcome.press.heard + 2 * delay <= answer.at
+}
+
+// Both were used in the same turn, or neither was used.
+pub spec fn has_same_use(a: Outcome, b: Outcome) -> Bool {
+  a.fate == b.fate or (a.fate is not :used(_) and b.fate is not :used(_))
+}

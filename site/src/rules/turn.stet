@@ -1,0 +1,83 @@
+// A turn is one playing of a question, from its first block until it's answered or runs out.
+import ./caller { Delay }
+import ./menu { Block, Question }
+import ./receiver { Answer, Outcome, has_same_use, is_given_by }
+
+// A block as it was played. One that was skipped ends where it starts.
+pub data Clip { block: Block, start: Int, end: Int }
+
+pub fn Clip.played(self) -> Int { @end - @start }
+pub fn Clip.is_whole(self) -> Bool { @played() == @block.length }
+
+pub data Turn {
+  question: Question,
+  start: Int,
+  end: Int,
+  clips: List<Clip> = [],
+  answer: Answer? = none,
+}
+
+// The id of the question that follows, or none to hang up.
+pub fn Turn.next(self) -> Int? {
+  if @answer is some(answer) { answer.choice.next } else { @question.otherwise }
+}
+
+// Every block has its clip, the clips follow one another, and each warning has its whole length.
+pub spec fn is_played_properly(turn: Turn) -> Bool {
+  turn.clips.size == turn.question.blocks.size and is_played_so_far(turn)
+}
+
+spec fn is_played_so_far(turn: Turn) -> Bool {
+  turn.start <= turn.end
+    and turn.clips.size <= turn.question.blocks.size
+    and turn.end == (turn.clips.last()?.end else turn.start)
+    and turn.end - turn.start == turn.clips.sum(clip => clip.end - clip.start)
+    and every i, clip in turn.clips {
+      clip.block == turn.question.blocks[i]
+        and clip.start == (if i == 0 { turn.start } else { turn.clips[i - 1].end })
+        and clip.start <= clip.end <= clip.start + clip.block.length
+        and (clip.block.kind != :warning or clip.end == clip.start + clip.block.length)
+    }
+}
+
+// `number` is this turn's place in the call.
+pub fn play_turn(
+  edit outcomes: List<Outcome>,
+  delay: Delay,
+  number: Int,
+  question: Question,
+  start: Int,
+) -> Turn {
+  claim result.question == question and result.start == start and is_played_properly(result)
+  claim outcomes.size == old outcomes.size
+  claim every i, outcome in outcomes { outcome.press == (old outcomes)[i].press }
+  claim every i, outcome in outcomes {
+    result.answer?.outcome == i or has_same_use(outcome, (old outcomes)[i])
+  }
+
+  claim if result.answer is some(answer) {
+    is_given_by(answer, outcomes, delay, number)
+      and (old outcomes)[answer.outcome].fate is not :used(_)
+  }
+
+  if question.starts_fresh { receiver.forget(edit outcomes, number) }
+
+  var turn = Turn { question, start, end: start }
+  for block in question.blocks {
+    var clip = Clip { block, start: turn.end, end: turn.end + block.length }
+
+    // An answer skips the rest of the question, except for its safety warnings.
+    if turn.answer is not none and block.kind != :warning {
+      clip.end = clip.start
+    } else if receiver.receive(edit outcomes, delay, number, question, block, clip.start)
+        is some(answer) {
+      clip.end = answer.at
+      turn.answer = answer
+    }
+
+    turn.end = clip.end
+    turn.clips.push(clip)
+  }
+
+  turn
+}
