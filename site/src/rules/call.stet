@@ -1,0 +1,87 @@
+// A call is one caller's way through a menu. Everything that the preview shows is read from it.
+import ./caller { Caller, Delay }
+import ./menu { Kind, Menu }
+import ./receiver { Outcome, is_given_by }
+import ./turn { Turn, is_played_properly, play_turn }
+
+// A menu may loop, so the system hangs up rather than play a question that has gone unanswered this
+// many times in a row. It only does so between turns, which is why it can't cut a warning short.
+pub const most_tries = 3
+
+pub type Call {
+  pub readonly delay: Delay,
+  pub readonly turns: List<Turn>,
+  pub readonly outcomes: List<Outcome>,
+  pub readonly length: Int,
+  pub readonly gave_up: Bool,
+}
+  claim every turn in @turns { is_played_properly(turn) }
+  claim follow_one_another(@turns, @length)
+  claim are_paired(@turns, @outcomes, @delay)
+
+spec fn follow_one_another(turns: [Turn], length: Int) -> Bool {
+  length == (turns.last()?.end else 0)
+    and length == turns.sum(turn => turn.clips.sum(clip => clip.end - clip.start))
+    and every i, turn in turns {
+      turn.start == (if i == 0 { 0 } else { turns[i - 1].end })
+        and turn.end <= length
+        and every earlier in 0..i { turns[earlier].end <= turn.start }
+    }
+}
+
+// Each answer has a press that's shown as used for it, and each press that's shown as used gave the
+// answer in its turn.
+spec fn are_paired(turns: [Turn], outcomes: [Outcome], delay: Delay) -> Bool {
+  answers_have_presses = every number, turn in turns {
+    if turn.answer is some(answer) { is_given_by(answer, outcomes, delay, number) }
+  }
+
+  answers_have_presses and every i, outcome in outcomes {
+    if outcome.fate is :used(number) { turns.get(number)?.answer?.outcome == i }
+  }
+}
+
+pub fn replay(menu: Menu, caller: Caller) -> Call {
+  claim is_permutation(result.outcomes.map(outcome => outcome.press), caller.presses)
+  claim result.delay == caller.delay
+  claim every turn in result.turns { menu.questions.has(turn.question) }
+
+  presses = caller.presses.sorted_by(press => press.heard)
+  var outcomes = presses.map(press => Outcome { press })
+  var turns = List<Turn>(), length = 0
+  var next = menu.questions.first()?.id
+  var unanswered = List<Int>(), gave_up = false
+  while menu.question(next) is some(question) {
+    gave_up = unanswered.count(id => id == question.id) >= most_tries
+    if gave_up { break }
+
+    turn = play_turn(edit outcomes, caller.delay, turns.size, question, length)
+    if turn.answer is none { unanswered.push(question.id) } else { unanswered.clear() }
+    length = turn.end
+    next = turn.next()
+    turns.push(turn)
+  }
+
+  Call { delay: caller.delay, turns, outcomes, length, gave_up }
+}
+
+pub fn Call.time_in(self, kind: Kind) -> Int {
+  @turns.sum(turn => turn.clips.filter(clip => clip.block.kind == kind).sum(clip => clip.played()))
+}
+
+// Nothing that a caller presses can cost them any of a warning in a question that they reach.
+pub proof fn warnings_play_in_full(call: Call) {
+  claim every turn in call.turns {
+    every i, block in turn.question.blocks {
+      if block.kind == :warning { turn.clips[i].end - turn.clips[i].start == block.length }
+    }
+  }
+}
+
+pub proof fn no_press_answers_twice(call: Call) {
+  claim every i, first in call.turns {
+    every j, second in call.turns {
+      i == j or first.answer is none or first.answer?.outcome != second.answer?.outcome
+    }
+  }
+}
