@@ -1,0 +1,80 @@
+// What the designer should be told about a call: its flagged presses, and how it turned out.
+import ./call { Call }
+import ./receiver { Outcome }
+
+// Nobody can take in a question and answer it in less than a second.
+pub const reaction_time = 10
+
+pub table Flag | label: Str {
+  // It was made during one question and applied to another.
+  crossed      | "Crossed questions"
+  // It was made and applied as a question began, so it was probably meant for the one before.
+  too_soon     | "Suspiciously soon"
+}
+
+// The place of the turn that the caller is hearing, this long after their first sound.
+pub fn turn_heard(call: Call, heard: Int) -> Int? {
+  call.turns.find_where(turn => turn.start <= heard < turn.end)
+}
+
+pub fn flag_of(call: Call, outcome: Outcome) -> Flag? {
+  :used(used_in) = outcome.fate else return none
+  made_in = turn_heard(call, outcome.press.heard) else return :crossed
+  turn = call.turns[made_in]
+  if turn.question.id != call.turns[used_in].question.id { return :crossed }
+
+  before = try call.turns.get(made_in - 1)
+  follows_another = before.question.id != turn.question.id and not before.question.is_message()
+  if follows_another and outcome.press.heard - turn.start < reaction_time {
+    :too_soon
+  } else {
+    none
+  }
+}
+
+// A caller hears each turn one delay after the system plays it.
+pub proof fn crossed_presses_are_flagged(call: Call) {
+  claim every used_in in call.turns {
+    if used_in.answer is some(answer) {
+      outcome = call.outcomes[answer.outcome]
+      made_at = outcome.press.made_at(call.delay)
+      every made_in in call.turns {
+        if made_in.start + call.delay <= made_at < made_in.end + call.delay {
+          (flag_of(call, outcome) is some(:crossed)) == (made_in.question.id != used_in.question.id)
+        }
+      }
+    }
+  }
+}
+
+// The harm: nobody is silently taken to have answered a question that they weren't hearing.
+pub proof fn unflagged_answers_were_heard(call: Call) {
+  claim every used_in in call.turns {
+    if used_in.answer is some(answer) {
+      outcome = call.outcomes[answer.outcome]
+      flag_of(call, outcome) is some(:crossed) or any turn in call.turns {
+        turn.question.id == used_in.question.id and turn.start <= outcome.press.heard < turn.end
+      }
+    }
+  }
+}
+
+pub table Verdict | label: Str {
+  right           | "Right advice"
+  wrong           | "Wrong advice"
+  nothing         | "No advice"
+  unjudged        | "No goal set"
+}
+
+// Advice is a message that comes after a question, so a greeting isn't advice.
+pub fn verdict_of(call: Call, goal: Int?) -> Verdict {
+  if goal is none { return :unjudged }
+  if call.turns.any(turn => turn.question.id == goal) { return :right }
+
+  asked = call.turns.find_where(turn => not turn.question.is_message()) else return :nothing
+  if call.turns[asked..].any(turn => turn.question.is_message()) { :wrong } else { :nothing }
+}
+
+pub fn count_flags(call: Call) -> Int {
+  call.outcomes.count(outcome => flag_of(call, outcome) is not none)
+}

@@ -1,0 +1,46 @@
+import ../sample
+import ./call { replay }
+import ./caller { Caller, Delay, Press }
+import ./menu { Menu, PhoneKey, Question }
+
+const line = sample.advice_line()
+
+fn flags(menu: Menu, keys: [(PhoneKey, Int)], delay: Delay = 0) -> List<Flag?> {
+  presses = keys.map(((phone_key, heard)) => Press { id: 0, phone_key, heard })
+  call = replay(menu, Caller { id: 1, name: "", delay, presses })
+  call.outcomes.map(outcome => flag_of(call, outcome))
+}
+
+test "the same press is safe on a quick line and crosses on a slow one" {
+  expect flags(line.menu, [(:one, 66)], delay: 1) == [none]
+  expect flags(line.menu, [(:one, 66)], delay: 2) == [some(:crossed)]
+}
+
+// The topic ends at 70.
+test "a press in the first second of the next question is suspicious" {
+  expect flags(line.menu, [(:one, 69)], delay: 1) == [some(:crossed)]
+  expect flags(line.menu, [(:one, each(70, 79))], delay: 1) == [some(:too_soon)]
+  expect flags(line.menu, [(:one, 80)], delay: 1) == [none]
+}
+
+test "an ignored press isn't flagged" {
+  expect flags(line.menu, [(:nine, 69), (:one, 9000)], delay: 5) == [none, none]
+}
+
+// The first playing of "Crop to plant" runs from 30 to 106.
+test "a late press that a repeat of the same question takes isn't flagged" {
+  expect flags(line.menu, [(:two, 20), (:one, each(105, 107))], delay: 5) == [none, none]
+}
+
+test "the sample's callers get what their names suggest" {
+  calls = line.callers.map(caller => (replay(line.menu, caller), caller.goal))
+  expect calls.map(((call, goal)) => verdict_of(call, goal)) == [:wrong, :wrong, :nothing, :right]
+  expect calls.map(((call, _)) => count_flags(call)) == [1, 1, 0, 0]
+  expect verdict_of(calls[0].0, none) == :unjudged
+}
+
+test "a greeting isn't advice" {
+  var menu = line.menu
+  menu.questions.insert(0, Question { id: 99, name: "Greeting", otherwise: 3 })
+  expect verdict_of(replay(menu, Caller { id: 1, name: "" }), 6) == :nothing
+}
