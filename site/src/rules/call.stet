@@ -1,8 +1,8 @@
 // A call is one caller's way through a menu. Everything that the preview shows is read from it.
 import ./caller { Caller, Delay }
-import ./menu { Kind, Menu }
-import ./receiver { Outcome, is_given_by }
-import ./turn { Turn, is_played_properly, play_turn }
+import ./menu { Kind, Menu, PressRule }
+import ./receiver { Answer, Outcome, is_given_by }
+import ./turn { Clip, Turn, is_played_properly, play_turn }
 
 // A menu may loop, so the system hangs up rather than play a question that has gone unanswered this
 // many times in a row. It only does so between turns, which is why it can't cut a warning short.
@@ -65,8 +65,33 @@ pub fn replay(menu: Menu, caller: Caller) -> Call {
   Call { delay: caller.delay, turns, outcomes, length, gave_up }
 }
 
+// The clips that weren't skipped.
+pub fn Call.clips(self) -> List<Clip> {
+  @turns.flat_map(turn => turn.clips.filter(clip => clip.played() > 0))
+}
+
+// A run of clips that all treat a press in the same way.
+pub data Stretch { rule: PressRule, start: Int, end: Int }
+
+pub fn Call.stretches(self) -> List<Stretch> {
+  var stretches = List<Stretch>()
+  for clip in @clips() {
+    if stretches.last()?.rule == clip.block.rule {
+      stretches[stretches.size - 1].end = clip.end
+    } else {
+      stretches.push(Stretch { rule: clip.block.rule, start: clip.start, end: clip.end })
+    }
+  }
+
+  stretches
+}
+
 pub fn Call.time_in(self, kind: Kind) -> Int {
-  @turns.sum(turn => turn.clips.filter(clip => clip.block.kind == kind).sum(clip => clip.played()))
+  @clips().filter(clip => clip.block.kind == kind).sum(clip => clip.played())
+}
+
+pub fn Call.answer_from(self, outcome: Outcome) -> Answer? {
+  if outcome.fate is :used(number) { @turns[number].answer } else { none }
 }
 
 // Nothing that a caller presses can cost them any of a warning in a question that they reach.

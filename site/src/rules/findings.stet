@@ -5,12 +5,9 @@ import ./receiver { Outcome }
 // Nobody can take in a question and answer it in less than a second.
 pub const reaction_time = 10
 
-pub table Flag | label: Str {
-  // It was made during one question and applied to another.
-  crossed      | "Crossed questions"
-  // It was made and applied as a question began, so it was probably meant for the one before.
-  too_soon     | "Suspiciously soon"
-}
+// A crossed press was made during one question and applied to another. One that's too soon was made
+// and applied as a question began, so it was probably meant for the one before.
+pub type Flag = crossed | too_soon
 
 // The place of the turn that the caller is hearing, this long after their first sound.
 pub fn turn_heard(call: Call, heard: Int) -> Int? {
@@ -77,4 +74,23 @@ pub fn verdict_of(call: Call, goal: Int?) -> Verdict {
 
 pub fn count_flags(call: Call) -> Int {
   call.outcomes.count(outcome => flag_of(call, outcome) is not none)
+}
+
+// How a press is shown, in a word or two.
+pub table Mark | label: Str {
+  used         | "Used"
+  ignored      | "Ignored"
+  crossed      | "Crossed questions"
+  too_soon     | "Suspiciously soon"
+}
+
+pub fn mark_of(call: Call, outcome: Outcome) -> Mark {
+  claim (result == :ignored) == (outcome.fate is not :used(_))
+  claim (result == :crossed) == (flag_of(call, outcome) is some(:crossed))
+
+  match flag_of(call, outcome) {
+    some(:crossed) => :crossed
+    some(:too_soon) => :too_soon
+    none => if outcome.fate is :used(_) { :used } else { :ignored }
+  }
 }

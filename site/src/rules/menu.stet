@@ -43,6 +43,10 @@ pub table allows(kind: Kind, rule: PressRule) -> Bool {
 pub data Block { key id: Int, kind: Kind, rule: PressRule, length: Length, words: Text = "" }
   where allows(kind, rule)
 
+pub fn Block.title(self) -> Text {
+  if @kind.is_spoken and not @words.is_blank() { @words } else { @kind.label }
+}
+
 // `next` is a question's id, or none to hang up.
 pub data Choice { phone_key: PhoneKey, meaning: Text, next: Int? = none }
 

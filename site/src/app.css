@@ -1,0 +1,20 @@
+.app { display: grid; grid-template: "top top" auto "menu main" minmax(0, 1fr) / auto minmax(0, 1fr) }
+
+header {
+  display: flex;
+  grid-area: top;
+  flex-wrap: wrap;
+  align-items: center;
+  gap: 0.25rem 0.75rem;
+  padding: 0.5rem 1rem;
+  border-bottom: 1px solid var(--border);
+  background: var(--panel);
+}
+
+h1 { font-size: 1.0625rem }
+header p { color: var(--muted-foreground) }
+.logo { display: grid; place-items: center; width: 2rem; height: 2rem; border-radius: 9px; background: #1f6f54; color: #fff }
+
+main, .preview { display: grid; grid-template-columns: minmax(0, 1fr); align-content: start; gap: 0.75rem }
+main { position: relative; grid-area: main; padding: 0.75rem 1rem 1rem }
+.preview { margin: 0; padding: 0 }

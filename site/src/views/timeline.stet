@@ -1,0 +1,123 @@
+// The call against the system's clock. The system is at the top, the caller is at the bottom, and
+// whatever crosses the line between them leans to the right by the delay.
+import icons { Icon }
+import ../rules/call { Call }
+import ../rules/findings { flag_of, mark_of }
+import ../rules/receiver { Outcome }
+import ../rules/tenths { seconds }
+import ../rules/turn { Clip }
+import ./wires { Wires }
+
+// There's always room to put a press a little after the call's end.
+const spare_time = 10
+
+// `scale` is in pixels for each tenth of a second.
+pub view Timeline(call: Call, scale: Int) {
+  live last_arrival = call.outcomes.last()?.press.arrives_at(call.delay) else 0
+  live span = max(call.length + call.delay, @last_arrival) + spare_time
+
+  <div class="timeline">
+    <div class="lanes names" aria-hidden="true">
+      <span></span>
+      <span>"Question"</span>
+      <span>"System plays"</span>
+      <span>"A press here"</span>
+      <span>"The line" <small>"{seconds(call.delay)} each way"</small></span>
+      <span>"Caller hears"</span>
+      <span>"Caller presses"</span>
+    </div>
+    <div id="scroller" class="scroller">
+      <div class="lanes" style.width="{@span * scale}px" style.--second="{10 * scale}px">
+        <Ruler span={@span} scale={scale}/>
+        <TurnLane call={call} scale={scale}/>
+        <PlayedLane call={call} scale={scale}/>
+        <RuleLane call={call} scale={scale}/>
+        <div class="lane"><Wires call={call} scale={scale}/></div>
+        <HeardLane call={call} scale={scale}/>
+        <div class="lane">
+          for outcome in call.outcomes key outcome.press.id {
+            <PressKey call={call} outcome={outcome} scale={scale}/>
+          }
+        </div>
+      </div>
+    </div>
+  </div>
+}
+
+view Ruler(span: Int, scale: Int) {
+  live step = if scale >= 4 { 10 } else { 50 }
+
+  <div class="lane ruler" aria-hidden="true">
+    for tick in 0..span.ceil_div(@step) {
+      <span style.left="{tick * @step * scale}px">"{tick * @step / 10}"</span>
+    }
+  </div>
+}
+
+view TurnLane(call: Call, scale: Int) {
+  <div class="lane">
+    for i, turn in call.turns key i {
+      <Bar class="turn" start={turn.start} end={turn.end} scale={scale}>
+        {turn.question.title()}
+        if turn.answer is some(answer) { <b>" → {answer.choice.meaning}"</b> }
+      </Bar>
+    }
+  </div>
+}
+
+view PlayedLane(call: Call, scale: Int) {
+  <div class="lane played">
+    for i, clip in call.clips() key i { <ClipBar clip={clip} delay={0} scale={scale}/> }
+  </div>
+}
+
+view RuleLane(call: Call, scale: Int) {
+  <div class="lane">
+    for i, stretch in call.stretches() key i {
+      <Bar
+        class="rule rule-{stretch.rule.name}"
+        start={stretch.start}
+        end={stretch.end}
+        scale={scale}
+      >
+        {stretch.rule.label}
+      </Bar>
+    }
+  </div>
+}
+
+view HeardLane(call: Call, scale: Int) {
+  <div class="lane heard" aria-hidden="true">
+    for i, clip in call.clips() key i {
+      <ClipBar clip={clip} delay={call.delay} scale={scale}/>
+    }
+  </div>
+}
+
+view ClipBar(clip: Clip, delay: Int, scale: Int) {
+  <Bar
+    class="clip kind-{clip.block.kind.name}"
+    class.cut={not clip.is_whole()}
+    start={clip.start + delay}
+    end={clip.end + delay}
+    scale={scale}
+  >
+    if clip.block.kind == :warning { <Icon name={icons.triangle_alert}/>" " }
+    {clip.block.title()}
+  </Bar>
+}
+
+view Bar(start: Int, end: Int, scale: Int, children: view(), ...div) {
+  <div style.left="{start * scale}px" style.width="{(end - start) * scale}px" ...>
+    <span class="words">children()</span>
+  </div>
+}
+
+view PressKey(call: Call, outcome: Outcome, scale: Int) {
+  live mark = mark_of(call, outcome)
+
+  <span class="press mark-{@mark.name}" style.left="{outcome.press.made_at(call.delay) * scale}px">
+    {outcome.press.phone_key.symbol}
+    if flag_of(call, outcome) is not none { <Icon name={icons.flag}/> }
+  </span>
+}

@@ -1,0 +1,25 @@
+import test_tabs { css, open_tab }
+
+with test_tabs
+
+test "the timeline shows the chosen caller's questions, and the rule under each clip" {
+  tab = open_tab("/")
+  expect tab.texts(css(".turn")) == ["Topic", "Crop with pests → Maize", "Maize pests"]
+  expect tab.texts(css(".rule")) == ["Ignored", "Counts", "Remembered", "Ignored"]
+  tab.click(css("[role=tab]:nth-child(4)"))
+  expect tab.texts(css(".turn")) == ["Topic → Planting", "Crop to plant → Maize", "Planting maize"]
+  expect tab.texts(css(".played .cut")) == ["Listening window", "Listening window"]
+}
+
+// A second is 50 pixels. The warning plays from 8.4 s for 3 s, and Amina's line takes 0.4 s.
+test "the caller hears a clip one delay after it's played" {
+  tab = open_tab("/")
+  expect tab.attribute(css(".played .kind-warning"), "style") == "left: 420px; width: 150px;"
+  expect tab.attribute(css(".heard .kind-warning"), "style") == "left: 440px; width: 150px;"
+}
+
+test "a wire runs from where a press is made, by where it arrives, to where it's used" {
+  tab = open_tab("/")
+  expect tab.attribute(css(".wire.mark-crossed polyline"), "points") == "350,94 350,52 370,-2"
+  expect tab.attribute(css(".wire.mark-crossed circle"), "cx") == "420"
+}
