@@ -18,3 +18,5 @@ header p { color: var(--muted-foreground) }
 main, .preview { display: grid; grid-template-columns: minmax(0, 1fr); align-content: start; gap: 0.75rem }
 main { position: relative; grid-area: main; padding: 0.75rem 1rem 1rem }
 .preview { margin: 0; padding: 0 }
+
+.report { display: grid; grid-template-columns: 2fr 3fr; align-items: start; gap: 0.75rem }

@@ -2,7 +2,9 @@ import icons { Icon }
 import widgets/tabs
 import ./state/trial
 import ./views/callers { CallerTabs }
+import ./views/ledger { Ledger }
 import ./views/timeline { Timeline }
+import ./views/transcript { CallTime, Transcript }
 
 view Page() {
   <div class="app">
@@ -17,6 +19,11 @@ view Page() {
         <section class="panel" aria-label="Timeline">
           <Timeline call={trial.current} scale={5}/>
         </section>
+        <div class="report">
+          <Transcript call={trial.current}/>
+          <Ledger call={trial.current}/>
+          <CallTime call={trial.current}/>
+        </div>
       </tabs.Panel>
     </main>
   </div>

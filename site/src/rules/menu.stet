@@ -50,6 +50,10 @@ pub fn Block.title(self) -> Text {
 // `next` is a question's id, or none to hang up.
 pub data Choice { phone_key: PhoneKey, meaning: Text, next: Int? = none }
 
+pub fn Choice.title(self) -> Text {
+  if @meaning.is_blank() { "choice {@phone_key.symbol}" } else { @meaning }
+}
+
 pub data Question {
   key id: Int,
   name: Text,

@@ -59,7 +59,7 @@ view TurnLane(call: Call, scale: Int) {
     for i, turn in call.turns key i {
       <Bar class="turn" start={turn.start} end={turn.end} scale={scale}>
         {turn.question.title()}
-        if turn.answer is some(answer) { <b>" → {answer.choice.meaning}"</b> }
+        if turn.answer is some(answer) { <b>" → {answer.choice.title()}"</b> }
       </Bar>
     }
   </div>

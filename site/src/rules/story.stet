@@ -1,0 +1,71 @@
+// A call in words: what the caller heard, and what the system made of each press.
+import ./call { Call, most_tries }
+import ./findings { Mark, mark_of, turn_heard }
+import ./receiver { Outcome, Reason }
+import ./tenths { seconds }
+import ./turn { Clip, Turn }
+
+// Splits a clip's words into those that were played and those that weren't. There's no recording to
+// go by, so this supposes that letters are spoken at an even pace.
+pub fn split_words(clip: Clip) -> (Text, Text) {
+  words = clip.block.title().words().list().map(word => Text(word))
+  letters = words.sum(word => word.char_count())
+  var spoken = 0, count = 0
+  for word in words {
+    spoken += word.char_count()
+    if spoken * clip.block.length <= letters * clip.played() { count += 1 }
+  }
+
+  (words[..count].join(" "), words[count..].join(" "))
+}
+
+fn quoted(turn: Turn) -> Text { "“{turn.question.title()}”" }
+
+pub fn explain(call: Call, outcome: Outcome) -> Text {
+  match outcome.fate {
+    :on_the_line => "The call was over before it arrived."
+    :remembered => "It was remembered, but the call ended before anything listened for it."
+    :ignored(number, reason) => explain_ignored(call.turns[number], reason)
+    :used(number) => explain_used(call, outcome, call.turns[number])
+  }
+}
+
+fn explain_ignored(turn: Turn, reason: Reason) -> Text {
+  question = quoted(turn)
+  match reason {
+    :during_phrase => "It arrived during a phrase in {question} that can’t be interrupted."
+    :during_warning => "It arrived during a safety warning in {question}."
+    :during_silence => "It arrived during a silence in {question}, when nothing was listening."
+    :not_a_choice => "This key isn’t a choice in {question}."
+    :forgotten => "It was remembered, but {question} forgets earlier presses."
+  }
+}
+
+fn explain_used(call: Call, outcome: Outcome, turn: Turn) -> Text {
+  answer = turn.answer else panic("a used press has its answer")
+  made_in = call.turns[turn_heard(call, outcome.press.heard) else panic("it was made in the call")]
+  wait = answer.at - outcome.press.arrives_at(call.delay)
+  remembered = if wait > 0 { "remembered for {seconds(wait)} and " } else { "" }
+  taken = "{remembered}taken as {answer.choice.title()} in {quoted(turn)}"
+  heard_for = seconds(outcome.press.heard - made_in.start)
+
+  match mark_of(call, outcome) {
+    :crossed => "It was made during {quoted(made_in)}, but {taken}."
+    :too_soon => "It was {taken}, when the caller had heard just {heard_for} of that."
+    :used | :ignored => "It was {taken}."
+  }
+}
+
+// What the system made of a question, or none for a message.
+pub fn understood(turn: Turn) -> Text? {
+  if turn.question.is_message() { return none }
+  turn.answer?.choice.title() else "no answer"
+}
+
+pub fn ending(call: Call) -> Text {
+  if call.gave_up {
+    "The system gives up after {most_tries} tries with no answer."
+  } else {
+    "The system hangs up."
+  }
+}

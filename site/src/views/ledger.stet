@@ -1,0 +1,70 @@
+// What the system understood: its way through the menu, and a row for every press.
+import fields
+import icons { Icon }
+import extra/data_table
+import ../rules/call { Call }
+import ../rules/findings { Mark, mark_of }
+import ../rules/receiver { Outcome }
+import ../rules/story
+import ../rules/tenths { seconds }
+
+data Row { id: Int, symbol: Text, made: Int, arrived: Int, mark: Mark, explanation: Text }
+Row is fields.Fields
+
+fn row_for(call: Call, outcome: Outcome) -> Row {
+  Row {
+    id: outcome.press.id,
+    symbol: outcome.press.phone_key.symbol,
+    made: outcome.press.made_at(call.delay),
+    arrived: outcome.press.arrives_at(call.delay),
+    mark: mark_of(call, outcome),
+    explanation: story.explain(call, outcome),
+  }
+}
+
+pub view Ledger(call: Call) {
+  <section class="panel stack ledger">
+    <h2>"What the system understood"</h2>
+    <ol class="route">
+      for i, turn in call.turns key i {
+        <li>
+          {turn.question.title()} if story.understood(turn) is some(answer) { ": " <b>{answer}</b> }
+        </li>
+      }
+    </ol>
+    <Presses call={call}/>
+  </section>
+}
+
+view Presses(call: Call) {
+  live columns = [
+    data_table.column("symbol", "Key", sortable: false),
+    data_table.column("made", "Pressed", sortable: false, numeric: true),
+    data_table.column("arrived", "Arrived", sortable: false, numeric: true),
+    data_table.column("explanation", "Result", sortable: false),
+  ]
+  live rows = call.outcomes.map(outcome => row_for(call, outcome))
+  live table = data_table.table(@rows, row => "{row.id}", @columns, is_paged: false)
+
+  <data_table.Table
+    table={@table}
+    label="Key presses"
+    cards={false}
+    empty="This caller presses nothing."
+  >
+    view cell(row, field) {
+      match field {
+        "symbol" => <span class="symbol mark-{row.mark.name}">{row.symbol}</span>
+        "made" => "{seconds(row.made)}"
+        "arrived" => "{seconds(row.arrived)}"
+        else => <p class="result">
+          <span class="tag mark-{row.mark.name}">
+            if row.mark is :crossed | :too_soon { <Icon name={icons.flag}/> }
+            {row.mark.label}
+          </span>
+          " {row.explanation}"
+        </p>
+      }
+    }
+  </data_table.Table>
+}
