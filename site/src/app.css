@@ -1,4 +1,4 @@
-.app { display: grid; grid-template: "top top" auto "menu main" minmax(0, 1fr) / auto minmax(0, 1fr) }
+.app { display: grid; grid-template: "top" "main" "menu" / minmax(0, 1fr) }
 
 header {
   display: flex;
@@ -20,3 +20,24 @@ main { position: relative; grid-area: main; padding: 0.75rem 1rem 1rem }
 .preview { margin: 0; padding: 0 }
 
 .report { display: grid; grid-template-columns: 2fr 3fr; align-items: start; gap: 0.75rem }
+
+aside {
+  position: relative;
+  display: grid;
+  grid-area: menu;
+  grid-template-columns: minmax(0, 1fr);
+  align-content: start;
+  gap: 0.4rem;
+  padding: 0.75rem 1rem 1rem;
+}
+
+/* On a wide screen, the menu and the preview sit side by side, and each scrolls by itself. */
+@media screen and (min-width: 60rem) {
+  .app {
+    grid-template: "top top" auto "menu main" minmax(0, 1fr) / 25rem minmax(0, 1fr);
+    height: 100dvh;
+  }
+
+  aside, main { overflow-y: auto; scrollbar-width: thin }
+  aside { padding-right: 0.75rem; border-right: 1px solid var(--border) }
+}

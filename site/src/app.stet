@@ -1,18 +1,24 @@
 import icons { Icon }
 import widgets/tabs
+import widgets/tooltips
 import ./state/trial
+import ./state/work
 import ./views/callers { CallerTabs }
 import ./views/ledger { Ledger }
+import ./views/questions { Questions }
 import ./views/timeline { Timeline }
+import ./views/toolbar { Toolbar }
 import ./views/transcript { CallTime, Transcript }
 
 view Page() {
-  <div class="app">
+  <div class="app" on.focusout={work.end_step()} on.pointerdown={work.end_step()}>
     <header>
       <span class="logo"><Icon name={icons.phone_call}/></span>
       <h1>"Voice Menu Prompt Timer"</h1>
       <p>"See where each key press really lands, before a caller gets the wrong crop."</p>
+      <Toolbar/>
     </header>
+    <aside aria-label="The menu"><Questions/></aside>
     <main>
       <CallerTabs/>
       <tabs.Panel id="callers" class="preview">
@@ -26,5 +32,6 @@ view Page() {
         </div>
       </tabs.Panel>
     </main>
+    <tooltips.Tooltips/>
   </div>
 }

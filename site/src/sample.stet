@@ -1,6 +1,7 @@
 // The advice line that the page opens with. It has faults on purpose, for its callers to fall into.
+import ./rules/block { Block, Length, PressRule }
 import ./rules/caller { Caller, Delay, HeardTime, Press }
-import ./rules/menu { Block, Choice, Length, Menu, PhoneKey, PressRule, Question }
+import ./rules/menu { Choice, Menu, PhoneKey, Question }
 import ./rules/project { Project }
 
 const topic = 1

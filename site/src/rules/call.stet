@@ -1,6 +1,7 @@
 // A call is one caller's way through a menu. Everything that the preview shows is read from it.
+import ./block { Kind, PressRule }
 import ./caller { Caller, Delay }
-import ./menu { Kind, Menu, PressRule }
+import ./menu { Menu }
 import ./receiver { Answer, Outcome, is_given_by }
 import ./turn { Clip, Turn, is_played_properly, play_turn }
 

@@ -1,4 +1,6 @@
 // A telephone menu is a list of questions, and each question is a row of blocks.
+import ./block { Block, Kind }
+import ./ids { unused_id }
 
 // These are in the order of a keypad's rows.
 pub table PhoneKey | symbol: Str {
@@ -14,37 +16,6 @@ pub table PhoneKey | symbol: Str {
   star             | "*"
   zero             | "0"
   hash             | "#"
-}
-
-pub table Kind | label: Str         | is_spoken: Bool {
-  phrase       | "Phrase"           | true
-  warning      | "Safety warning"   | true
-  silence      | "Silence"          | false
-  window       | "Listening window" | false
-}
-
-// What happens to a press that reaches the system during a block.
-pub table PressRule | label: Str {
-  counted           | "Counts"
-  remembered        | "Remembered"
-  ignored           | "Ignored"
-}
-
-pub const longest_block = 3000
-pub type Length = Int where 1 <= it <= longest_block
-
-// A press that counts ends its block, so a safety warning can't have that rule.
-pub table allows(kind: Kind, rule: PressRule) -> Bool {
-  :warning | :counted                => false
-  :window  | :remembered or :ignored => false
-  _        | _                       => true
-}
-
-pub data Block { key id: Int, kind: Kind, rule: PressRule, length: Length, words: Text = "" }
-  where allows(kind, rule)
-
-pub fn Block.title(self) -> Text {
-  if @kind.is_spoken and not @words.is_blank() { @words } else { @kind.label }
 }
 
 // `next` is a question's id, or none to hang up.
@@ -76,9 +47,37 @@ pub fn Question.title(self) -> Text {
   if @name.is_blank() { "Untitled" } else { @name }
 }
 
+pub fn Question.next_block_id(self) -> Int { unused_id(@blocks.map(block => block.id)) }
+
+// The block goes after the one whose id is `after`, or else at the end.
+pub fn Question.add_block(edit self, kind: Kind, after: Int?) {
+  block = Block(@next_block_id(), kind)
+  place = @blocks.find_where(other => other.id == after).map(found => found + 1)
+  @blocks.insert(place else @blocks.size, block)
+}
+
+pub fn Question.change_block(edit self, id: Int, make_change: fn(edit Block)) {
+  if edit @blocks.first_where(other => other.id == id) is some(block) { make_change(edit block) }
+}
+
 // A call starts at the first question.
 pub data Menu { questions: List<Question> }
 
 pub fn Menu.question(self, id: Int?) -> read Question? {
   @questions.first_where(question => question.id == id)
+}
+
+pub fn Menu.change_question(edit self, id: Int, make_change: fn(edit Question)) {
+  if edit @questions.first_where(other => other.id == id) is some(question) {
+    make_change(edit question)
+  }
+}
+
+test "a new block follows the chosen one, and has an id of its own" {
+  var question = Question { id: 1, name: "" }
+  question.add_block(:phrase, none)
+  question.add_block(:window, none)
+  question.add_block(:warning, 1)
+  expect question.blocks.map(block => (block.id, block.kind))
+    == [(1, :phrase), (3, :warning), (2, :window)]
 }

@@ -1,6 +1,7 @@
 // The receiver is the part of the system that hears key tones, and decides what becomes of each.
+import ./block { Block, Kind }
 import ./caller { Delay, Press }
-import ./menu { Block, Choice, Kind, Question }
+import ./menu { Choice, Question }
 
 pub type Reason = during_phrase | during_warning | during_silence | not_a_choice | forgotten
 

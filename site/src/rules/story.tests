@@ -1,7 +1,8 @@
 import ../sample
+import ./block { Block }
 import ./call { replay }
 import ./caller { Caller, Press }
-import ./menu { Block, Menu, PhoneKey }
+import ./menu { Menu, PhoneKey }
 
 fn tell(menu: Menu, keys: [(PhoneKey, Int)]) -> List<Text> {
   presses = keys.map(((phone_key, heard)) => Press { id: 0, phone_key, heard })

@@ -1,6 +1,7 @@
 // A turn is one playing of a question, from its first block until it's answered or runs out.
+import ./block { Block }
 import ./caller { Delay }
-import ./menu { Block, Question }
+import ./menu { Question }
 import ./receiver { Answer, Outcome, has_same_use, is_given_by }
 
 // A block as it was played. One that was skipped ends where it starts.

@@ -1,7 +1,7 @@
 // What the caller heard, and how long it all took.
 import icons { Icon }
+import ../rules/block { Kind }
 import ../rules/call { Call }
-import ../rules/menu { Kind }
 import ../rules/story
 import ../rules/tenths { seconds }
 import ../rules/turn { Clip }

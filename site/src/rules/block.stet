@@ -1,0 +1,58 @@
+// A block is one piece of a question: a phrase clip, a silence or a listening window.
+
+pub table Kind | label: Str         | is_spoken: Bool {
+  phrase       | "Phrase"           | true
+  warning      | "Safety warning"   | true
+  silence      | "Silence"          | false
+  window       | "Listening window" | false
+}
+
+// What happens to a press that reaches the system during a block.
+pub table PressRule | label: Str {
+  counted           | "Counts"
+  remembered        | "Remembered"
+  ignored           | "Ignored"
+}
+
+pub const longest_block = 3000
+pub type Length = Int where 1 <= it <= longest_block
+
+// A press that counts ends its block, so a safety warning can't have that rule.
+pub table allows(kind: Kind, rule: PressRule) -> Bool {
+  :warning | :counted                => false
+  :window  | :remembered or :ignored => false
+  _        | _                       => true
+}
+
+pub data Block { key id: Int, kind: Kind, rule: PressRule, length: Length, words: Text = "" }
+  where allows(kind, rule)
+
+pub fn Block.title(self) -> Text {
+  if @kind.is_spoken and not @words.is_blank() { @words } else { @kind.label }
+}
+
+table usual_rule(kind: Kind) -> PressRule {
+  :phrase or :window   => :counted
+  :warning or :silence => :ignored
+}
+
+table usual_length(kind: Kind) -> Length {
+  :silence            => 5
+  :phrase             => 20
+  :warning or :window => 30
+}
+
+pub fn Block.new(id: Int, kind: Kind) -> Block {
+  Block { id, kind, rule: usual_rule(kind), length: usual_length(kind) }
+}
+
+// A phrase that could be interrupted stops being so when it's marked as a warning.
+pub fn Block.as_warning(self, is_warning: Bool) -> Block {
+  if not is_warning { return Block { ..self, kind: :phrase } }
+  Block { ..self, kind: :warning, rule: if @rule == :counted { :ignored } else { @rule } }
+}
+
+// A clear telephone voice says about 150 words a minute.
+pub fn speaking_time(words: Str) -> Length {
+  (words.words().list().size * 4).clamp(1, longest_block)
+}
