@@ -60,6 +60,30 @@ pub fn Question.change_block(edit self, id: Int, make_change: fn(edit Block)) {
   if edit @blocks.first_where(other => other.id == id) is some(block) { make_change(edit block) }
 }
 
+pub fn Question.free_key(self) -> PhoneKey? {
+  PhoneKey.all.first_where(phone_key => @choice_for(phone_key) is none)
+}
+
+pub fn Question.add_choice(edit self) {
+  @choices.push(Choice { phone_key: @free_key() else return, meaning: "" })
+}
+
+// Everywhere that a call can go from here.
+pub fn Question.exits(self) -> List<Int?> { @choices.map(choice => choice.next) + [@otherwise] }
+
+pub spec fn Question.leads_to(self, id: Int) -> Bool {
+  @otherwise == id or any choice in @choices { choice.next == id }
+}
+
+pub fn Question.unlink(edit self, id: Int) {
+  claim @id == old @id and not @leads_to(id)
+
+  if @otherwise == id { @otherwise = none }
+  for edit choice in @choices {
+    if choice.next == id { choice.next = none }
+  }
+}
+
 // A call starts at the first question.
 pub data Menu { questions: List<Question> }
 
@@ -71,6 +95,11 @@ pub fn Menu.change_question(edit self, id: Int, make_change: fn(edit Question)) 
   if edit @questions.first_where(other => other.id == id) is some(question) {
     make_change(edit question)
   }
+}
+
+pub fn Menu.start_at(edit self, id: Int) {
+  question = @questions.remove(@questions.find_where(other => other.id == id) else return)
+  @questions.insert(0, question)
 }
 
 test "a new block follows the chosen one, and has an id of its own" {

@@ -3,3 +3,16 @@ import ./menu { Menu }
 
 // All that the designer makes: a menu, and the callers that she tries it on.
 pub data Project { menu: Menu, callers: List<Caller> }
+
+// Whatever led to the question now hangs up, and whoever wanted it has no goal. Otherwise they
+// would all attach themselves to the next question that's given its id.
+pub fn Project.remove_question(edit self, id: Int) {
+  claim every question in @menu.questions { question.id != id and not question.leads_to(id) }
+  claim every caller in @callers { caller.goal != id }
+
+  @menu.questions.retain(question => question.id != id)
+  for edit question in @menu.questions { question.unlink(id) }
+  for edit caller in @callers {
+    if caller.goal == id { caller.goal = none }
+  }
+}

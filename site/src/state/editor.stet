@@ -1,5 +1,6 @@
 // The question and the block that are open in the menu's editor.
 import ../rules/block { Block, Kind }
+import ../rules/ids { unused_id }
 import ../rules/menu { Question }
 import ./work
 
@@ -31,4 +32,10 @@ pub fn add_block(kind: Kind) {
   (id, after) = (@question?.next_block_id(), @block_id)
   change_question(it => it.add_block(kind, after))
   @block_id = id
+}
+
+pub fn add_question() {
+  id = unused_id(work.project.menu.questions.map(other => other.id))
+  work.change(project => project.menu.questions.push(Question { id, name: "" }))
+  open(id)
 }

@@ -38,9 +38,9 @@ pub view Ledger(call: Call) {
 
 view Presses(call: Call) {
   live columns = [
-    data_table.column("symbol", "Key", sortable: false),
-    data_table.column("made", "Pressed", sortable: false, numeric: true),
-    data_table.column("arrived", "Arrived", sortable: false, numeric: true),
+    data_table.column("symbol", "Key", sortable: false, width: 48),
+    data_table.column("made", "Pressed", sortable: false, width: 68, numeric: true),
+    data_table.column("arrived", "Arrived", sortable: false, width: 68, numeric: true),
     data_table.column("explanation", "Result", sortable: false),
   ]
   live rows = call.outcomes.map(outcome => row_for(call, outcome))

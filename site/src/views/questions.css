@@ -17,3 +17,15 @@
 .outline span { background: var(--tone); opacity: 0.7 }
 
 .body { display: grid; grid-template-columns: minmax(0, 1fr); gap: 0.6rem; padding: 0.1rem 0.6rem 0.6rem }
+.name { display: flex; align-items: center; gap: 0.6rem }
+.name input { flex: 1; min-width: 0 }
+
+h3 {
+  margin-bottom: -0.25rem;
+  color: var(--muted-foreground);
+  font-size: 0.6875rem;
+  letter-spacing: 0.06em;
+  text-transform: uppercase;
+}
+
+.problem { margin: -0.3rem 0.6rem 0.4rem 2.1rem; color: var(--amber); font-size: 0.8125rem }

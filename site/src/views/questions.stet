@@ -1,13 +1,20 @@
 // The menu's editor: a list of its questions, with one of them open.
 import icons { Icon }
+import ../rules/checks { problems }
 import ../rules/menu { Question }
 import ../rules/tenths { seconds }
 import ../state/editor
 import ../state/work
 import ./blocks { Blocks }
+import ./choices { Choices }
 
 pub view Questions() {
-  <h2>"The menu"</h2>
+  <div class="row">
+    <h2>"The menu"</h2>
+    <button class="small end" on.click={editor.add_question()}>
+      <Icon name={icons.plus}/>"Add a question"
+    </button>
+  </div>
   for question in work.project.menu.questions { <QuestionCard question={question}/> }
 }
 
@@ -30,10 +37,55 @@ view QuestionCard(question: Question) {
         }
       </span>
     </button>
-    if @is_open {
-      <div class="body">
-        <Blocks blocks={question.blocks}/>
-      </div>
+    for problem in problems(work.project.menu, question) {
+      <p class="problem">{problem.message}</p>
     }
+    if @is_open { <QuestionForm question={question}/> }
   </section>
+}
+
+view QuestionForm(question: Question) {
+  live is_first = work.project.menu.questions.first()?.id == question.id
+
+  <div class="body">
+    <label class="name">
+      "Name"
+      <input
+        aria-label="Question name"
+        placeholder="Such as Region"
+        autofocus={question.name.is_empty()}
+        value={question.name}
+        on.input={editor.change_question(it => it.name = value, field: "question name")}
+      />
+    </label>
+    <h3>"What it plays"</h3>
+    <Blocks blocks={question.blocks}/>
+    <h3>"Where it leads"</h3>
+    <Choices question={question}/>
+    <label>
+      <input
+        type="checkbox"
+        role="switch"
+        checked={question.starts_fresh}
+        on.change={editor.change_question(it => it.starts_fresh = checked)}
+      />
+      "Forget presses remembered from before"
+    </label>
+    <div class="row">
+      if @is_first {
+        <small class="muted">"Every call starts here."</small>
+      } else {
+        <button class="small" on.click={work.change(project => project.menu.start_at(question.id))}>
+          "Start calls here"
+        </button>
+      }
+      <button
+        class="small ghost end"
+        disabled={work.project.menu.questions.size == 1}
+        on.click={work.change(project => project.remove_question(question.id))}
+      >
+        <Icon name={icons.trash_2}/>"Delete question"
+      </button>
+    </div>
+  </div>
 }

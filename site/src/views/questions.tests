@@ -1,0 +1,71 @@
+import test_tabs { css, open_tab }
+
+with test_tabs
+
+test "repeating the topic, in place of moving on, saves the hesitant caller" {
+  tab = open_tab("/")
+  tab.type("With no answer", "Topic")
+  tab.click(css("#block-1 .summary"))
+  tab.click("Remembered")
+  expect tab.texts(css(".route li"))
+    == ["Topic: no answer", "Topic: Pests", "Crop with pests: Beans", "Bean pests"]
+}
+
+test "a new question says what it lacks, until it's complete" {
+  tab = open_tab("/")
+  expect tab.count(css(".problem")) == 0
+  tab.click("Add a question")
+  expect tab.is_focused("Question name")
+  tab.type("Question name", "Region")
+  expect tab.texts(css(".problem")) == ["No caller can get here.", "There’s nothing to play yet."]
+  tab.click("Start calls here")
+  tab.type("Afterward", "Topic")
+  tab.click("Add a silence")
+  tab.click("Add a choice")
+  expect tab.texts(css(".problem")) == ["It has choices, but no moment when a press counts."]
+  tab.click("Add a listening window")
+  expect tab.count(css(".problem")) == 0 and tab.texts(css(".route li"))[0] == "Region: no answer"
+  tab.click("Remove choice 1")
+  expect tab.texts(css(".problem")) == ["It listens, but has no choices."]
+}
+
+test "a choice's key, meaning and destination can be changed, but no key is offered twice" {
+  tab = open_tab("/")
+  tab.click(css("[role=tab]:nth-child(2)"))
+  tab.type("Meaning of 1", "Insects")
+  tab.type("After 1", "Bean pests")
+  expect tab.texts(css(".route li")) == ["Topic: Insects", "Bean pests"]
+  expect not tab.texts(css("[aria-label='Key for Insects'] option")).has("2")
+  tab.type("Key for Insects", "#")
+  expect tab.texts(css(".result"))[0] == "Ignored This key isn’t a choice in “Topic”."
+}
+
+test "a question can forget the presses that were remembered before it" {
+  tab = open_tab("/")
+  tab.click(css("#block-3 .summary"))
+  tab.click("Add a silence")
+  tab.click("Remembered")
+  tab.click("Edit Crop with pests")
+  tab.click("Forget presses remembered from before")
+  expect tab.texts(css(".result"))[0]
+    == "Ignored It was remembered, but “Crop with pests” forgets earlier presses."
+}
+
+test "a deleted question's links and goals don't pass to a new one" {
+  tab = open_tab("/")
+  tab.click("Edit Planting maize")
+  tab.click("Delete question")
+  tab.click("Add a question")
+  expect tab.is_visible("No caller can get here.")
+  expect tab.texts(css("[role=tab]:nth-child(4) .tag")) == ["No goal set"]
+}
+
+test "the last question can't be deleted" {
+  tab = open_tab("/")
+  for _ in 0..6 {
+    tab.click("Delete question")
+    tab.click(css(".question:first-of-type .heading"))
+  }
+
+  expect tab.is_disabled("Delete question") and tab.texts(css(".route li")) == ["Planting beans"]
+}
