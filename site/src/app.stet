@@ -6,8 +6,8 @@ import ./state/work
 import ./views/callers { CallerTabs }
 import ./views/ledger { Ledger }
 import ./views/questions { Questions }
-import ./views/timeline { Timeline }
 import ./views/toolbar { Toolbar }
+import ./views/track_panel { TrackPanel }
 import ./views/transcript { CallTime, Transcript }
 
 view Page() {
@@ -22,9 +22,7 @@ view Page() {
     <main>
       <CallerTabs/>
       <tabs.Panel id="callers" class="preview">
-        <section class="panel" aria-label="Timeline">
-          <Timeline call={trial.current} scale={5}/>
-        </section>
+        <TrackPanel/>
         <div class="report">
           <Transcript call={trial.current}/>
           <Ledger call={trial.current}/>

@@ -18,6 +18,8 @@ pub fn Press.made_at(self, delay: Delay) -> Int { @heard + delay }
 // The prompt traveled out and the tone travels back, so the delay counts twice.
 pub fn Press.arrives_at(self, delay: Delay) -> Int { @heard + 2 * delay }
 
+pub fn Press.move_by(edit self, tenths: Int) { @heard = (@heard + tenths).clamp(0, latest_press) }
+
 pub data Caller {
   key id: Int,
   name: Text,
@@ -29,6 +31,10 @@ pub data Caller {
 
 pub fn Caller.title(self) -> Text {
   if @name.is_blank() { "Unnamed caller" } else { @name }
+}
+
+pub fn Caller.change_press(edit self, id: Int, make_change: fn(edit Press)) {
+  if edit @presses.first_where(other => other.id == id) is some(press) { make_change(edit press) }
 }
 
 test "the line delays a press on the way out and on the way back" {

@@ -18,6 +18,10 @@ pub table PhoneKey | symbol: Str {
   hash             | "#"
 }
 
+pub fn PhoneKey.with_symbol(symbol: Str) -> PhoneKey? {
+  PhoneKey.all.first_where(phone_key => phone_key.symbol == symbol)
+}
+
 // `next` is a question's id, or none to hang up.
 pub data Choice { phone_key: PhoneKey, meaning: Text, next: Int? = none }
 

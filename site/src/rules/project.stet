@@ -4,6 +4,10 @@ import ./menu { Menu }
 // All that the designer makes: a menu, and the callers that she tries it on.
 pub data Project { menu: Menu, callers: List<Caller> }
 
+pub fn Project.change_caller(edit self, id: Int, make_change: fn(edit Caller)) {
+  if edit @callers.first_where(other => other.id == id) is some(caller) { make_change(edit caller) }
+}
+
 // Whatever led to the question now hangs up, and whoever wanted it has no goal. Otherwise they
 // would all attach themselves to the next question that's given its id.
 pub fn Project.remove_question(edit self, id: Int) {

@@ -1,12 +1,56 @@
 // The caller who's being previewed, and their call.
 import ../rules/call { replay }
+import ../rules/caller { Caller, Press, latest_press }
+import ../rules/ids { unused_id }
+import ../rules/menu { PhoneKey }
 import ./work
 
 var chosen_id: Int? = none
+var press_id: Int? = none
 
 pub live caller =
   work.project.callers.first_where(other => other.id == @chosen_id) else work.project.callers[0]
 
 pub live current = replay(work.project.menu, @caller)
+pub live press: Press? = @caller.presses.first_where(other => other.id == @press_id)
 
-pub fn choose(id: Int) { @chosen_id = id }
+pub fn choose(id: Int) {
+  @chosen_id = id
+  @press_id = none
+}
+
+pub fn change(make_change: fn(edit Caller), field: Str? = none) {
+  id = @caller.id
+  work.change(project => project.change_caller(id, make_change), field: field)
+}
+
+// The new caller is like `model`, but has an id of their own.
+pub fn add_caller(model: Caller) {
+  id = unused_id(work.project.callers.map(other => other.id))
+  work.change(project => project.callers.push(Caller { ..model, id }))
+  choose(id)
+}
+
+pub fn remove_caller() {
+  id = @caller.id
+  work.change(project => project.callers.retain(other => other.id != id))
+  choose(@caller.id)
+}
+
+pub fn select_press(id: Int?) { @press_id = id }
+
+pub fn add_press(phone_key: PhoneKey, heard: Int) -> Int {
+  id = unused_id(@caller.presses.map(other => other.id))
+  change(it => it.presses.push(Press { id, phone_key, heard: heard.clamp(0, latest_press) }))
+  id
+}
+
+pub fn change_press(make_change: fn(edit Press), field: Str? = none) {
+  id = @press_id else return
+  change(it => it.change_press(id, make_change), field: field)
+}
+
+pub fn remove_press() {
+  id = @press_id.take() else return
+  change(it => it.presses.retain(other => other.id != id))
+}

@@ -72,13 +72,3 @@
 
 .rule .words { padding: 0; letter-spacing: -0.02em }
 .rule.rule-ignored { border-color: var(--edge); font-weight: 400 }
-
-.press {
-  position: absolute;
-  top: 12px;
-  padding: 6px 10px;
-  border-radius: 8px;
-  background: var(--tone);
-  color: var(--panel);
-  translate: -50%;
-}

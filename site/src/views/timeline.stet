@@ -2,10 +2,9 @@
 // whatever crosses the line between them leans to the right by the delay.
 import icons { Icon }
 import ../rules/call { Call }
-import ../rules/findings { flag_of, mark_of }
-import ../rules/receiver { Outcome }
 import ../rules/tenths { seconds }
 import ../rules/turn { Clip }
+import ./presses { PressLane }
 import ./wires { Wires }
 
 // There's always room to put a press a little after the call's end.
@@ -34,11 +33,7 @@ pub view Timeline(call: Call, scale: Int) {
         <RuleLane call={call} scale={scale}/>
         <div class="lane"><Wires call={call} scale={scale}/></div>
         <HeardLane call={call} scale={scale}/>
-        <div class="lane">
-          for outcome in call.outcomes key outcome.press.id {
-            <PressKey call={call} outcome={outcome} scale={scale}/>
-          }
-        </div>
+        <PressLane call={call} scale={scale}/>
       </div>
     </div>
   </div>
@@ -111,13 +106,4 @@ view Bar(start: Int, end: Int, scale: Int, children: view(), ...div) {
   <div style.left="{start * scale}px" style.width="{(end - start) * scale}px" ...>
     <span class="words">children()</span>
   </div>
-}
-
-view PressKey(call: Call, outcome: Outcome, scale: Int) {
-  live mark = mark_of(call, outcome)
-
-  <span class="press mark-{@mark.name}" style.left="{outcome.press.made_at(call.delay) * scale}px">
-    {outcome.press.phone_key.symbol}
-    if flag_of(call, outcome) is not none { <Icon name={icons.flag}/> }
-  </span>
 }

@@ -1,0 +1,53 @@
+.track { position: relative; outline: none }
+
+.ground {
+  position: absolute;
+  inset: 7px 0 3px;
+  border: 1px dashed var(--border);
+  border-radius: 8px;
+  background: light-dark(#00000006, #ffffff08);
+  cursor: copy;
+}
+
+.ground:hover { border-color: var(--gray) }
+
+.track .press {
+  position: absolute;
+  z-index: 2;
+  top: 12px;
+  display: grid;
+  place-items: center;
+  width: 26px;
+  height: 33px;
+  min-height: 0;
+  padding: 0;
+  border: 1px solid var(--panel);
+  border-radius: 8px;
+  background: var(--tone);
+  box-shadow: inset 0 -3px #0000002e;
+  color: var(--panel);
+  font-size: 0.9375rem;
+  font-weight: 700;
+  cursor: grab;
+  touch-action: none;
+  translate: -50%;
+}
+
+.track .press[aria-pressed="true"] { z-index: 3; outline: 2px solid var(--foreground) }
+
+.flag {
+  position: absolute;
+  top: -7px;
+  right: -10px;
+  display: grid;
+  padding: 2px;
+  border: 1px solid;
+  border-radius: 50%;
+  background: var(--panel);
+  color: var(--tone);
+  font-size: 0.625rem;
+}
+
+.fields { display: flex; flex-wrap: wrap; align-items: center; gap: 0.4rem 1rem }
+.fields label { display: flex; align-items: center; gap: 0.4rem }
+.time { flex: 1 1 14rem; max-width: 22rem }

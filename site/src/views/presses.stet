@@ -1,0 +1,93 @@
+// The track that holds a caller's presses, and the fields for the one that's selected.
+import icons { Icon }
+import ../rules/call { Call }
+import ../rules/caller { Delay, Press, latest_press }
+import ../rules/findings { flag_of, mark_of }
+import ../rules/menu { PhoneKey }
+import ../rules/receiver { Outcome }
+import ../rules/tenths { seconds }
+import ../state/trial
+import ./seconds_field { SecondsField }
+
+pub view PressLane(call: Call, scale: Int) {
+  fn place_press(event: PointerEvent) {
+    made_at = (event.x / F64(scale)).round().to_int() else return
+    Window.focus("press-{trial.add_press(:one, made_at - call.delay)}")
+  }
+
+  <div class="track" tabindex="-1">
+    <div class="ground" on.click={place_press(event)}></div>
+    // Keeping them in order of id lets a press pass another without losing the focus.
+    for outcome in call.outcomes.sorted_by(other => other.press.id) key outcome.press.id {
+      <PressKey call={call} outcome={outcome} scale={scale}/>
+    }
+  </div>
+}
+
+view PressKey(call: Call, outcome: Outcome, scale: Int) {
+  live press = outcome.press
+  live mark = mark_of(call, outcome)
+  live made_at = @press.made_at(call.delay)
+
+  <button
+    id="press-{@press.id}"
+    class="plain press mark-{@mark.name}"
+    style.left="{@made_at * scale}px"
+    aria-label="{@press.phone_key.symbol} at {seconds(@made_at)}: {@mark.label}"
+    aria-pressed={trial.press?.id == @press.id}
+    on.click={trial.select_press(@press.id)}
+    on.focus={trial.select_press(@press.id)}
+    on.keydown={edit_by_key(event)}
+  >
+    {@press.phone_key.symbol}
+    if flag_of(call, outcome) is not none { <span class="flag"><Icon name={icons.flag}/></span> }
+  </button>
+}
+
+fn edit_by_key(event: KeyEvent) {
+  if event.ctrl or event.meta or event.alt { return }
+
+  step = if event.shift { 10 } else { 1 }
+  match event.key {
+    "ArrowLeft" => trial.change_press(it => it.move_by(-step), field: "time")
+    "ArrowRight" => trial.change_press(it => it.move_by(step), field: "time")
+    "Delete" | "Backspace" => trial.remove_press()
+    else => {
+      phone_key = PhoneKey.with_symbol(event.key) else return
+      trial.change_press(it => it.phone_key = phone_key)
+    }
+  }
+
+  event.prevent_default()
+  event.stop_propagation()
+}
+
+pub view PressFields(press: Press, delay: Delay) {
+  <div class="fields">
+    <label>
+      "Key"
+      <select
+        aria-label="Key pressed"
+        value={press.phone_key}
+        on.change={trial.change_press(it => it.phone_key = value)}
+      >
+        for phone_key in PhoneKey.all {
+          <option value={phone_key.name}>{phone_key.symbol}</option>
+        }
+      </select>
+    </label>
+    <div class="time">
+      <SecondsField
+        label="Pressed at"
+        tenths={press.made_at(delay)}
+        least={delay}
+        most={latest_press + delay}
+        usual_most={300}
+        on.set={trial.change_press(it => it.heard = value - delay, field: "time")}
+      />
+    </div>
+    <button class="small ghost" on.click={trial.remove_press()}>
+      <Icon name={icons.trash_2}/>"Remove press"
+    </button>
+  </div>
+}

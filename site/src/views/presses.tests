@@ -1,0 +1,39 @@
+import test_tabs { css, open_tab }
+
+with test_tabs
+
+test "a click on the track adds a press there, which the keyboard can change, move and remove" {
+  tab = open_tab("/")
+  tab.point_at(css(".ground"), 150, 20)
+  tab.pointer_down()
+  tab.pointer_up()
+  expect tab.is_focused("1 at 3.0 s: Used")
+  tab.press("2")
+  tab.press("right")
+  expect tab.is_focused("2 at 3.1 s: Used") and tab.texts(css(".route li"))[0] == "Topic: Planting"
+  for _ in 0..4 { tab.press("shift+left") }
+  expect tab.is_focused("2 at 0.4 s: Ignored")
+  tab.press("delete")
+  expect tab.texts(css(".press")) == ["1", "2"]
+}
+
+test "the fields change the selected press" {
+  tab = open_tab("/")
+  tab.click("1 at 7.0 s: Crossed questions")
+  tab.type("Pressed at", "0.3")
+  expect tab.is_visible("Type from 0.4 to 1800.4 seconds.")
+  tab.type("Pressed at", "7.5")
+  expect tab.is_visible("1 at 7.5 s: Suspiciously soon")
+  tab.type("Key pressed", "*")
+  expect tab.is_visible("* at 7.5 s: Ignored")
+  tab.click("Remove press")
+  expect tab.texts(css(".press")) == ["2"]
+}
+
+test "a selection doesn't carry over to another caller's press" {
+  tab = open_tab("/")
+  tab.click(css("#press-1"))
+  expect tab.is_visible("Remove press")
+  tab.click(css("[role=tab]:nth-child(2)"))
+  expect not tab.is_visible("Remove press")
+}
