@@ -46,6 +46,10 @@ pub fn Block.new(id: Int, kind: Kind) -> Block {
   Block { id, kind, rule: usual_rule(kind), length: usual_length(kind) }
 }
 
+pub fn Block.lengthen(edit self, tenths: Int) {
+  @length = (@length + tenths).clamp(1, longest_block)
+}
+
 // A phrase that could be interrupted stops being so when it's marked as a warning.
 pub fn Block.as_warning(self, is_warning: Bool) -> Block {
   if not is_warning { return Block { ..self, kind: :phrase } }

@@ -6,6 +6,7 @@ import ../rules/findings { flag_of, mark_of }
 import ../rules/menu { PhoneKey }
 import ../rules/receiver { Outcome }
 import ../rules/tenths { seconds }
+import ../state/drag
 import ../state/trial
 import ./seconds_field { SecondsField }
 
@@ -16,7 +17,7 @@ pub view PressLane(call: Call, scale: Int) {
   }
 
   <div class="track" tabindex="-1">
-    <div class="ground" on.click={place_press(event)}></div>
+    <div class="ground" role="presentation" on.click={place_press(event)}></div>
     // Keeping them in order of id lets a press pass another without losing the focus.
     for outcome in call.outcomes.sorted_by(other => other.press.id) key outcome.press.id {
       <PressKey call={call} outcome={outcome} scale={scale}/>
@@ -38,6 +39,7 @@ view PressKey(call: Call, outcome: Outcome, scale: Int) {
     on.click={trial.select_press(@press.id)}
     on.focus={trial.select_press(@press.id)}
     on.keydown={edit_by_key(event)}
+    on.pointerdown={drag.begin(:press(trial.caller.id, @press.id), scale, event)}
   >
     {@press.phone_key.symbol}
     if flag_of(call, outcome) is not none { <span class="flag"><Icon name={icons.flag}/></span> }

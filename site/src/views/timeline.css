@@ -72,3 +72,20 @@
 
 .rule .words { padding: 0; letter-spacing: -0.02em }
 .rule.rule-ignored { border-color: var(--edge); font-weight: 400 }
+
+.played .clip { cursor: pointer }
+.played .clip:hover { box-shadow: inset 0 0 0 1px var(--tone) }
+.played .clip.chosen { box-shadow: inset 0 0 0 2px var(--tone) }
+
+.grip {
+  position: absolute;
+  z-index: 1;
+  inset-block: 0;
+  width: 10px;
+  margin-left: -5px;
+  background: linear-gradient(var(--edge) 0 0) 0 50% / 2px 16px no-repeat;
+  cursor: ew-resize;
+  touch-action: none;
+}
+
+.played .grip:hover { --edge: var(--tone) }

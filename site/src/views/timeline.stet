@@ -4,6 +4,8 @@ import icons { Icon }
 import ../rules/call { Call }
 import ../rules/tenths { seconds }
 import ../rules/turn { Clip }
+import ../state/drag
+import ../state/editor
 import ./presses { PressLane }
 import ./wires { Wires }
 
@@ -13,7 +15,11 @@ const spare_time = 10
 // `scale` is in pixels for each tenth of a second.
 pub view Timeline(call: Call, scale: Int) {
   live last_arrival = call.outcomes.last()?.press.arrives_at(call.delay) else 0
-  live span = max(call.length + call.delay, @last_arrival) + spare_time
+  live needed = max(call.length + call.delay, @last_arrival) + spare_time
+
+  // If the lanes shrank during a drag, they would scroll away under the pointer.
+  var span_when_grabbed = 0
+  live span = if drag.is_under_way { max(@needed, @span_when_grabbed) } else { @needed }
 
   <div class="timeline">
     <div class="lanes names" aria-hidden="true">
@@ -25,8 +31,8 @@ pub view Timeline(call: Call, scale: Int) {
       <span>"Caller hears"</span>
       <span>"Caller presses"</span>
     </div>
-    <div id="scroller" class="scroller">
-      <div class="lanes" style.width="{@span * scale}px" style.--second="{10 * scale}px">
+    <div id="scroller" class="scroller" on.pointerdown={@span_when_grabbed = @needed}>
+      <div id="lanes" class="lanes" style.width="{@span * scale}px" style.--second="{10 * scale}px">
         <Ruler span={@span} scale={scale}/>
         <TurnLane call={call} scale={scale}/>
         <PlayedLane call={call} scale={scale}/>
@@ -62,8 +68,41 @@ view TurnLane(call: Call, scale: Int) {
 
 view PlayedLane(call: Call, scale: Int) {
   <div class="lane played">
-    for i, clip in call.clips() key i { <ClipBar clip={clip} delay={0} scale={scale}/> }
+    for number, turn in call.turns key number {
+      for clip in turn.clips key clip.block.id {
+        if clip.played() > 0 {
+          <EditableClip question_id={turn.question.id} clip={clip} scale={scale}/>
+        }
+      }
+    }
   </div>
+}
+
+// This is a shortcut for the pointer. The keyboard can do the same in the menu's editor.
+view EditableClip(question_id: Int, clip: Clip, scale: Int) {
+  live is_open = editor.question?.id == question_id and editor.block_id == clip.block.id
+
+  fn open() {
+    editor.open(question_id, block_id: clip.block.id)
+    Window.scroll_into_view("block-{clip.block.id}")
+  }
+
+  <ClipBar
+    clip={clip}
+    delay={0}
+    scale={scale}
+    class.chosen={@is_open}
+    title={clip.block.title()}
+    role="presentation"
+    on.click={open()}
+  />
+  if clip.is_whole() {
+    <div
+      class="grip kind-{clip.block.kind.name}"
+      style.left="{clip.end * scale}px"
+      on.pointerdown={drag.begin(:clip_end(question_id, clip.block.id), scale, event)}
+    ></div>
+  }
 }
 
 view RuleLane(call: Call, scale: Int) {
@@ -89,13 +128,14 @@ view HeardLane(call: Call, scale: Int) {
   </div>
 }
 
-view ClipBar(clip: Clip, delay: Int, scale: Int) {
+view ClipBar(clip: Clip, delay: Int, scale: Int, ...div) {
   <Bar
     class="clip kind-{clip.block.kind.name}"
     class.cut={not clip.is_whole()}
     start={clip.start + delay}
     end={clip.end + delay}
     scale={scale}
+    ...
   >
     if clip.block.kind == :warning { <Icon name={icons.triangle_alert}/>" " }
     {clip.block.title()}

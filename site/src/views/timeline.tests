@@ -14,7 +14,7 @@ test "the timeline shows the chosen caller's questions, and the rule under each 
 // A second is 50 pixels. The warning plays from 8.4 s for 3 s, and Amina's line takes 0.4 s.
 test "the caller hears a clip one delay after it's played" {
   tab = open_tab("/")
-  expect tab.attribute(css(".played .kind-warning"), "style") == "left: 420px; width: 150px;"
+  expect tab.attribute(css(".played .clip.kind-warning"), "style") == "left: 420px; width: 150px;"
   expect tab.attribute(css(".heard .kind-warning"), "style") == "left: 440px; width: 150px;"
 }
 

@@ -1,0 +1,66 @@
+// Dragging a press, or the end of a clip, along the timeline. Until the drop it's only a draft.
+import page
+import extra/sortable/dragging
+import ../rules/project { Project }
+import ./work
+
+pub type Grip = press(caller_id: Int, press_id: Int) | clip_end(question_id: Int, block_id: Int)
+
+// `x` is where the pointer went down, and `scale` is in pixels for each tenth of a second.
+data Grab { grip: Grip, x: F64, scale: Int }
+
+var held: Grab? = none
+
+live gesture = dragging.drag<Grab>(
+  on.lift: lift(value),
+  on.follow: follow(),
+  on.drop: work.keep_draft(),
+  on.cancel: work.drop_draft(),
+)
+
+pub live is_under_way = @gesture.is_lifted
+
+pub fn begin(grip: Grip, scale: Int, event: PointerEvent) {
+  // A finger needn't rest first, and a mouse has to move a little, so that a click moves nothing.
+  @gesture.begin(
+    Grab { grip, x: along_lanes(event.client_x), scale },
+    event.handle,
+    on_handle: event.touch,
+  )
+}
+
+task abandon_on_escape {
+  run while @gesture.is_lifted
+
+  await Window.wait_for_key("Escape")
+  work.drop_draft()
+  @gesture.stop()
+}
+
+// Measuring from the lanes keeps a drag right if they're scrolled partway through.
+fn along_lanes(client_x: F64) -> F64 { client_x - (page.rect("#lanes")?.x else 0.0) }
+
+fn lift(grab: Grab) {
+  @held = grab
+  follow()
+}
+
+fn follow() {
+  grab = @held else return
+  tenths =
+    ((along_lanes(@gesture.pointer.x) - grab.x) / F64(grab.scale)).round().to_int() else return
+  work.try_change(project => shift(edit project, grab.grip, tenths))
+}
+
+fn shift(edit project: Project, grip: Grip, tenths: Int) {
+  match grip {
+    :press(caller_id, press_id) => project.change_caller(
+      caller_id,
+      caller => caller.change_press(press_id, press => press.move_by(tenths)),
+    )
+    :clip_end(question_id, block_id) => project.menu.change_question(
+      question_id,
+      question => question.change_block(block_id, block => block.lengthen(tenths)),
+    )
+  }
+}

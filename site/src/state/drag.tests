@@ -1,0 +1,56 @@
+import test_tabs { BrowserTab, css, open_tab }
+
+with test_tabs
+
+// A second is 50 pixels.
+fn pull(tab: BrowserTab, selector: Str, pixels: F64) {
+  tab.resize(1440, 900)
+  tab.point_at(css(selector), 4, 15)
+  tab.pointer_down()
+  tab.point_at(css(selector), 4.0 + pixels, 15)
+}
+
+test "a dragged press is replayed as it moves, and is one step to undo" {
+  tab = open_tab("/")
+  pull(tab, "#press-1", -50)
+  expect tab.is_visible("1 at 6.0 s: Used") and tab.is_disabled("Undo")
+  tab.point_at(css("#press-1"), -21, 15)
+  tab.pointer_up()
+  expect tab.is_visible("1 at 5.5 s: Used") and tab.count(css(".press")) == 2
+  tab.click("Undo")
+  expect tab.is_visible("1 at 7.0 s: Crossed questions") and tab.is_disabled("Undo")
+}
+
+test "Escape abandons a drag" {
+  tab = open_tab("/")
+  pull(tab, "#press-1", -50)
+  expect tab.is_visible("1 at 6.0 s: Used")
+  tab.press("escape")
+  tab.pointer_up()
+  expect tab.is_visible("1 at 7.0 s: Crossed questions") and tab.is_disabled("Undo")
+}
+
+test "a press that's deleted while it's held stays deleted" {
+  tab = open_tab("/")
+  pull(tab, "#press-1", -50)
+  tab.press("delete")
+  tab.point_at(css(".ground"), 100, 15)
+  tab.pointer_up()
+  expect tab.texts(css(".press")) == ["2"]
+}
+
+test "a window can be dragged out past the press that then ends it" {
+  tab = open_tab("/")
+  pull(tab, ".grip.kind-window", 50)
+  expect tab.texts(css(".route li"))[0] == "Topic: Pests"
+  tab.point_at(css(".ruler"), 449, 70)
+  tab.pointer_up()
+  expect tab.texts(css("#block-3 .length")) == ["4.0 s"]
+}
+
+test "clicking a clip opens its block in the menu" {
+  tab = open_tab("/")
+  tab.click(css(".played .clip.kind-warning"))
+  expect tab.value("Question name") == "Crop with pests"
+  expect tab.value("Words") == "Always wear gloves and a mask to spray."
+}
