@@ -2,17 +2,29 @@
 import ../rules/call { replay }
 import ../rules/caller { Caller, Press, latest_press }
 import ../rules/ids { unused_id }
+import ../rules/leeway { Zone }
 import ../rules/menu { PhoneKey }
+import ../rules/project { Project }
 import ./work
 
 var chosen_id: Int? = none
-var press_id: Int? = none
+var press_id: Int? = work.project.callers[0].presses.first()?.id
 
 pub live caller =
   work.project.callers.first_where(other => other.id == @chosen_id) else work.project.callers[0]
 
 pub live current = replay(work.project.menu, @caller)
 pub live press: Press? = @caller.presses.first_where(other => other.id == @press_id)
+
+pub live zones = zones_for(work.kept, @caller_id, @press_id)
+live caller_id = @caller.id
+
+// These take hundreds of replays, so they leave out the draft, which changes all through a drag.
+fn zones_for(project: Project, caller_id: Int, press_id: Int?) -> List<Zone> {
+  chosen = project.callers.first_where(other => other.id == caller_id) else return []
+  selected = chosen.presses.first_where(other => other.id == press_id) else return []
+  if chosen.goal is none { [] } else { leeway.zones(project.menu, chosen, selected) }
+}
 
 pub fn choose(id: Int) {
   @chosen_id = id

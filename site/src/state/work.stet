@@ -3,7 +3,7 @@ import extra/undo
 import ../rules/project { Project }
 import ../sample
 
-var kept = sample.advice_line()
+pub var kept = sample.advice_line()
 
 // What a drag would make of the project, if it ended now.
 var draft: Project? = none

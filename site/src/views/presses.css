@@ -48,6 +48,6 @@
   font-size: 0.625rem;
 }
 
-.fields { display: flex; flex-wrap: wrap; align-items: center; gap: 0.4rem 1rem }
+.fields { display: flex; flex-wrap: wrap; align-items: center; gap: 0.4rem 0.75rem }
 .fields label { display: flex; align-items: center; gap: 0.4rem }
-.time { flex: 1 1 14rem; max-width: 22rem }
+.time { width: 15rem }

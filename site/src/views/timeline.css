@@ -1,7 +1,7 @@
 .timeline { display: grid; grid-template-columns: auto minmax(0, 1fr); font-size: 0.75rem }
 
 /* wires.stet draws across these rows, and has their heights too. */
-.lanes { position: relative; display: grid; grid-template-rows: 26px 28px 56px 26px 52px 30px 54px }
+.lanes { position: relative; display: grid; grid-template-rows: 26px 28px 56px 26px 52px 30px 54px 24px }
 .lane { position: relative }
 
 .names > span {

@@ -2,10 +2,12 @@
 // whatever crosses the line between them leans to the right by the delay.
 import icons { Icon }
 import ../rules/call { Call }
+import ../rules/leeway { Zone }
 import ../rules/tenths { seconds }
 import ../rules/turn { Clip }
 import ../state/drag
 import ../state/editor
+import ./leeway_strip { LeewayStrip }
 import ./presses { PressLane }
 import ./wires { Wires }
 
@@ -13,7 +15,7 @@ import ./wires { Wires }
 const spare_time = 10
 
 // `scale` is in pixels for each tenth of a second.
-pub view Timeline(call: Call, scale: Int) {
+pub view Timeline(call: Call, zones: List<Zone>, scale: Int) {
   live last_arrival = call.outcomes.last()?.press.arrives_at(call.delay) else 0
   live needed = max(call.length + call.delay, @last_arrival) + spare_time
 
@@ -30,6 +32,9 @@ pub view Timeline(call: Call, scale: Int) {
       <span>"The line" <small>"{seconds(call.delay)} each way"</small></span>
       <span>"Caller hears"</span>
       <span>"Caller presses"</span>
+      <span>
+        if not zones.is_empty() { "If it moved" }
+      </span>
     </div>
     <div id="scroller" class="scroller" on.pointerdown={@span_when_grabbed = @needed}>
       <div id="lanes" class="lanes" style.width="{@span * scale}px" style.--second="{10 * scale}px">
@@ -40,6 +45,7 @@ pub view Timeline(call: Call, scale: Int) {
         <div class="lane"><Wires call={call} scale={scale}/></div>
         <HeardLane call={call} scale={scale}/>
         <PressLane call={call} scale={scale}/>
+        <LeewayStrip zones={zones} delay={call.delay} scale={scale}/>
       </div>
     </div>
   </div>

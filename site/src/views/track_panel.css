@@ -1,3 +1,4 @@
 section.panel { display: grid; grid-template-columns: minmax(0, 1fr); gap: 0.5rem; padding-block: 0.75rem 0.5rem }
 footer { display: flex; align-items: center }
-.selected { flex: 1; min-width: 0 }
+.selected { display: flex; flex: 1; flex-wrap: wrap; align-items: center; gap: 0.25rem 0.5rem; min-width: 0 }
+.selected p { font-size: 0.8125rem }

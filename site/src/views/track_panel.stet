@@ -1,5 +1,6 @@
 // The timeline, with the caller's settings above it and its own controls below.
 import icons { Icon }
+import ../rules/leeway
 import ../state/trial
 import ./caller_settings { CallerSettings }
 import ./presses { PressFields }
@@ -13,11 +14,12 @@ pub view TrackPanel() {
 
   <section class="panel" aria-label="Timeline">
     <CallerSettings caller={trial.caller}/>
-    <Timeline call={trial.current} scale={scales[@zoom]}/>
+    <Timeline call={trial.current} zones={trial.zones} scale={scales[@zoom]}/>
     <footer>
       <div class="selected">
         if trial.press is some(press) {
           <PressFields key={press.id} press={press} delay={trial.caller.delay}/>
+          <p>{leeway.describe(trial.zones, press.heard)}</p>
         } else {
           <p class="muted">"Click the caller’s track to add a press."</p>
         }

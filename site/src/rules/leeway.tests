@@ -1,0 +1,23 @@
+import ../sample
+
+const line = sample.advice_line()
+
+fn zones_of(caller: Int, press: Int) -> List<Zone> {
+  zones(line.menu, line.callers[caller], line.callers[caller].presses[press])
+}
+
+// Her presses arrive 0.8 s after she hears. The first has to arrive before the topic ends at 7.0 s,
+// and after 5.2 s, or the crop's 7.6 s will have run out when the second arrives at 12.8 s.
+test "the hesitant caller's first press has one stretch in which it works" {
+  found = zones_of(0, 0)
+  expect found.has(Zone { first: 45, last: 61, verdict: :right })
+  expect found[0].first == 0 and found.last()?.last == 216
+  expect describe(found, 66) == "Made 0.5 s sooner, this press would get the right advice."
+  expect describe(found, 60) == "Made 0.2 s later, this press would lose the right advice."
+}
+
+test "a press that makes no difference is described as such" {
+  expect describe([Zone { first: 0, last: 9, verdict: :right }], 4)
+    .starts_with("The advice is right")
+  expect describe(zones_of(2, 1), 22).starts_with("Nowhere")
+}
