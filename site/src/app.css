@@ -19,7 +19,11 @@ main, .preview { display: grid; grid-template-columns: minmax(0, 1fr); align-con
 main { position: relative; grid-area: main; padding: 0.75rem 1rem 1rem }
 .preview { margin: 0; padding: 0 }
 
-.report { display: grid; grid-template-columns: 2fr 3fr; align-items: start; gap: 0.75rem }
+.report { display: flex; flex-wrap: wrap; align-items: start; gap: 0.75rem }
+.report > div { display: grid; gap: 0.75rem; min-width: 0 }
+.handset { flex: 1 1 12.5rem }
+.caller-side { flex: 20 1 15rem }
+.system-side { flex: 24 1 22rem }
 
 aside {
   position: relative;

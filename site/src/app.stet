@@ -1,17 +1,24 @@
 import icons { Icon }
 import widgets/tabs
 import widgets/tooltips
+import ./state/commands
 import ./state/trial
 import ./state/work
 import ./views/callers { CallerTabs }
 import ./views/ledger { Ledger }
+import ./views/phone { Phone }
 import ./views/questions { Questions }
 import ./views/toolbar { Toolbar }
 import ./views/track_panel { TrackPanel }
 import ./views/transcript { CallTime, Transcript }
 
 view Page() {
-  <div class="app" on.focusout={work.end_step()} on.pointerdown={work.end_step()}>
+  <div
+    class="app"
+    on.keydown={commands.hear(event)}
+    on.focusout={work.end_step()}
+    on.pointerdown={work.end_step()}
+  >
     <header>
       <span class="logo"><Icon name={icons.phone_call}/></span>
       <h1>"Voice Menu Prompt Timer"</h1>
@@ -24,9 +31,9 @@ view Page() {
       <tabs.Panel id="callers" class="preview">
         <TrackPanel/>
         <div class="report">
-          <Transcript call={trial.current}/>
-          <Ledger call={trial.current}/>
-          <CallTime call={trial.current}/>
+          <div class="handset"><Phone/><CallTime call={trial.current}/></div>
+          <div class="caller-side"><Transcript call={trial.current}/></div>
+          <div class="system-side"><Ledger call={trial.current}/></div>
         </div>
       </tabs.Panel>
     </main>

@@ -71,6 +71,10 @@ pub fn Call.clips(self) -> List<Clip> {
   @turns.flat_map(turn => turn.clips.filter(clip => clip.played() > 0))
 }
 
+pub fn Call.clip_at(self, time: Int) -> Clip? {
+  @clips().first_where(clip => clip.start <= time < clip.end)
+}
+
 // A run of clips that all treat a press in the same way.
 pub data Stretch { rule: PressRule, start: Int, end: Int }
 

@@ -5,6 +5,7 @@ import ../rules/ids { unused_id }
 import ../rules/leeway { Zone }
 import ../rules/menu { PhoneKey }
 import ../rules/project { Project }
+import ./player
 import ./work
 
 var chosen_id: Int? = none
@@ -29,6 +30,7 @@ fn zones_for(project: Project, caller_id: Int, press_id: Int?) -> List<Zone> {
 pub fn choose(id: Int) {
   @chosen_id = id
   @press_id = none
+  player.seek(0)
 }
 
 pub fn change(make_change: fn(edit Caller), field: Str? = none) {

@@ -7,6 +7,7 @@ import ../rules/menu { PhoneKey }
 import ../rules/receiver { Outcome }
 import ../rules/tenths { seconds }
 import ../state/drag
+import ../state/player
 import ../state/trial
 import ./seconds_field { SecondsField }
 
@@ -55,6 +56,8 @@ fn edit_by_key(event: KeyEvent) {
     "ArrowRight" => trial.change_press(it => it.move_by(step), field: "time")
     "Delete" | "Backspace" => trial.remove_press()
     else => {
+      // While a call plays, a digit dials a new press instead.
+      if player.is_playing { return }
       phone_key = PhoneKey.with_symbol(event.key) else return
       trial.change_press(it => it.phone_key = phone_key)
     }

@@ -20,6 +20,8 @@
   background: linear-gradient(90deg, light-dark(#0000000d, #ffffff12) 1px, #0000 0) 0 0 / var(--second);
 }
 
+.ruler { cursor: pointer }
+
 .ruler span {
   position: absolute;
   inset-block: 2px 6px;

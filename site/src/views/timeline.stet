@@ -7,7 +7,9 @@ import ../rules/tenths { seconds }
 import ../rules/turn { Clip }
 import ../state/drag
 import ../state/editor
+import ../state/player
 import ./leeway_strip { LeewayStrip }
+import ./playhead { Playhead }
 import ./presses { PressLane }
 import ./wires { Wires }
 
@@ -46,6 +48,7 @@ pub view Timeline(call: Call, zones: List<Zone>, scale: Int) {
         <HeardLane call={call} scale={scale}/>
         <PressLane call={call} scale={scale}/>
         <LeewayStrip zones={zones} delay={call.delay} scale={scale}/>
+        <Playhead scale={scale}/>
       </div>
     </div>
   </div>
@@ -54,7 +57,12 @@ pub view Timeline(call: Call, zones: List<Zone>, scale: Int) {
 view Ruler(span: Int, scale: Int) {
   live step = if scale >= 4 { 10 } else { 50 }
 
-  <div class="lane ruler" aria-hidden="true">
+  <div
+    class="lane ruler"
+    aria-hidden="true"
+    role="presentation"
+    on.click={player.seek((event.x / F64(scale)).round().to_int_clamped(0, span))}
+  >
     for tick in 0..span.ceil_div(@step) {
       <span style.left="{tick * @step * scale}px">"{tick * @step / 10}"</span>
     }

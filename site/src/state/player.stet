@@ -1,0 +1,49 @@
+// Plays the previewed call in real time.
+import ../rules/caller { Caller }
+import ../rules/menu { PhoneKey }
+import ./trial
+
+pub var is_playing = false
+
+// This is in tenths by the system's clock. It has a fraction so that the playhead moves smoothly.
+var elapsed = 0.0
+
+pub live end = trial.current.length + trial.current.delay
+pub live position = min(@elapsed, F64(@end))
+pub live now = @position.floor().to_int_clamped(0, @end)
+
+// How long the caller has been hearing the call. It's negative until the first sound reaches them.
+pub live heard = @now - trial.current.delay
+
+task advance {
+  run while @is_playing
+
+  var last_frame = await Window.next_frame()
+  while @now < @end {
+    frame = await Window.next_frame()
+
+    // A hidden tab gets no frames, and shouldn't leap ahead when it comes back.
+    @elapsed += min(frame - last_frame, 100.0) / 100.0
+    last_frame = frame
+  }
+
+  @is_playing = false
+}
+
+pub fn toggle() {
+  if @now == @end { @elapsed = 0.0 }
+  @is_playing = not @is_playing
+}
+
+pub fn seek(tenths: Int) {
+  @is_playing = false
+  @elapsed = F64(tenths.clamp(0, @end))
+}
+
+// Adds a press at the playhead. The call is replayed with it, and so takes its new course.
+pub fn dial(phone_key: PhoneKey) { trial.select_press(trial.add_press(phone_key, @heard)) }
+
+pub fn start_own_call() {
+  trial.add_caller(Caller { ..trial.caller, name: "You", presses: [] })
+  @is_playing = true
+}

@@ -1,0 +1,68 @@
+import test_tabs { css, open_tab, wait }
+
+with test_tabs
+
+test "the phone shows what the caller hears at the playhead" {
+  tab = open_tab("/")
+  for (tenths, caption) in [
+    (3, "Connecting…"), (4, "Farm advice line."), (73, "(quiet)"), (74, "Which crop is it?"),
+    (168, "Call ended."),
+  ] {
+    tab.type("Playhead", "{tenths}")
+    expect tab.texts(css(".caption")) == [caption]
+  }
+
+  tab.point_at(css(".ruler"), 152, 10)
+  tab.pointer_down()
+  tab.pointer_up()
+  expect tab.texts(css(".clock")) == ["3.0 s"] and tab.texts(css(".caption b")) == ["For pests,"]
+}
+
+test "a call plays in real time, pauses, stops at its end and can be played again" {
+  tab = open_tab("/")
+  tab.set_frame_rate(10)
+  tab.click("Play")
+  wait(3s)
+  tab.press("p")
+  paused_at = tab.value("Playhead").to_int() else panic("it's a number")
+  wait(3s)
+  expect 28 <= paused_at <= 30 and tab.value("Playhead") == "{paused_at}"
+  tab.type("Playhead", "160")
+  tab.click("Play")
+  wait(2s)
+  expect tab.is_visible("Call ended.")
+  tab.click("Play")
+  expect tab.is_visible("Connecting…")
+}
+
+test "choosing another caller stops the call" {
+  tab = open_tab("/")
+  tab.click("Play")
+  wait(1s)
+  tab.click(css("[role=tab]:nth-child(2)"))
+  expect tab.is_visible("Play Hasty Joseph’s call.")
+}
+
+test "your own call is recorded as a new caller, from the keypad or the keyboard" {
+  tab = open_tab("/")
+  tab.set_frame_rate(10)
+  tab.press("2")
+  expect tab.is_disabled("Undo")
+  tab.click("Call it yourself")
+  wait(3s)
+  tab.click("Dial 2")
+  wait(3s)
+  tab.press("2")
+  expect tab.texts(css(".route li"))
+    == ["Topic: Planting", "Crop to plant: Beans", "Planting beans"]
+  tab.press("ctrl+z")
+  expect tab.texts(css(".press")) == ["2"] and tab.value("Caller’s name") == "You"
+}
+
+test "the timeline scrolls to keep the playhead in view" {
+  tab = open_tab("/")
+  tab.click(css("[role=tab]:nth-child(3)"))
+  tab.type("Playhead", "250")
+  (frame, playhead) = (tab.bounding_box(css("#scroller")), tab.bounding_box(css(".playhead")))
+  expect frame.x < playhead.x < frame.x + frame.width
+}
