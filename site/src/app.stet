@@ -1,6 +1,7 @@
 import icons { Icon }
 import widgets/tabs
 import widgets/tooltips
+import ./speaker { BrowserSpeaker, Speaker }
 import ./state/commands
 import ./state/trial
 import ./state/work
@@ -11,6 +12,8 @@ import ./views/questions { Questions }
 import ./views/toolbar { Toolbar }
 import ./views/track_panel { TrackPanel }
 import ./views/transcript { CallTime, Transcript }
+
+with Speaker = BrowserSpeaker {}
 
 view Page() {
   <div

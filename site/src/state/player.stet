@@ -1,6 +1,7 @@
 // Plays the previewed call in real time.
 import ../rules/caller { Caller }
 import ../rules/menu { PhoneKey }
+import ./sound
 import ./trial
 
 pub var is_playing = false
@@ -19,12 +20,16 @@ task advance {
   run while @is_playing
 
   var last_frame = await Window.next_frame()
+  var waited = 0.0
   while @now < @end {
     frame = await Window.next_frame()
 
     // A hidden tab gets no frames, and shouldn't leap ahead when it comes back.
-    @elapsed += min(frame - last_frame, 100.0) / 100.0
+    tenths = min(frame - last_frame, 100.0) / 100.0
     last_frame = frame
+    if sound.needs_longer(waited) { waited += tenths } else { @elapsed += tenths }
+
+    if not sound.is_ending { waited = 0.0 }
   }
 
   @is_playing = false
@@ -41,7 +46,10 @@ pub fn seek(tenths: Int) {
 }
 
 // Adds a press at the playhead. The call is replayed with it, and so takes its new course.
-pub fn dial(phone_key: PhoneKey) { trial.select_press(trial.add_press(phone_key, @heard)) }
+pub fn dial(phone_key: PhoneKey) {
+  sound.beep(phone_key)
+  trial.select_press(trial.add_press(phone_key, @heard))
+}
 
 pub fn start_own_call() {
   trial.add_caller(Caller { ..trial.caller, name: "You", presses: [] })

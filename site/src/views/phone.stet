@@ -5,6 +5,7 @@ import ../rules/story
 import ../rules/tenths { seconds }
 import ../rules/turn { Clip }
 import ../state/player
+import ../state/sound
 import ../state/trial
 
 pub view Phone() {
@@ -37,6 +38,15 @@ pub view Phone() {
         } else {
           <Icon name={icons.play}/>"Play"
         }
+      </button>
+      <button
+        class="ghost icon"
+        aria-label="Sound"
+        data-tip="Sound"
+        aria-pressed={sound.is_on}
+        on.click={sound.toggle()}
+      >
+        <Icon name={if sound.is_on { icons.volume_2 } else { icons.volume_x }}/>
       </button>
     </div>
     <div class="keypad">

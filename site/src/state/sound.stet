@@ -1,0 +1,56 @@
+// Reads the playing call aloud, with the tones of its presses.
+import ../rules/block { speaking_time }
+import ../rules/menu { PhoneKey }
+import ../rules/story
+import ../rules/turn { Clip }
+import ../speaker { Speaker }
+import ./player
+import ./trial
+
+pub var is_on = true
+
+live is_audible = @is_on and player.is_playing
+live clip: Clip? = if @is_audible { trial.current.clip_at(player.heard) } else { none }
+
+// A press can move the clip's end, and that mustn't start its words again.
+live clip_start = @clip?.start
+
+// Whether this is the last tenth of a clip that nobody interrupts.
+pub live is_ending = @clip is some(clip) and clip.is_whole() and player.heard == clip.end - 1
+
+pub fn toggle() { @is_on = not @is_on }
+
+pub fn beep(phone_key: PhoneKey) {
+  if @is_on { Speaker.beep(phone_key) }
+}
+
+task read_aloud {
+  restart on @clip_start
+
+  Speaker.hush()
+  playing = @clip else return
+  block = playing.block
+  if not block.kind.is_spoken { return }
+
+  (_, to_come) = story.split_words(Clip { ..playing, end: player.heard })
+  rate = F64(speaking_time(block.title())) / F64(block.length)
+  Speaker.speak(to_come, rate.clamp(0.8, 1.6))
+}
+
+task sound_presses {
+  run while @is_audible
+  restart on player.heard
+
+  for press in trial.caller.presses {
+    if press.heard == player.heard { beep(press.phone_key) }
+  }
+}
+
+// A browser's voice may be slower than the clip that it stands in for. The playhead then waits at
+// the clip's end, so that a warning isn't cut off. It doesn't wait forever, in case the voice is
+// stuck.
+pub fn needs_longer(tenths_waited: F64) -> Bool {
+  playing = @clip else return false
+  patience = 20 + 2 * speaking_time(playing.block.title())
+  @is_ending and tenths_waited < F64(patience) and Speaker.is_speaking()
+}

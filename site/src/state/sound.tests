@@ -1,0 +1,37 @@
+import test_tabs { css, open_tab, wait }
+
+// This voice never gets to the end of its words, unless it's quick.
+type FakeSpeaker { is_quick: Bool, is_busy: Bool = false }
+
+FakeSpeaker is Speaker {
+  fn speak(edit self, _words: Str, _rate: F64) { @is_busy = not @is_quick }
+  fn hush(edit self) { @is_busy = false }
+  fn is_speaking(self) -> Bool { @is_busy }
+  fn beep(self, _phone_key: PhoneKey) {}
+}
+
+test "each phrase that's heard is spoken once, and each press has its tone"
+    with test_tabs, Speaker = FakeSpeaker { is_quick: true } {
+  tab = open_tab("/")
+  tab.set_frame_rate(10)
+  tab.type("Playhead", "40")
+  tab.click("Play")
+  wait(7s)
+  tab.click("Sound")
+  wait(7s)
+  expect Speaker.speak.calls.map(call => call.args.words)
+    == ["planting, press 2.", "Which crop is it?", "Always wear gloves and a mask to spray."]
+  expect Speaker.beep.calls.map(call => call.args.phone_key) == [:one]
+}
+
+test "the playhead waits for a slow voice to finish a warning, but not forever"
+    with test_tabs, Speaker = FakeSpeaker { is_quick: false } {
+  tab = open_tab("/")
+  tab.set_frame_rate(10)
+  tab.type("Playhead", "110")
+  tab.click("Play")
+  wait(8s)
+  expect tab.texts(css(".clock")) == ["11.7 s"]
+  wait(3s)
+  expect tab.has_text(css(".caption"), "armyworm")
+}
