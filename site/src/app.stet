@@ -1,5 +1,6 @@
 import icons { Icon }
 import widgets/tabs
+import widgets/toasts
 import widgets/tooltips
 import ./speaker { BrowserSpeaker, Speaker }
 import ./state/commands
@@ -30,6 +31,7 @@ view Page() {
     </header>
     <aside aria-label="The menu"><Questions/></aside>
     <main>
+      if work.is_unreadable { <p class="alert warning">"Your saved menu couldn’t be read, so this is the sample."</p> }
       <CallerTabs/>
       <tabs.Panel id="callers" class="preview">
         <TrackPanel/>
@@ -41,5 +43,6 @@ view Page() {
       </tabs.Panel>
     </main>
     <tooltips.Tooltips/>
+    <toasts.ToastList/>
   </div>
 }

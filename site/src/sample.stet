@@ -24,6 +24,13 @@ pub fn advice_line() -> Project {
   }
 }
 
+pub fn blank() -> Project {
+  Project {
+    menu: Menu { questions: [Question { id: 1, name: "First question" }] },
+    callers: [Caller { id: 1, name: "First caller" }],
+  }
+}
+
 fn questions() -> List<Question> {
   var pests = crop_question(pest_crop, "Crop with pests", maize_pests, bean_pests)
   pests.blocks.push(Block {

@@ -1,4 +1,5 @@
 // A block is one piece of a question: a phrase clip, a silence or a listening window.
+import json { Json }
 
 pub table Kind | label: Str         | is_spoken: Bool {
   phrase       | "Phrase"           | true
@@ -6,6 +7,7 @@ pub table Kind | label: Str         | is_spoken: Bool {
   silence      | "Silence"          | false
   window       | "Listening window" | false
 }
+Kind is Json
 
 // What happens to a press that reaches the system during a block.
 pub table PressRule | label: Str {
@@ -13,6 +15,7 @@ pub table PressRule | label: Str {
   remembered        | "Remembered"
   ignored           | "Ignored"
 }
+PressRule is Json
 
 pub const longest_block = 3000
 pub type Length = Int where 1 <= it <= longest_block
@@ -26,6 +29,7 @@ pub table allows(kind: Kind, rule: PressRule) -> Bool {
 
 pub data Block { key id: Int, kind: Kind, rule: PressRule, length: Length, words: Text = "" }
   where allows(kind, rule)
+Block is Json
 
 pub fn Block.title(self) -> Text {
   if @kind.is_spoken and not @words.is_blank() { @words } else { @kind.label }

@@ -1,3 +1,4 @@
+import json { Json }
 import ./menu { PhoneKey }
 
 pub const longest_delay = 20
@@ -11,6 +12,7 @@ pub type Delay = Int where 0 <= it <= longest_delay
 pub type HeardTime = Int where 0 <= it <= latest_press
 
 pub data Press { key id: Int, phone_key: PhoneKey, heard: HeardTime }
+Press is Json
 
 // When the key goes down, by the system's clock.
 pub fn Press.made_at(self, delay: Delay) -> Int { @heard + delay }
@@ -28,6 +30,7 @@ pub data Caller {
   // The id of the advice that they called for.
   goal: Int? = none,
 }
+Caller is Json
 
 pub fn Caller.title(self) -> Text {
   if @name.is_blank() { "Unnamed caller" } else { @name }

@@ -1,4 +1,5 @@
 // A telephone menu is a list of questions, and each question is a row of blocks.
+import json { Json }
 import ./block { Block, Kind }
 import ./ids { unused_id }
 
@@ -17,6 +18,7 @@ pub table PhoneKey | symbol: Str {
   zero             | "0"
   hash             | "#"
 }
+PhoneKey is Json
 
 pub fn PhoneKey.with_symbol(symbol: Str) -> PhoneKey? {
   PhoneKey.all.first_where(phone_key => phone_key.symbol == symbol)
@@ -24,6 +26,7 @@ pub fn PhoneKey.with_symbol(symbol: Str) -> PhoneKey? {
 
 // `next` is a question's id, or none to hang up.
 pub data Choice { phone_key: PhoneKey, meaning: Text, next: Int? = none }
+Choice is Json
 
 pub fn Choice.title(self) -> Text {
   if @meaning.is_blank() { "choice {@phone_key.symbol}" } else { @meaning }
@@ -39,6 +42,7 @@ pub data Question {
   // Whether presses that are still remembered are dropped as this question starts.
   starts_fresh: Bool = false,
 }
+Question is Json
 
 pub fn Question.choice_for(self, phone_key: PhoneKey) -> Choice? {
   @choices.first_where(choice => choice.phone_key == phone_key)
@@ -90,6 +94,7 @@ pub fn Question.unlink(edit self, id: Int) {
 
 // A call starts at the first question.
 pub data Menu { questions: List<Question> }
+Menu is Json
 
 pub fn Menu.question(self, id: Int?) -> read Question? {
   @questions.first_where(question => question.id == id)

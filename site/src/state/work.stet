@@ -1,9 +1,14 @@
 // The project that's being edited, and its history.
 import extra/undo
+import storage
 import ../rules/project { Project }
+import ../rules/project_file
 import ../sample
 
-pub var kept = sample.advice_line()
+live saved = storage.slot("project", sample.advice_line(), from_text: project_file.parse, on.outside_change: forget_history())
+
+pub live kept = @saved.value
+pub live is_unreadable = @saved.is_unreadable
 
 // What a drag would make of the project, if it ended now.
 var draft: Project? = none
@@ -19,17 +24,17 @@ pub live can_redo = @history.can_redo()
 
 pub fn change(make_change: fn(edit Project), field: Str? = none) {
   drop_draft()
-  var changed = @kept
+  var changed = copy @kept
   make_change(edit changed)
   if changed == @kept { return }
 
   if field is none or field != @open_step { @history.record(@kept) }
   @open_step = field.map(name => Text(name))
-  @kept = changed
+  @saved.set(changed)
 }
 
 pub fn try_change(make_change: fn(edit Project)) {
-  var changed = @kept
+  var changed = copy @kept
   make_change(edit changed)
   @draft = changed
 }
@@ -43,14 +48,20 @@ pub fn drop_draft() { @draft = none }
 
 pub fn end_step() { @open_step = none }
 
-pub fn step_back() {
+pub fn step_back() { travel(it => @history.undo(edit it)) }
+
+pub fn step_forward() { travel(it => @history.redo(edit it)) }
+
+fn travel(take_step: fn(edit Project) -> Bool) {
   end_step()
   drop_draft()
-  @history.undo(edit @kept)
+  var changed = copy @kept
+  if take_step(edit changed) { @saved.set(changed) }
 }
 
-pub fn step_forward() {
+// Otherwise, Undo would erase what another tab has done.
+fn forget_history() {
   end_step()
   drop_draft()
-  @history.redo(edit @kept)
+  @history.clear()
 }

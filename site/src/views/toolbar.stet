@@ -1,4 +1,8 @@
 import icons { Icon }
+import uploads
+import widgets/menus
+import ../sample
+import ../state/files
 import ../state/work
 
 pub view Toolbar() {
@@ -21,5 +25,27 @@ pub view Toolbar() {
     >
       <Icon name={icons.redo_2}/>
     </button>
+    <FileButtons/>
   </div>
+}
+
+view FileButtons() {
+  <menus.Menu class="ghost">
+    view label() { <Icon name={icons.file_plus}/> "New" }
+    <menus.MenuItem on.click={files.replace_project(sample.blank(), "a blank menu")}>
+      "Start a blank menu"
+    </menus.MenuItem>
+    <menus.MenuItem on.click={files.replace_project(sample.advice_line(), "the sample")}>
+      "Start from the sample"
+    </menus.MenuItem>
+  </menus.Menu>
+  <uploads.FileButton
+    class="ghost"
+    accept=".json"
+    multiple={false}
+    on.files={for file in value { files.open(file) }}
+  >
+    <Icon name={icons.folder_open}/>"Open"
+  </uploads.FileButton>
+  <button class="ghost" on.click={files.download()}><Icon name={icons.download}/>"Download"</button>
 }

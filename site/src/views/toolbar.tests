@@ -1,0 +1,52 @@
+import json
+import test_tabs { css, open_tab }
+import ../sample
+
+with test_tabs
+
+test "work outlasts a reload, and so does undoing it" {
+  tab = open_tab("/")
+  tab.type("Question name", "Subject")
+  tab.type("Line delay", "1")
+  tab.click("Undo")
+  tab.reload()
+  expect tab.value("Question name") == "Subject" and tab.value("Line delay") == "0.4"
+}
+
+test "Undo can't erase another tab's work" {
+  (first, second) = (open_tab("/"), open_tab("/"))
+  first.type("Question name", "Subject")
+  second.type("Line delay", "1")
+  expect first.value("Line delay") == "1.0" and first.is_disabled("Undo")
+  expect second.value("Question name") == "Subject"
+}
+
+test "saved work that can't be read is reported" {
+  tab = open_tab("/")
+  tab.store(:local, "project", "damaged")
+  tab.reload()
+  expect tab.has_text(css(".alert"), "couldn’t be read") and tab.value("Question name") == "Topic"
+}
+
+test "starting a blank menu can be undone" {
+  tab = open_tab("/")
+  tab.click("New")
+  tab.click("Start a blank menu")
+  expect tab.count(css(".question")) == 1 and tab.count(css("[role=tab]")) == 1
+  tab.click("Undo")
+  expect tab.count(css(".question")) == 7
+}
+
+test "a file is opened and downloaded, and a bad one changes nothing" {
+  tab = open_tab("/")
+  text = json.encode(sample.advice_line()).replace("Topic", "Subject")
+  tab.add_file("notes.json", "application/json", "not a menu".bytes)
+  tab.add_file("line.json", "application/json", text.bytes)
+  tab.type(css("input[type=file]"), "notes.json")
+  expect tab.is_visible("That file isn’t a menu that this page can read.")
+    and tab.is_disabled("Undo")
+  tab.type(css("input[type=file]"), "line.json")
+  expect tab.value("Question name") == "Subject"
+  tab.click("Download")
+  expect tab.downloads()[0].body == text.bytes
+}
