@@ -31,7 +31,9 @@ view Page() {
     </header>
     <aside aria-label="The menu"><Questions/></aside>
     <main>
-      if work.is_unreadable { <p class="alert warning">"Your saved menu couldn’t be read, so this is the sample."</p> }
+      if work.is_unreadable {
+        <p class="alert warning">"Your saved menu couldn’t be read, so this is the sample."</p>
+      }
       <CallerTabs/>
       <tabs.Panel id="callers" class="preview">
         <TrackPanel/>

@@ -4,8 +4,11 @@ import widgets/menus
 import ../sample
 import ../state/files
 import ../state/work
+import ./help { Help }
 
 pub view Toolbar() {
+  var shows_help = false
+
   <div class="row end" style.--gap="0.15rem">
     <button
       class="ghost icon"
@@ -26,7 +29,9 @@ pub view Toolbar() {
       <Icon name={icons.redo_2}/>
     </button>
     <FileButtons/>
+    <button class="primary" on.click={@shows_help = true}>"How it works"</button>
   </div>
+  if @shows_help { <Help on.close={@shows_help = false}/> }
 }
 
 view FileButtons() {

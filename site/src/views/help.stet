@@ -1,0 +1,44 @@
+import widgets/dialog
+import widgets/shortcuts
+import ../rules/findings { Mark }
+import ../state/commands
+
+table meaning(mark: Mark) -> Str {
+  :used => "It answered the question that the caller was hearing."
+  :ignored => "It answered nothing. Its row says why."
+  :crossed => "It was made during one question, and applied to another."
+  :too_soon => "It was made in a question’s first second, so it may be meant for the one before."
+}
+
+pub view Help(on.close) {
+  <dialog.Dialog class="help" aria-label="How it works" on.close={on.close()}>
+    <div class="stack">
+      <h2 tabindex="-1" autofocus>"How it works"</h2>
+      <p>
+        "A caller hears each phrase a little late, and their press takes as long again to get back. "
+        "So a press that feels in time can land in the next question. "
+        "On the timeline, follow each key’s wire up to where it lands."
+      </p>
+      <h3>"Try mending the sample"</h3>
+      <ul>
+        <li><b>"Amina"</b>" just misses the first listening window. Drag its right edge to lengthen it."</li>
+        <li><b>"Joseph"</b>" presses 1 twice. Click “Which crop is it?”, and have it ignore presses."</li>
+        <li><b>"Wanjiru"</b>" knows the menu, and dials ahead. Have the greeting remember her press."</li>
+      </ul>
+      <h3>"What becomes of a press"</h3>
+      <dl class="marks">
+        for mark in Mark.all {
+          <dt><span class="tag mark-{mark.name}">{mark.label}</span></dt>
+          <dd>{meaning(mark)}</dd>
+        }
+      </dl>
+      <h3>"Keys"</h3>
+      <p>
+        "While a call plays, type digits to dial. "
+        "On a press, the arrows move it (a second at a time with Shift), a digit changes it, and Delete removes it."
+      </p>
+      <shortcuts.Sheet commands={commands.all}/>
+      <button class="primary" on.click={on.close()}>"Close"</button>
+    </div>
+  </dialog.Dialog>
+}
