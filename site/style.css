@@ -61,7 +61,7 @@ h2 { font-size: 1rem }
 /* The tabs are drawn as cards, so that they also serve to compare the callers. */
 .caller-tabs[role="tablist"] {
   display: grid;
-  grid-template-columns: repeat(auto-fit, minmax(10.5rem, 1fr));
+  grid-template-columns: repeat(auto-fill, minmax(min(12.5rem, 45%), 1fr));
   gap: 0.5rem;
   overflow: visible;
   border: 0;

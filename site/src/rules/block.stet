@@ -7,6 +7,7 @@ pub table Kind | label: Str         | is_spoken: Bool {
   silence      | "Silence"          | false
   window       | "Listening window" | false
 }
+
 Kind is Json
 
 // What happens to a press that reaches the system during a block.
@@ -15,6 +16,7 @@ pub table PressRule | label: Str {
   remembered        | "Remembered"
   ignored           | "Ignored"
 }
+
 PressRule is Json
 
 pub const longest_block = 3000
@@ -29,6 +31,7 @@ pub table allows(kind: Kind, rule: PressRule) -> Bool {
 
 pub data Block { key id: Int, kind: Kind, rule: PressRule, length: Length, words: Text = "" }
   where allows(kind, rule)
+
 Block is Json
 
 pub fn Block.title(self) -> Text {

@@ -30,6 +30,7 @@ pub data Caller {
   // The id of the advice that they called for.
   goal: Int? = none,
 }
+
 Caller is Json
 
 pub fn Caller.title(self) -> Text {

@@ -18,6 +18,7 @@ pub table PhoneKey | symbol: Str {
   zero             | "0"
   hash             | "#"
 }
+
 PhoneKey is Json
 
 pub fn PhoneKey.with_symbol(symbol: Str) -> PhoneKey? {
@@ -42,6 +43,7 @@ pub data Question {
   // Whether presses that are still remembered are dropped as this question starts.
   starts_fresh: Bool = false,
 }
+
 Question is Json
 
 pub fn Question.choice_for(self, phone_key: PhoneKey) -> Choice? {

@@ -13,7 +13,8 @@ fn is_sound(project: Project) -> Bool {
   (questions, callers) = (project.menu.questions, project.callers)
   links = questions.flat_map(question => question.exits()) + callers.map(caller => caller.goal)
 
-  not questions.is_empty() and not callers.is_empty()
+  not questions.is_empty()
+    and not callers.is_empty()
     and are_distinct(questions.map(question => question.id))
     and are_distinct(callers.map(caller => caller.id))
     and questions.all(has_distinct_parts)

@@ -26,4 +26,6 @@ pub action open(file: File) {
   }
 }
 
-pub fn download() { Files.download(File([json.encode(work.project)], "voice-menu.json")) }
+pub fn download() {
+  Files.download(File([json.encode(work.project)], "voice-menu.json"))
+}

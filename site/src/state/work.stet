@@ -1,11 +1,16 @@
 // The project that's being edited, and its history.
-import extra/undo
 import storage
+import extra/undo
 import ../rules/project { Project }
 import ../rules/project_file
 import ../sample
 
-live saved = storage.slot("project", sample.advice_line(), from_text: project_file.parse, on.outside_change: forget_history())
+live saved = storage.slot(
+  "project",
+  sample.advice_line(),
+  from_text: project_file.parse,
+  on.outside_change: forget_history(),
+)
 
 pub live kept = @saved.value
 pub live is_unreadable = @saved.is_unreadable

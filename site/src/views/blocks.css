@@ -1,4 +1,4 @@
-.blocks { display: grid; gap: 0.3rem; margin: 0; padding: 0 }
+.blocks { display: grid; gap: 0.3rem; min-height: 0; margin: 0; padding: 0 }
 .blocks > :global(li) { align-items: start; gap: 0; margin: 0; padding: 0; border: 0; background: none }
 
 .block { flex: 1; min-width: 0; border: 1px solid var(--edge); border-radius: 8px; background: var(--panel) }

@@ -1,4 +1,11 @@
 .heading { display: flex; justify-content: space-between; gap: 0.5rem }
 .heading strong { overflow: hidden; text-overflow: ellipsis }
 .call-time { color: var(--muted-foreground); font-variant-numeric: tabular-nums }
-.tags { display: flex; flex-wrap: wrap; gap: 0.25rem; margin-top: 0.3rem }
+
+/* These never wrap, or the timeline would jump whenever a dragged press got a flag. */
+.tags { display: flex; gap: 0.25rem; margin-top: 0.3rem }
+.tags .tag { padding-inline: 0.45em }
+
+@media (max-width: 30rem) {
+  .flagged { font-size: 0 }
+}

@@ -35,7 +35,9 @@ view Summary(caller: Caller) {
   <span class="tags">
     <span class="tag verdict-{@verdict.name}">{@verdict.label}</span>
     if @flags > 0 {
-      <span class="tag mark-crossed"><Icon name={icons.flag}/>"{@flags} flagged"</span>
+      <span class="tag mark-crossed">
+        <Icon name={icons.flag}/><span>"{@flags}"<span class="flagged">" flagged"</span></span>
+      </span>
     }
   </span>
 }

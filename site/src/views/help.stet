@@ -4,9 +4,9 @@ import ../rules/findings { Mark }
 import ../state/commands
 
 table meaning(mark: Mark) -> Str {
-  :used => "It answered the question that the caller was hearing."
-  :ignored => "It answered nothing. Its row says why."
-  :crossed => "It was made during one question, and applied to another."
+  :used     => "It answered the question that the caller was hearing."
+  :ignored  => "It answered nothing. Its row says why."
+  :crossed  => "It was made during one question, and applied to another."
   :too_soon => "It was made in a question’s first second, so it may be meant for the one before."
 }
 
@@ -21,9 +21,16 @@ pub view Help(on.close) {
       </p>
       <h3>"Try mending the sample"</h3>
       <ul>
-        <li><b>"Amina"</b>" just misses the first listening window. Drag its right edge to lengthen it."</li>
-        <li><b>"Joseph"</b>" presses 1 twice. Click “Which crop is it?”, and have it ignore presses."</li>
-        <li><b>"Wanjiru"</b>" knows the menu, and dials ahead. Have the greeting remember her press."</li>
+        <li>
+          <b>"Amina"</b>
+          " just misses the first listening window. Drag its right edge to lengthen it."
+        </li>
+        <li>
+          <b>"Joseph"</b>" presses 1 twice. Click “Which crop is it?”, and have it ignore presses."
+        </li>
+        <li>
+          <b>"Wanjiru"</b>" knows the menu, and dials ahead. Have the greeting remember her press."
+        </li>
       </ul>
       <h3>"What becomes of a press"</h3>
       <dl class="marks">

@@ -46,12 +46,7 @@ view Presses(call: Call) {
   live rows = call.outcomes.map(outcome => row_for(call, outcome))
   live table = data_table.table(@rows, row => "{row.id}", @columns, is_paged: false)
 
-  <data_table.Table
-    table={@table}
-    label="Key presses"
-    cards={false}
-    empty="This caller presses nothing."
-  >
+  <data_table.Table table={@table} label="Key presses" empty="This caller presses nothing.">
     view cell(row, field) {
       match field {
         "symbol" => <span class="symbol mark-{row.mark.name}">{row.symbol}</span>

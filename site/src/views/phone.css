@@ -28,6 +28,7 @@
 input { width: 100% }
 
 .transport { display: flex; gap: 0.25rem }
+.transport .ghost { background: none; color: inherit }
 .play { flex: 1; border-radius: 2rem; background: #7fe0a8; color: #0d2a19; font-weight: 700 }
 .play:hover { background: #9aeebd }
 

@@ -50,4 +50,4 @@
 
 .fields { display: flex; flex-wrap: wrap; align-items: center; gap: 0.4rem 0.75rem }
 .fields label { display: flex; align-items: center; gap: 0.4rem }
-.time { width: 15rem }
+.time { width: min(15rem, 58vw) }

@@ -91,3 +91,9 @@
 }
 
 .played .grip:hover { --edge: var(--tone) }
+
+@media (max-width: 30rem) {
+  .timeline { margin-inline: -0.5rem }
+  .names { width: 3.1rem; font-size: 0.6875rem }
+  .names > span { padding-right: 0; line-height: 1 }
+}

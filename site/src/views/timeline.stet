@@ -3,6 +3,7 @@
 import icons { Icon }
 import ../rules/call { Call }
 import ../rules/leeway { Zone }
+import ../rules/story
 import ../rules/tenths { seconds }
 import ../rules/turn { Clip }
 import ../state/drag
@@ -152,7 +153,11 @@ view ClipBar(clip: Clip, delay: Int, scale: Int, ...div) {
     ...
   >
     if clip.block.kind == :warning { <Icon name={icons.triangle_alert}/>" " }
-    {clip.block.title()}
+    if clip.block.kind.is_spoken and not clip.is_whole() {
+      "{story.split_words(clip).0}…"
+    } else {
+      {clip.block.title()}
+    }
   </Bar>
 }
 

@@ -9,6 +9,8 @@ test "the timeline shows the chosen caller's questions, and the rule under each 
   tab.click(css("[role=tab]:nth-child(4)"))
   expect tab.texts(css(".turn")) == ["Topic → Planting", "Crop to plant → Maize", "Planting maize"]
   expect tab.texts(css(".played .cut")) == ["Listening window", "Listening window"]
+  tab.click(css("[role=tab]:nth-child(2)"))
+  expect tab.texts(css(".played .cut")) == ["For pests, press 1. For…"]
 }
 
 // A second is 50 pixels. The warning plays from 8.4 s for 3 s, and Amina's line takes 0.4 s.

@@ -35,8 +35,10 @@ pub view Toolbar() {
 }
 
 view FileButtons() {
-  <menus.Menu class="ghost">
-    view label() { <Icon name={icons.file_plus}/> "New" }
+  <menus.Menu class="ghost" aria-label="New">
+    view label() {
+      <Icon name={icons.file_plus}/> <span class="wide-only">"New"</span>
+    }
     <menus.MenuItem on.click={files.replace_project(sample.blank(), "a blank menu")}>
       "Start a blank menu"
     </menus.MenuItem>
@@ -46,11 +48,14 @@ view FileButtons() {
   </menus.Menu>
   <uploads.FileButton
     class="ghost"
+    aria-label="Open"
     accept=".json"
     multiple={false}
     on.files={for file in value { files.open(file) }}
   >
-    <Icon name={icons.folder_open}/>"Open"
+    <Icon name={icons.folder_open}/><span class="wide-only">"Open"</span>
   </uploads.FileButton>
-  <button class="ghost" on.click={files.download()}><Icon name={icons.download}/>"Download"</button>
+  <button class="ghost" aria-label="Download" on.click={files.download()}>
+    <Icon name={icons.download}/><span class="wide-only">"Download"</span>
+  </button>
 }

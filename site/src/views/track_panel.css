@@ -1,4 +1,4 @@
 section.panel { display: grid; grid-template-columns: minmax(0, 1fr); gap: 0.5rem; padding-block: 0.75rem 0.5rem }
-footer { display: flex; align-items: center }
-.selected { display: flex; flex: 1; flex-wrap: wrap; align-items: center; gap: 0.25rem 0.5rem; min-width: 0 }
-.selected p { font-size: 0.8125rem }
+footer { display: flex; align-items: start }
+.selected { display: flex; flex: 1; flex-wrap: wrap; align-items: center; gap: 0.25rem 0.5rem; min-width: 0; min-height: 2rem }
+.selected p { flex: 1 1 22rem; font-size: 0.8125rem }

@@ -10,7 +10,7 @@ import ./timeline { Timeline }
 const scales = [1, 2, 3, 5, 8, 12]
 
 pub view TrackPanel() {
-  var zoom = 3
+  var zoom = if Window.matches_media("(max-width: 30rem)") { 2 } else { 3 }
 
   <section class="panel" aria-label="Timeline">
     <CallerSettings caller={trial.caller}/>
