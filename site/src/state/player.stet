@@ -4,7 +4,9 @@ import ../rules/menu { PhoneKey }
 import ./sound
 import ./trial
 
-pub var is_playing = false
+// Undo or another tab can take away the caller who's playing, and that stops the call.
+var playing_id: Int? = none
+pub live is_playing = @playing_id == trial.caller.id
 
 // This is in tenths by the system's clock. It has a fraction so that the playhead moves smoothly.
 var elapsed = 0.0
@@ -32,26 +34,26 @@ task advance {
     if not sound.is_ending { waited = 0.0 }
   }
 
-  @is_playing = false
+  @playing_id = none
 }
 
 pub fn toggle() {
   if @now == @end { @elapsed = 0.0 }
-  @is_playing = not @is_playing
+  @playing_id = if @is_playing { none } else { trial.caller.id }
 }
 
 pub fn seek(tenths: Int) {
-  @is_playing = false
+  @playing_id = none
   @elapsed = F64(tenths.clamp(0, @end))
 }
 
 // Adds a press at the playhead. The call is replayed with it, and so takes its new course.
 pub fn dial(phone_key: PhoneKey) {
   sound.beep(phone_key)
-  trial.select_press(trial.add_press(phone_key, @heard))
+  _ = trial.add_press(phone_key, @heard)
 }
 
 pub fn start_own_call() {
   trial.add_caller(Caller { ..trial.caller, name: "You", presses: [] })
-  @is_playing = true
+  @playing_id = trial.caller.id
 }

@@ -66,3 +66,20 @@ test "the timeline scrolls to keep the playhead in view" {
   (frame, playhead) = (tab.bounding_box(css("#scroller")), tab.bounding_box(css(".playhead")))
   expect frame.x < playhead.x < frame.x + frame.width
 }
+
+test "undoing your own call stops it, so that you don't dial for someone else" {
+  tab = open_tab("/")
+  tab.click("Call it yourself")
+  tab.press("ctrl+z")
+  tab.press("9")
+  expect tab.is_visible("Play") and tab.texts(css(".press")) == ["1", "2"]
+}
+
+test "the keypad stays still as it's used" {
+  tab = open_tab("/")
+  tab.resize(1280, 1000)
+  tab.click("Call it yourself")
+  before = tab.bounding_box("Dial 1")
+  tab.click("Dial 1")
+  expect tab.bounding_box("Dial 1") == before
+}
