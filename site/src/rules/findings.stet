@@ -1,5 +1,6 @@
 // What the designer should be told about a call: its flagged presses, and how it turned out.
 import ./call { Call }
+import ./caller { Press }
 import ./receiver { Outcome }
 
 // Nobody can take in a question and answer it in less than a second.
@@ -9,14 +10,16 @@ pub const reaction_time = 10
 // and applied as a question began, so it was probably meant for the one before.
 pub type Flag = crossed | too_soon
 
-// The place of the turn that the caller is hearing, this long after their first sound.
-pub fn turn_heard(call: Call, heard: Int) -> Int? {
-  call.turns.find_where(turn => turn.start <= heard < turn.end)
+// The place of the turn that the caller was hearing as they made a press that was used. On a line
+// with no delay, a press ends its turn at the instant that it's made, and still belongs to that
+// turn.
+pub fn turn_heard(call: Call, press: Press, used_in: Int) -> Int {
+  call.turns[..used_in].find_where(turn => press.heard < turn.end) else used_in
 }
 
 pub fn flag_of(call: Call, outcome: Outcome) -> Flag? {
   :used(used_in) = outcome.fate else return none
-  made_in = turn_heard(call, outcome.press.heard) else return :crossed
+  made_in = turn_heard(call, outcome.press, used_in)
   turn = call.turns[made_in]
   if turn.question.id != call.turns[used_in].question.id { return :crossed }
 
@@ -31,11 +34,11 @@ pub fn flag_of(call: Call, outcome: Outcome) -> Flag? {
 
 // A caller hears each turn one delay after the system plays it.
 pub proof fn crossed_presses_are_flagged(call: Call) {
-  claim every used_in in call.turns {
+  claim every number, used_in in call.turns {
     if used_in.answer is some(answer) {
       outcome = call.outcomes[answer.outcome]
       made_at = outcome.press.made_at(call.delay)
-      every made_in in call.turns {
+      every made_in in call.turns[..=number] {
         if made_in.start + call.delay <= made_at < made_in.end + call.delay {
           (flag_of(call, outcome) is some(:crossed)) == (made_in.question.id != used_in.question.id)
         }
@@ -50,8 +53,18 @@ pub proof fn unflagged_answers_were_heard(call: Call) {
     if used_in.answer is some(answer) {
       outcome = call.outcomes[answer.outcome]
       flag_of(call, outcome) is some(:crossed) or any turn in call.turns {
-        turn.question.id == used_in.question.id and turn.start <= outcome.press.heard < turn.end
+        turn.question.id == used_in.question.id and turn.start <= outcome.press.heard <= turn.end
       }
+    }
+  }
+}
+
+// The other harm: false alarms would teach the designer to ignore the flag.
+pub proof fn timely_answers_are_not_crossed(call: Call) {
+  claim every used_in in call.turns {
+    if used_in.answer is some(answer) {
+      outcome = call.outcomes[answer.outcome]
+      outcome.press.heard < used_in.start or flag_of(call, outcome) is not some(:crossed)
     }
   }
 }

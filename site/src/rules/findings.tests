@@ -44,3 +44,9 @@ test "a greeting isn't advice" {
   menu.questions.insert(0, Question { id: 99, name: "Greeting", otherwise: 3 })
   expect verdict_of(replay(menu, Caller { id: 1, name: "" }), 6) == :nothing
 }
+
+test "with no delay, the press that ends a question was made during it" {
+  var menu = line.menu
+  menu.questions[0].choices[0].next = each(some(2), none)
+  expect flags(menu, [(:one, 30)]) == [none]
+}

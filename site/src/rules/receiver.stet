@@ -43,6 +43,16 @@ pub fn receive(
       and (old outcomes)[answer.outcome].fate is not :used(_)
   }
 
+  // There's an answer whenever presses count, and one that's a choice is waiting or arrives in
+  // time.
+  spec has_choice = any outcome in old outcomes {
+    outcome.fate is :on_the_line | :remembered
+      and outcome.press.heard + 2 * delay < start + block.length
+      and any choice in question.choices { choice.phone_key == outcome.press.phone_key }
+  }
+
+  claim (result is not none) == (block.rule == :counted and has_choice)
+
   for i in 0..outcomes.size {
     (press, fate) = (outcomes[i].press, outcomes[i].fate)
     has_arrived =

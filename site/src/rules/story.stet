@@ -26,7 +26,7 @@ pub fn explain(call: Call, outcome: Outcome) -> Text {
     :on_the_line => "The call was over before it arrived."
     :remembered => "It was remembered, but the call ended before anything listened for it."
     :ignored(number, reason) => explain_ignored(call.turns[number], reason)
-    :used(number) => explain_used(call, outcome, call.turns[number])
+    :used(number) => explain_used(call, outcome, number)
   }
 }
 
@@ -41,9 +41,10 @@ fn explain_ignored(turn: Turn, reason: Reason) -> Text {
   }
 }
 
-fn explain_used(call: Call, outcome: Outcome, turn: Turn) -> Text {
+fn explain_used(call: Call, outcome: Outcome, number: Int) -> Text {
+  turn = call.turns[number]
   answer = turn.answer else panic("a used press has its answer")
-  made_in = call.turns[turn_heard(call, outcome.press.heard) else panic("it was made in the call")]
+  made_in = call.turns[turn_heard(call, outcome.press, number)]
   wait = answer.at - outcome.press.arrives_at(call.delay)
   remembered = if wait > 0 { "remembered for {seconds(wait)} and " } else { "" }
   taken = "{remembered}taken as {answer.choice.title()} in {quoted(turn)}"

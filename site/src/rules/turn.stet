@@ -32,6 +32,7 @@ spec fn is_played_so_far(turn: Turn) -> Bool {
   turn.start <= turn.end
     and turn.clips.size <= turn.question.blocks.size
     and turn.end == (turn.clips.last()?.end else turn.start)
+    and (turn.answer?.at else turn.start) <= turn.end
     and turn.end - turn.start == turn.clips.sum(clip => clip.end - clip.start)
     and every i, clip in turn.clips {
       clip.block == turn.question.blocks[i]
