@@ -25,3 +25,14 @@ test "a wire runs from where a press is made, by where it arrives, to where it's
   expect tab.attribute(css(".wire.mark-crossed polyline"), "points") == "350,94 350,52 370,-2"
   expect tab.attribute(css(".wire.mark-crossed circle"), "cx") == "420"
 }
+
+test "zooming rescales the drawing and its ruler together" {
+  tab = open_tab("/")
+  for _ in 0..3 { tab.click("Zoom out") }
+  expect tab.is_disabled("Zoom out") and tab.texts(css(".ruler span")) == ["0", "5", "10", "15"]
+  expect tab.attribute(css(".ruler span:last-child"), "style") == "left: 150px;"
+  expect tab.attribute(css("#press-1"), "style") == "left: 70px;"
+  expect tab.attribute(css(".rule.rule-counted"), "style") == "left: 16px; width: 54px;"
+  expect tab.attribute(css(".turn:nth-child(2)"), "style") == "left: 70px; width: 44px;"
+  expect tab.attribute(css("polygon.odd"), "points") == "70,0 114,0 118,52 74,52"
+}
