@@ -83,3 +83,10 @@ test "the keypad stays still as it's used" {
   tab.click("Dial 1")
   expect tab.bounding_box("Dial 1") == before
 }
+
+test "the keypad puts a press exactly at the playhead" {
+  tab = open_tab("/")
+  tab.type("Playhead", "30")
+  tab.click("Dial 2")
+  expect tab.is_visible("2 at 3.0 s: Used")
+}
