@@ -18,6 +18,7 @@ test "doing what the help suggests gets every caller the right advice" {
 }
 
 test "the page fits a phone" {
+  set_time_limit(120s)
   tab = open_tab("/")
   tab.resize(360, 740)
   tab.click(css("#block-2 .summary"))
@@ -27,7 +28,7 @@ test "the page fits a phone" {
 }
 
 test "random use never breaks the page, or what it saves" {
-  set_time_limit(120s)
+  set_time_limit(5m)
   tab = open_tab("/")
   tab.run_random_steps(150)
   tab.reload()

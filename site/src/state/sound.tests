@@ -12,6 +12,7 @@ FakeSpeaker is Speaker {
 
 test "each phrase that's heard is spoken once, and each press has its tone"
     with test_tabs, Speaker = FakeSpeaker { is_quick: true } {
+  set_time_limit(120s)
   tab = open_tab("/")
   tab.set_frame_rate(10)
   tab.type("Playhead", "40")
@@ -26,6 +27,7 @@ test "each phrase that's heard is spoken once, and each press has its tone"
 
 test "the playhead waits for a slow voice to finish a warning, but not forever"
     with test_tabs, Speaker = FakeSpeaker { is_quick: false } {
+  set_time_limit(120s)
   tab = open_tab("/")
   tab.set_frame_rate(10)
   tab.type("Playhead", "110")

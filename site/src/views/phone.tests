@@ -19,6 +19,7 @@ test "the phone shows what the caller hears at the playhead" {
 }
 
 test "a call plays in real time, pauses, stops at its end and can be played again" {
+  set_time_limit(120s)
   tab = open_tab("/")
   tab.set_frame_rate(10)
   tab.click("Play")
@@ -44,6 +45,7 @@ test "choosing another caller stops the call" {
 }
 
 test "your own call is recorded as a new caller, from the keypad or the keyboard" {
+  set_time_limit(120s)
   tab = open_tab("/")
   tab.set_frame_rate(10)
   tab.press("2")
