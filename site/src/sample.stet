@@ -104,7 +104,7 @@ fn crop_question(id: Int, name: Str, maize: Int, beans: Int) -> Question {
 
 fn advice(id: Int, name: Str, words: Str) -> Question {
   pause = Block { id: 1, kind: :silence, rule: :ignored, length: 5 }
-  Question { id, name, blocks: [pause, phrase(2, :ignored, 45, words)] }
+  Question { id, name, blocks: [pause, phrase(2, :ignored, 45, words)], is_advice: true }
 }
 
 fn phrase(id: Int, rule: PressRule, length: Length, words: Str) -> Block {

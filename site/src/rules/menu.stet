@@ -42,6 +42,8 @@ pub data Question {
   otherwise: Int? = none,
   // Whether presses that are still remembered are dropped as this question starts.
   starts_fresh: Bool = false,
+  // Whether the designer has marked this as advice. It has no part in how a call plays.
+  is_advice: Bool = false,
 }
 
 Question is Json
@@ -50,7 +52,7 @@ pub fn Question.choice_for(self, phone_key: PhoneKey) -> Choice? {
   @choices.first_where(choice => choice.phone_key == phone_key)
 }
 
-// A question with nothing to choose is a message, such as a piece of advice.
+// A question with nothing to choose is a message. That doesn't say whether it's advice.
 pub fn Question.is_message(self) -> Bool { @choices.is_empty() }
 
 pub fn Question.title(self) -> Text {
@@ -96,7 +98,21 @@ pub fn Question.unlink(edit self, id: Int) {
 
 // A call starts at the first question.
 pub data Menu { questions: List<Question> }
-Menu is Json
+
+pub Menu is Json {
+  version = 2
+  fn upgrade(take old: MenuV1) -> Menu { Menu { questions: with_advice_marked(old.questions) } }
+}
+
+// A menu as it was kept and downloaded before questions had `is_advice`.
+data MenuV1 { questions: List<Question> }
+pub MenuV1 is Json
+
+// In older work, each question with no choices starts as advice, except the one where calls start.
+fn with_advice_marked(take questions: List<Question>) -> List<Question> {
+  for i in 0..questions.size { questions[i].is_advice = i > 0 and questions[i].is_message() }
+  questions
+}
 
 pub fn Menu.question(self, id: Int?) -> read Question? {
   @questions.first_where(question => question.id == id)

@@ -4,7 +4,7 @@ import ./menu { Menu }
 
 // All that the designer makes: a menu, and the callers that she tries it on.
 pub data Project { menu: Menu, callers: List<Caller> }
-Project is Json
+Project is Json { is_saved = true }
 
 pub fn Project.change_caller(edit self, id: Int, make_change: fn(edit Caller)) {
   if edit @callers.first_where(other => other.id == id) is some(caller) { make_change(edit caller) }

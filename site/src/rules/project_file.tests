@@ -1,5 +1,8 @@
 import ../sample
 
+// The sample, byte for byte as the page kept and downloaded it before questions had the switch.
+const older_sample: Str = embed "../sample_v1.json"
+
 expect parse(json.encode(sample.advice_line())) == sample.advice_line()
 expect parse(json.encode(sample.blank())) == sample.blank()
 expect parse(each("", "[]", `{"menu":{"questions":[]},"callers":[]}`)) is none
@@ -17,4 +20,35 @@ test "a file that breaks a rule is refused" {
     (`"two","meaning"`, `"one","meaning"`),
   )
   expect parse(json.encode(sample.advice_line()).replace(sound, broken)) is none
+}
+
+fn advice_in(text: Str) -> List<Text> {
+  project = parse(text) else panic("the file is sound")
+  project.menu.questions.filter(question => question.is_advice).map(question => question.name)
+}
+
+test "the older sample opens as today's, with its four pieces of advice" {
+  expect advice_in(older_sample)
+    == ["Maize pests", "Bean pests", "Planting maize", "Planting beans"]
+  expect parse(older_sample) == sample.advice_line()
+}
+
+test "in older work, each question with no choices is advice, unless calls start there" {
+  greeting = `{"id":9,"name":"Greeting","otherwise":1,"starts_fresh":true}`
+  goodbye = `{"id":8,"name":"Goodbye"}`
+  text = older_sample.replace(`"questions":[`, "\"questions\":[{greeting},{goodbye},")
+  expect advice_in(text)
+    == ["Goodbye", "Maize pests", "Bean pests", "Planting maize", "Planting beans"]
+  expect parse(text)?.menu.questions.first()
+    == Question { id: 9, name: "Greeting", otherwise: 1, starts_fresh: true }
+}
+
+test "switches read back as they were set, even if they're all off" {
+  switches = each(0..128)
+  var project = sample.advice_line()
+  for i in 0..7 {
+    project.menu.questions[i].is_advice = (switches >> i) & 1 == 1
+  }
+
+  expect parse(json.encode(project)) == project
 }
