@@ -24,6 +24,7 @@ test "the page fits a phone" {
   tab.click(css("#block-2 .summary"))
   tab.type("Caller’s name", "W".repeat(80))
   tab.type("Question name", "W".repeat(80))
+  tab.click("This is advice")
   expect not tab.overflows_horizontally(css("html"))
 }
 

@@ -11,6 +11,8 @@
   text-align: start;
 }
 
+.question-title { display: flex; align-items: center; gap: 0.4rem }
+.advice { --tone: var(--gray); --tint: color-mix(in srgb, var(--tone) 13%, var(--panel)) }
 .heading strong { overflow: hidden; text-overflow: ellipsis; white-space: nowrap }
 .full-length { color: var(--muted-foreground); font-variant-numeric: tabular-nums }
 .outline { display: flex; gap: 1px; height: 0.5rem; overflow: hidden; border-radius: 3px }

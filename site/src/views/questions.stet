@@ -25,11 +25,17 @@ view QuestionCard(question: Question) {
     <button
       class="plain heading"
       aria-label="Edit {question.title()}"
+      aria-describedby={if question.is_advice { "advice-{question.id}" } else { none }}
       aria-expanded={@is_open}
       on.click={editor.open(if @is_open { none } else { question.id })}
     >
       <Icon name={if @is_open { icons.chevron_down } else { icons.chevron_right }}/>
-      <strong>{question.title()}</strong>
+      <span class="question-title">
+        <strong>{question.title()}</strong>
+        if question.is_advice {
+          <span class="tag advice" id="advice-{question.id}">"Advice"</span>
+        }
+      </span>
       <small class="full-length">{seconds(question.blocks.sum(block => Int(block.length)))}</small>
       <span class="outline">
         for block in question.blocks {
@@ -57,6 +63,15 @@ view QuestionForm(question: Question) {
         value={question.name}
         on.input={editor.change_question(it => it.name = value, field: "question name")}
       />
+    </label>
+    <label>
+      <input
+        type="checkbox"
+        role="switch"
+        checked={question.is_advice}
+        on.change={editor.change_question(it => it.is_advice = checked)}
+      />
+      "This is advice"
     </label>
     <h3>"What it plays"</h3>
     <Blocks blocks={question.blocks}/>

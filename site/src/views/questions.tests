@@ -69,3 +69,30 @@ test "the last question can't be deleted" {
 
   expect tab.is_disabled("Delete question") and tab.texts(css(".route li")) == ["Planting beans"]
 }
+
+test "any question can be marked as advice, which shows while it's folded and can be undone" {
+  marked = css(".question:not(.open) .heading:has(.advice) strong")
+  tab = open_tab("/")
+  expect tab.texts(marked) == ["Maize pests", "Bean pests", "Planting maize", "Planting beans"]
+  expect not tab.is_checked("This is advice")
+  tab.click("This is advice")
+  tab.click("Edit Bean pests")
+  expect tab.is_checked("This is advice")
+  tab.click("This is advice")
+  tab.click("Undo")
+  expect tab.is_checked("This is advice")
+  tab.click("Redo")
+  tab.click("Edit Bean pests")
+  expect tab.texts(marked) == ["Topic", "Maize pests", "Planting maize", "Planting beans"]
+  expect tab.texts(css(".advice")) == ["Advice", "Advice", "Advice", "Advice"]
+}
+
+test "a new question isn't advice, even after a reload" {
+  tab = open_tab("/")
+  tab.click("Edit Maize pests")
+  tab.click("Add a question")
+  expect not tab.is_checked("This is advice")
+  tab.reload()
+  tab.click("Edit Untitled")
+  expect not tab.is_checked("This is advice")
+}
