@@ -1,10 +1,127 @@
-import test_tabs { css, open_tab }
+import test_tabs { BrowserTab, css, open_tab }
 
 with test_tabs
+
+const older_sample: Str = embed "../sample_v1.json"
 
 test "each caller's card has their call time, their result and their flags" {
   tab = open_tab("/")
   expect tab.texts(css(".call-time")) == ["16.4 s", "13.0 s", "25.2 s", "16.2 s"]
   expect tab.texts(css("[role=tab] .tag"))
     == ["Wrong advice", "1 flagged", "Wrong advice", "1 flagged", "No advice", "Right advice"]
+}
+
+// A caller's call time, verdict and any flags.
+fn card(tab: BrowserTab, name: Str) -> List<Text> {
+  place = tab.texts(css("[role=tab] strong")).find_where(title => title.ends_with(name))
+    else panic("no such caller")
+  tab.texts(css("[role=tab]:nth-child({place + 1}) :is(.call-time, .tag)"))
+}
+
+// Adds a question with one 2.0 s phrase, for callers who don't answer "Crop to plant".
+fn add_for_no_answer(tab: BrowserTab, name: Str, afterward: Str) {
+  tab.click("Add a question")
+  tab.type("Question name", name)
+  tab.click("Add a phrase")
+  tab.click("Ignored")
+  tab.type("Afterward", afterward)
+  tab.click("Edit Crop to plant")
+  tab.type("With no answer", name)
+}
+
+test "an apology isn't advice, on a card or along the strip" {
+  tab = open_tab("/")
+  add_for_no_answer(tab, "Sorry", "Crop to plant")
+  expect card(tab, "Wanjiru") == ["31.2 s", "No advice"]
+
+  tab.click(css("[role=tab]:nth-child(4)"))
+  tab.click("1 at 11.0 s: Used")
+
+  // A tenth is 5px, so these begin at 5.7 s, 13.3 s and 15.3 s.
+  expect tab.texts(css(".zone[style='left: 285px; width: 380px;']")) == ["Right advice"]
+  expect tab.texts(css(".zone[style='left: 665px; width: 100px;']")) == ["No advice"]
+  expect tab.texts(css(".zone[style^='left: 765px;']")) == ["Right advice"]
+}
+
+test "a goodbye is advice only while its switch is on" {
+  tab = open_tab("/")
+  add_for_no_answer(tab, "Goodbye", "Hang up")
+  expect card(tab, "Wanjiru") == ["12.0 s", "No advice"]
+  tab.click("Edit Goodbye")
+  tab.click("This is advice")
+  expect card(tab, "Wanjiru") == ["12.0 s", "Wrong advice"]
+  tab.click("Undo")
+  expect card(tab, "Wanjiru") == ["12.0 s", "No advice"]
+}
+
+test "the wrong crop's advice is still wrong when it offers a choice" {
+  tab = open_tab("/")
+  tab.click("Edit Maize pests")
+  tab.click("Add a choice")
+  tab.type("Key for choice 1", "9")
+  tab.type("After 9", "Maize pests")
+  expect card(tab, "Amina") == ["16.4 s", "Wrong advice", "1 flagged"]
+  expect card(tab, "Joseph") == ["13.0 s", "Wrong advice", "1 flagged"]
+}
+
+test "the wrong crop's advice is still wrong when the right crop's follows" {
+  tab = open_tab("/")
+  tab.click("Edit Maize pests")
+  tab.type("Afterward", "Crop with pests")
+  tab.click("Dial 2")
+  tab.click(css("#press-3"))
+  tab.type("Pressed at", "20.0")
+  expect tab.texts(css(".route li"))[2..] == ["Maize pests", "Crop with pests: Beans", "Bean pests"]
+  expect card(tab, "Amina") == ["28.4 s", "Wrong advice", "1 flagged"]
+
+  tab.click(css("#press-2"))
+  expect tab.is_visible("Made 5.5 s sooner, this press would get the right advice.")
+}
+
+test "advice that's switched off counts only as a goal, and stays off when kept or downloaded" {
+  tab = open_tab("/")
+  for name in ["Maize pests", "Planting maize"] {
+    tab.click("Edit {name}")
+    tab.click("This is advice")
+  }
+
+  expect_maize_is_off(tab)
+  tab.reload()
+  expect_maize_is_off(tab)
+
+  tab.click("Download")
+  other = open_tab("/", browser: "other")
+  other.add_file("line.json", "application/json", tab.downloads()[0].body)
+  other.type(css("input[type=file]"), "line.json")
+  expect_maize_is_off(other)
+}
+
+fn expect_maize_is_off(tab: BrowserTab) {
+  expect marked_as_advice(tab) == ["Bean pests", "Planting beans"]
+  expect card(tab, "Amina") == ["16.4 s", "No advice", "1 flagged"]
+  expect card(tab, "Joseph") == ["13.0 s", "No advice", "1 flagged"]
+  expect card(tab, "Grace") == ["16.2 s", "Right advice"]
+}
+
+fn marked_as_advice(tab: BrowserTab) -> List<Text> {
+  tab.texts(css(".heading:has(.advice) strong"))
+}
+
+test "the older sample keeps its verdicts, from the browser or from a file" {
+  // The new name tells it from the sample that the page would fall back on.
+  text = older_sample.replace("Topic", "Subject")
+  is_file = each(false, true)
+  tab = open_tab("/")
+  if is_file {
+    tab.add_file("older.json", "application/json", text.bytes)
+    tab.type(css("input[type=file]"), "older.json")
+  } else {
+    tab.store(:local, "project", text)
+    tab.reload()
+  }
+
+  expect tab.value("Question name") == "Subject"
+  expect marked_as_advice(tab) == ["Maize pests", "Bean pests", "Planting maize", "Planting beans"]
+  expect tab.texts(css("[role=tab] .tag:first-child"))
+    == ["Wrong advice", "Wrong advice", "No advice", "Right advice"]
 }
