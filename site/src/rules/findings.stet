@@ -78,11 +78,32 @@ pub table Verdict | label: Str {
 
 // Advice is a message that comes after a question, so a greeting isn't advice.
 pub fn verdict_of(call: Call, goal: Int?) -> Verdict {
+  claim (result == :unjudged) == (goal is none)
+
+  // It's right if the call reaches the goal, and no advice before that.
+  claim (result == :right) == any i, turn in call.turns {
+    turn.question.id == goal
+      and every earlier in 0..i { not call.turns[earlier].question.is_advice }
+  }
+
+  // It's wrong if the call reaches other advice without having reached the goal.
+  claim (result == :wrong)
+    == (goal is not none and any i, turn in call.turns {
+      turn.question.is_advice and every so_far in 0..=i { call.turns[so_far].question.id != goal }
+    })
+
   if goal is none { return :unjudged }
   if call.turns.any(turn => turn.question.id == goal) { return :right }
 
   asked = call.turns.find_where(turn => not turn.question.is_message()) else return :nothing
   if call.turns[asked..].any(turn => turn.question.is_message()) { :wrong } else { :nothing }
+}
+
+// The harms: someone who was played advice is said to have had none, or someone who was played none
+// is said to have had the wrong advice.
+pub proof fn advice_is_neither_hidden_nor_invented(call: Call, goal: Int?) {
+  spec had_advice = any turn in call.turns { turn.question.is_advice }
+  claim verdict_of(call, goal) != (if had_advice { :nothing } else { :wrong })
 }
 
 pub fn count_flags(call: Call) -> Int {

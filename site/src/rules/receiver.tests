@@ -3,6 +3,7 @@
 import ./block { PressRule, allows }
 import ./call { replay }
 import ./caller { Caller }
+import ./findings { Verdict, verdict_of }
 import ./menu { Menu, PhoneKey }
 import ./story
 
@@ -11,7 +12,12 @@ type Brief = Int where 1 <= it <= 6
 type Early = Int where 0 <= it <= 40
 
 // Everything is small, so that presses often meet the edges of blocks and each other.
-data Sketch { blocks: [(Kind, PressRule, Brief); 3], exits: [Few; 3], starts_fresh: Bool }
+data Sketch {
+  blocks: [(Kind, PressRule, Brief); 3],
+  exits: [Few; 3],
+  starts_fresh: Bool,
+  is_advice: Bool,
+}
 
 fn question_from(id: Int, sketch: Sketch) -> Question {
   var question = Question {
@@ -19,6 +25,7 @@ fn question_from(id: Int, sketch: Sketch) -> Question {
     name: "",
     otherwise: sketch.exits[2],
     starts_fresh: sketch.starts_fresh,
+    is_advice: sketch.is_advice,
   }
 
   for i, (kind, rule, length) in sketch.blocks {
@@ -88,6 +95,7 @@ test "a replay matches the slow model" (
   sketches: [Sketch; 3],
   keys: List<(Few, Early)>,
   delay: Few,
+  goal: Few,
 ) {
   menu = Menu { questions: List.filled_by(3, id => question_from(id, sketches[id])) }
   presses = List.filled_by(keys.size, id => Press {
@@ -99,8 +107,10 @@ test "a replay matches the slow model" (
   caller = Caller { id: 1, name: "", delay, presses }
 
   var model = Model { caller, fates: List.filled(keys.size, Fate.on_the_line) }
-  var route = List<(Int, Int)>(), misses = [0; 3], id = 0
+  var route = List<(Int, Int)>(), misses = [0; 3], id = 0, verdict = Verdict.nothing
   while id < 3 and misses[id] < 3 {
+    if verdict == :nothing and id == goal { verdict = :right }
+    if verdict == :nothing and sketches[id].is_advice { verdict = :wrong }
     answer = model.ask(menu.questions[id])
     route.push((id, model.now))
     if answer is none { misses[id] += 1 } else { misses = [0; 3] }
@@ -111,5 +121,6 @@ test "a replay matches the slow model" (
   expect call.turns.map(turn => (turn.question.id, turn.end)) == route
   expect call.outcomes.sorted_by(outcome => outcome.press.id).map(outcome => outcome.fate)
     == model.fates
+  expect verdict_of(call, goal) == verdict
   expect call.outcomes.all(outcome => story.explain(call, outcome).ends_with("."))
 }
