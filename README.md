@@ -20,6 +20,8 @@ mend it.
 - **Arrange the menu.** A question is a row of phrases, silences, listening windows and safety
   warnings. During each, a press counts, is remembered or is ignored. On the timeline, click a clip
   to edit it, or drag its right edge.
+- **Say which questions are advice,** with the switch "This is advice". Any question can be, with or
+  without choices, and the list tags those that are. It's off in a new question.
 - **Place presses.** Click the caller's track or use the keypad, then drag the press and set the
   line delay. A wire shows where each press lands. If the caller has a goal, a strip shows what
   they'd get if the selected press came up to 15 seconds sooner or later.
@@ -27,6 +29,21 @@ mend it.
 - **Play the call** in the browser's voice, or choose **Call it yourself** and dial as you listen.
 
 Your work is kept in the browser, and can be downloaded and opened as a file.
+
+## Verdicts
+
+Whichever of these a call reaches first decides its verdict:
+
+- the question that the caller wants, whatever its switch says: **Right advice**
+- any other question that is advice: **Wrong advice**
+
+If it reaches neither, the verdict is **No advice**. A caller with no goal gets **No goal set**. The
+"If it moved" strip and its sentence follow the same rule. A question is reached as soon as it
+starts, even if a press cuts it short.
+
+In work that was saved or downloaded before there was a switch, it starts on for each question with
+no choices, except the one where calls start. So **in older work, a goodbye or an apology needs
+switching off by hand,** and advice that offers a choice needs switching on.
 
 ## The rules that it keeps
 
@@ -39,6 +56,8 @@ These are **proved** of every replay that finishes, whatever the menu, the press
   answered before it began. Nothing plays over it.
 - **A press that's made during one question and applied to another is flagged** as crossed. One
   that's made during the question that it answers never is.
+- **A caller with a goal gets Wrong advice exactly when the call reaches other advice without having
+  reached what they want.** The other three verdicts follow the rule above too.
 - The call time is the sum of what was played, with no gap or overlap.
 - Deleting a question leaves no link or goal that points to it.
 
@@ -46,9 +65,9 @@ These are **only tested.**
 
 - That a replay finishes, the way that it takes through the menu, which of several presses is used,
   and the reason that each other is ignored. They're compared with a slow model, on generated menus.
-- The "Suspiciously soon" flag, the verdicts, the strip, and the notes on a menu's mistakes.
-- All that the page draws and says, including the flags and reasons, and its editing, dragging,
-  undo, saving and files.
+- The "Suspiciously soon" flag, the strip, and the notes on a menu's mistakes.
+- All that the page draws and says, including the flags, reasons and verdicts, and its editing,
+  dragging, undo, saving and files, including how older work opens.
 - Playback, with a fake voice. Nobody has listened to the real voice or the key tones.
 
 ## What the brief left open

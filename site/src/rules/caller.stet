@@ -27,7 +27,7 @@ pub data Caller {
   name: Text,
   delay: Delay = 0,
   presses: List<Press> = [],
-  // The id of the advice that they called for.
+  // The id of the question that they called for.
   goal: Int? = none,
 }
 

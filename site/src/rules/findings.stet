@@ -76,7 +76,7 @@ pub table Verdict | label: Str {
   unjudged        | "No goal set"
 }
 
-// Advice is a message that comes after a question, so a greeting isn't advice.
+// Whichever the call reaches first decides: the caller's goal, or another question that's advice.
 pub fn verdict_of(call: Call, goal: Int?) -> Verdict {
   claim (result == :unjudged) == (goal is none)
 
@@ -93,10 +93,10 @@ pub fn verdict_of(call: Call, goal: Int?) -> Verdict {
     })
 
   if goal is none { return :unjudged }
-  if call.turns.any(turn => turn.question.id == goal) { return :right }
 
-  asked = call.turns.find_where(turn => not turn.question.is_message()) else return :nothing
-  if call.turns[asked..].any(turn => turn.question.is_message()) { :wrong } else { :nothing }
+  deciding = call.turns.first_where(turn => turn.question.id == goal or turn.question.is_advice)
+    else return :nothing
+  if deciding.question.id == goal { :right } else { :wrong }
 }
 
 // The harms: someone who was played advice is said to have had none, or someone who was played none
