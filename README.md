@@ -65,6 +65,8 @@ These are **only tested.**
 
 - That a replay finishes, the way that it takes through the menu, which of several presses is used,
   and the reason that each other is ignored. They're compared with a slow model, on generated menus.
+- That the advice switch never changes what is played, what becomes of a press, a flag or the call
+  time. Generated menus are replayed with their switches set and with them all off.
 - The "Suspiciously soon" flag, the strip, and the notes on a menu's mistakes.
 - All that the page draws and says, including the flags, reasons and verdicts, and its editing,
   dragging, undo, saving and files, including how older work opens.

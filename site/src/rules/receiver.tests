@@ -3,9 +3,10 @@
 import ./block { PressRule, allows }
 import ./call { replay }
 import ./caller { Caller }
-import ./findings { Verdict, verdict_of }
+import ./findings { Verdict, flag_of, verdict_of }
 import ./menu { Menu, PhoneKey }
 import ./story
+import ./turn { Turn }
 
 type Few = Int where 0 <= it <= 3
 type Brief = Int where 1 <= it <= 6
@@ -37,6 +38,16 @@ fn question_from(id: Int, sketch: Sketch) -> Question {
   }
 
   question
+}
+
+fn caller_from(keys: [(Few, Early)], delay: Few) -> Caller {
+  presses = List.filled_by(keys.size, id => Press {
+    id,
+    phone_key: PhoneKey.all[keys[id].0],
+    heard: keys[id].1,
+  })
+
+  Caller { id: 1, name: "", delay, presses }
 }
 
 type Model { caller: Caller, fates: List<Fate>, queue: List<Int> = [], now: Int = 0, turn: Int = 0 }
@@ -98,13 +109,7 @@ test "a replay matches the slow model" (
   goal: Few,
 ) {
   menu = Menu { questions: List.filled_by(3, id => question_from(id, sketches[id])) }
-  presses = List.filled_by(keys.size, id => Press {
-    id,
-    phone_key: PhoneKey.all[keys[id].0],
-    heard: keys[id].1,
-  })
-
-  caller = Caller { id: 1, name: "", delay, presses }
+  caller = caller_from(keys, delay)
 
   var model = Model { caller, fates: List.filled(keys.size, Fate.on_the_line) }
   var route = List<(Int, Int)>(), misses = [0; 3], id = 0, verdict = Verdict.nothing
@@ -123,4 +128,26 @@ test "a replay matches the slow model" (
     == model.fates
   expect verdict_of(call, goal) == verdict
   expect call.outcomes.all(outcome => story.explain(call, outcome).ends_with("."))
+}
+
+test "marking advice changes nothing that's played, no press, no flag and no call time" (
+  sketches: [Sketch; 3],
+  has_choices: [Bool; 3],
+  keys: List<(Few, Early)>,
+  delay: Few,
+) {
+  var menu = Menu { questions: List.filled_by(3, id => question_from(id, sketches[id])) }
+  for edit question in menu.questions {
+    if not has_choices[question.id] { question.choices.clear() }
+  }
+
+  marked = replay(menu, caller_from(keys, delay))
+  for edit question in menu.questions { question.is_advice = false }
+  plain = replay(menu, caller_from(keys, delay))
+
+  expect plain.turns
+    == marked.turns.map(turn => Turn { ..turn, question: menu.questions[turn.question.id] })
+  expect plain.outcomes == marked.outcomes
+  expect plain.outcomes.all(outcome => flag_of(plain, outcome) == flag_of(marked, outcome))
+  expect plain.length == marked.length and plain.gave_up == marked.gave_up
 }
