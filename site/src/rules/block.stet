@@ -38,6 +38,9 @@ pub fn Block.title(self) -> Text {
   if @kind.is_spoken and not @words.is_blank() { @words } else { @kind.label }
 }
 
+// When the block ends, if it plays whole.
+pub fn Block.end_from(self, start: Int) -> Int { start + @length }
+
 table usual_rule(kind: Kind) -> PressRule {
   :phrase or :window   => :counted
   :warning or :silence => :ignored

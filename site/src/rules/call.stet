@@ -1,5 +1,5 @@
 // A call is one caller's way through a menu. Everything that the preview shows is read from it.
-import ./block { Kind, PressRule }
+import ./block { Block, Kind, PressRule }
 import ./caller { Caller, Delay }
 import ./menu { Menu }
 import ./receiver { Answer, Outcome, is_given_by }
@@ -47,23 +47,50 @@ pub fn replay(menu: Menu, caller: Caller) -> Call {
   claim result.delay == caller.delay
   claim every turn in result.turns { menu.questions.has(turn.question) }
 
+  // However the menu loops, the call ends: it can go round three times, and three more per press.
+  claim terminates
+  claim result.turns.size <= 3 * menu.questions.size * (caller.presses.size + 1)
+
+  // The exception is the clock's overflow, which would take a call of millions of years.
+  claim never panics except [Block.end_from]
+
   presses = caller.presses.sorted_by(press => press.heard)
   var outcomes = presses.map(press => Outcome { press })
   var turns = List<Turn>(), length = 0
   var next = menu.questions.first()?.id
   var unanswered = List<Int>(), gave_up = false
   while menu.question(next) is some(question) {
+    // A turn either uses up a press, or else one of its question's tries.
+    decreases (unused_presses(outcomes), tries_left(menu, unanswered))
+    invariant turns.size + tries_left(menu, unanswered)
+      <= most_tries * menu.questions.size * (presses.size - unused_presses(outcomes) + 1)
+
     gave_up = unanswered.count(id => id == question.id) >= most_tries
     if gave_up { break }
 
+    spec unused = unused_presses(outcomes)
+    spec tries = tries_left(menu, unanswered)
     turn = play_turn(edit outcomes, caller.delay, turns.size, question, length)
     if turn.answer is none { unanswered.push(question.id) } else { unanswered.clear() }
+    prove unused_presses(outcomes) == if turn.answer is none { unused } else { unused - 1 }
+    prove tries >= 1
+    prove if turn.answer is none { tries_left(menu, unanswered) < tries }
     length = turn.end
     next = turn.next()
     turns.push(turn)
   }
 
   Call { delay: caller.delay, turns, outcomes, length, gave_up }
+}
+
+spec fn unused_presses(outcomes: [Outcome]) -> Int {
+  outcomes.count(outcome => outcome.fate is not :used(_))
+}
+
+spec fn tries_left(menu: Menu, unanswered: [Int]) -> Int {
+  claim 0 <= result <= most_tries * menu.questions.size
+
+  menu.questions.sum(question => max(0, most_tries - unanswered.count(id => id == question.id)))
 }
 
 // The clips that weren't skipped.

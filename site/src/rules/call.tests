@@ -37,6 +37,21 @@ test "an empty menu, or an empty question that leads to itself, ends at once" {
   expect call.length == 0 and call.outcomes[0].fate == :on_the_line
 }
 
+test "a ring of forty questions is played three times over, and again after each answer" {
+  questions = List.filled_by(40, id => Question {
+    id,
+    name: "",
+    blocks: [Block { id: 1, kind: :window, rule: :counted, length: 1 }],
+    choices: [Choice { phone_key: :one, meaning: "Start again", next: 0 }],
+    otherwise: (id + 1) % 40,
+  })
+
+  // Each press comes in the last question before the system would give up.
+  presses = List.filled_by(20, id => Press { id, phone_key: :one, heard: 119 * (id + 1) })
+  call = replay(Menu { questions }, Caller { id: 1, name: "", presses })
+  expect call.turns.size == 3 * 40 * 21 and call.gave_up
+}
+
 // The keypad relies on this, since it adds presses while a call is playing.
 test "a press changes nothing before it arrives" (
   keys: List<(PhoneKey, u8)>,

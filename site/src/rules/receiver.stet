@@ -53,10 +53,10 @@ pub fn receive(
 
   claim (result is not none) == (block.rule == :counted and has_choice)
 
+  end = block.end_from(start)
   for i in 0..outcomes.size {
     (press, fate) = (outcomes[i].press, outcomes[i].fate)
-    has_arrived =
-      fate is :on_the_line | :remembered and press.arrives_at(delay) < start + block.length
+    has_arrived = fate is :on_the_line | :remembered and press.arrives_at(delay) < end
     if not has_arrived { continue }
 
     match block.rule {

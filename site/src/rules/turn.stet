@@ -66,7 +66,7 @@ pub fn play_turn(
 
   var turn = Turn { question, start, end: start }
   for block in question.blocks {
-    var clip = Clip { block, start: turn.end, end: turn.end + block.length }
+    var clip = Clip { block, start: turn.end, end: block.end_from(turn.end) }
 
     // An answer skips the rest of the question, except for its safety warnings.
     if turn.answer is not none and block.kind != :warning {
