@@ -1,9 +1,11 @@
 // A call is one caller's way through a menu. Everything that the preview shows is read from it.
 import ./block { Block, Kind, PressRule }
 import ./caller { Caller, Delay }
-import ./menu { Menu }
+import ./menu { Menu, Question }
 import ./receiver { Answer, Outcome, is_given_by }
 import ./turn { Clip, Turn, is_played_properly, play_turn }
+
+part call_ends
 
 // A menu may loop, so the system hangs up rather than play a question that has gone unanswered this
 // many times in a row. It only does so between turns, which is why it can't cut a warning short.
@@ -47,6 +49,14 @@ pub fn replay(menu: Menu, caller: Caller) -> Call {
   claim result.delay == caller.delay
   claim every turn in result.turns { menu.questions.has(turn.question) }
 
+  // It starts at the first question, and follows the links until it hangs up or gives up.
+  claim every i, turn in result.turns { due_after(menu, result.turns[..i]) == turn.question }
+  claim result.gave_up == (due_after(menu, result.turns) is not none)
+
+  // It gives up just when it would otherwise play a question a fourth time since the last answer.
+  claim every i, turn in result.turns { misses(result.turns[..i], turn.question.id) < 3 }
+  claim if due_after(menu, result.turns) is some(due) { misses(result.turns, due.id) == 3 }
+
   // However the menu loops, the call ends: it can go round three times, and three more per press.
   claim terminates
   claim result.turns.size <= 3 * menu.questions.size * (caller.presses.size + 1)
@@ -60,7 +70,11 @@ pub fn replay(menu: Menu, caller: Caller) -> Call {
   var next = menu.questions.first()?.id
   var unanswered = List<Int>(), gave_up = false
   while menu.question(next) is some(question) {
-    // A turn either uses up a press, or else one of its question's tries.
+    invariant menu.question(next) == due_after(menu, turns)
+    invariant every id: Int {
+      unanswered.count(other => other == id) == misses(turns, id) <= 3
+    }
+
     decreases (unused_presses(outcomes), tries_left(menu, unanswered))
     invariant turns.size + tries_left(menu, unanswered)
       <= most_tries * menu.questions.size * (presses.size - unused_presses(outcomes) + 1)
@@ -69,12 +83,10 @@ pub fn replay(menu: Menu, caller: Caller) -> Call {
     if gave_up { break }
 
     spec unused = unused_presses(outcomes)
-    spec tries = tries_left(menu, unanswered)
+    proof a_miss_costs_a_try(menu, unanswered, question)
     turn = play_turn(edit outcomes, caller.delay, turns.size, question, length)
     if turn.answer is none { unanswered.push(question.id) } else { unanswered.clear() }
     prove unused_presses(outcomes) == if turn.answer is none { unused } else { unused - 1 }
-    prove tries >= 1
-    prove if turn.answer is none { tries_left(menu, unanswered) < tries }
     length = turn.end
     next = turn.next()
     turns.push(turn)
@@ -83,14 +95,18 @@ pub fn replay(menu: Menu, caller: Caller) -> Call {
   Call { delay: caller.delay, turns, outcomes, length, gave_up }
 }
 
-spec fn unused_presses(outcomes: [Outcome]) -> Int {
-  outcomes.count(outcome => outcome.fate is not :used(_))
+// The question that the menu says comes after these turns, or none to hang up.
+spec fn due_after(menu: Menu, turns: [Turn]) -> Question? {
+  last = turns.last() else return menu.questions.first()
+  id = if last.answer is some(answer) { answer.choice.next } else { last.question.otherwise }
+  menu.questions.first_where(question => question.id == id)
 }
 
-spec fn tries_left(menu: Menu, unanswered: [Int]) -> Int {
-  claim 0 <= result <= most_tries * menu.questions.size
-
-  menu.questions.sum(question => max(0, most_tries - unanswered.count(id => id == question.id)))
+// How many times a question has been played since the last answer.
+spec fn misses(turns: [Turn], id: Int) -> Int {
+  last = turns.last() else return 0
+  if last.answer is not none { return 0 }
+  misses(turns[..turns.size - 1], id) + if last.question.id == id { 1 } else { 0 }
 }
 
 // The clips that weren't skipped.
