@@ -3,7 +3,7 @@ import ./block { Block, Kind, PressRule }
 import ./caller { Caller, Delay }
 import ./menu { Menu, Question }
 import ./receiver { Answer, Outcome, is_given_by }
-import ./turn { Clip, Turn, is_played_properly, play_turn }
+import ./turn { Clip, Turn, is_cut_only_by_answer, is_played_properly, play_turn }
 
 part call_ends
 
@@ -18,7 +18,7 @@ pub type Call {
   pub readonly length: Int,
   pub readonly gave_up: Bool,
 }
-  claim every turn in @turns { is_played_properly(turn) }
+  claim every turn in @turns { is_played_properly(turn) and is_cut_only_by_answer(turn) }
   claim follow_one_another(@turns, @length)
   claim are_paired(@turns, @outcomes, @delay)
 

@@ -39,6 +39,7 @@ pub fn receive(
   claim if result is some(answer) {
     block.rule == :counted
       and start <= answer.at < start + block.length
+      and question.choices.has(answer.choice)
       and is_given_by(answer, outcomes, delay, turn)
       and (old outcomes)[answer.outcome].fate is not :used(_)
   }

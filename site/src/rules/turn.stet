@@ -42,6 +42,26 @@ spec fn is_played_so_far(turn: Turn) -> Bool {
     }
 }
 
+// Only an answer shortens a clip. It's one of the question's own choices, and it never comes
+// partway through a block that can't be interrupted.
+pub spec fn is_cut_only_by_answer(turn: Turn) -> Bool {
+  answer = turn.answer
+    else return every clip in turn.clips { clip.end == clip.start + clip.block.length }
+
+  turn.question.choices.has(answer.choice)
+    and (any clip in turn.clips { clip.block.rule == :counted and clip.end == answer.at })
+    and every clip in turn.clips {
+      whole = clip.start + clip.block.length
+      if clip.block.kind == :warning or whole <= answer.at {
+        clip.end == whole
+      } else if clip.start < answer.at {
+        clip.end == answer.at and clip.block.rule == :counted
+      } else {
+        clip.end == clip.start
+      }
+    }
+}
+
 // `number` is this turn's place in the call.
 pub fn play_turn(
   edit outcomes: List<Outcome>,
@@ -51,6 +71,7 @@ pub fn play_turn(
   start: Int,
 ) -> Turn {
   claim result.question == question and result.start == start and is_played_properly(result)
+  claim is_cut_only_by_answer(result)
   claim outcomes.size == old outcomes.size
   claim every i, outcome in outcomes { outcome.press == (old outcomes)[i].press }
   claim every i, outcome in outcomes {
