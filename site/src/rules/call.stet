@@ -2,7 +2,8 @@
 import ./block { Block, Kind, PressRule }
 import ./caller { Caller, Delay }
 import ./menu { Menu, Question }
-import ./receiver { Answer, Outcome, is_given_by }
+import ./reasons { after_a_turn, has_true_fate }
+import ./receiver { Answer, Outcome, are_in_order, is_given_by }
 import ./turn { Clip, Turn, is_cut_only_by_answer, is_played_properly, play_turn }
 
 part call_ends
@@ -21,6 +22,8 @@ pub type Call {
   claim every turn in @turns { is_played_properly(turn) and is_cut_only_by_answer(turn) }
   claim follow_one_another(@turns, @length)
   claim are_paired(@turns, @outcomes, @delay)
+  claim are_in_order(@outcomes)
+  claim every outcome in @outcomes { has_true_fate(outcome, @delay, @turns, @length) }
 
 spec fn follow_one_another(turns: [Turn], length: Int) -> Bool {
   length == (turns.last()?.end else 0)
@@ -70,6 +73,7 @@ pub fn replay(menu: Menu, caller: Caller) -> Call {
   var next = menu.questions.first()?.id
   var unanswered = List<Int>(), gave_up = false
   while menu.question(next) is some(question) {
+    invariant every outcome in outcomes { has_true_fate(outcome, caller.delay, turns, length) }
     invariant menu.question(next) == due_after(menu, turns)
     invariant every id: Int {
       unanswered.count(other => other == id) == misses(turns, id) <= 3
@@ -82,11 +86,18 @@ pub fn replay(menu: Menu, caller: Caller) -> Call {
     gave_up = unanswered.count(id => id == question.id) >= most_tries
     if gave_up { break }
 
-    spec unused = unused_presses(outcomes)
+    spec before = outcomes
     proof a_miss_costs_a_try(menu, unanswered, question)
     turn = play_turn(edit outcomes, caller.delay, turns.size, question, length)
     if turn.answer is none { unanswered.push(question.id) } else { unanswered.clear() }
-    prove unused_presses(outcomes) == if turn.answer is none { unused } else { unused - 1 }
+    prove unused_presses(outcomes)
+      == unused_presses(before) - if turn.answer is none { 0 } else { 1 }
+    prove every i, outcome in outcomes {
+      has_true_fate(outcome, caller.delay, turns + [turn], turn.end)
+    } by {
+      after_a_turn(before[i], outcome, caller.delay, turns, turn)
+    }
+
     length = turn.end
     next = turn.next()
     turns.push(turn)

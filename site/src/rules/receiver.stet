@@ -2,6 +2,7 @@
 import ./block { Block, Kind }
 import ./caller { Delay, Press }
 import ./menu { Choice, Question }
+import ./reasons { arrival_of, offers }
 
 pub type Reason = during_phrase | during_warning | during_silence | not_a_choice | forgotten
 
@@ -54,6 +55,20 @@ pub fn receive(
 
   claim (result is not none) == (block.rule == :counted and has_choice)
 
+  // It deals with each press up to the one that answers, and leaves the rest alone.
+  claim every i, outcome in outcomes {
+    before = (old outcomes)[i]
+    if i <= (result?.outcome else i) {
+      is_received(before, outcome.fate, delay, turn, question, block, start)
+    } else {
+      outcome.fate == before.fate
+    }
+  }
+
+  claim if result is some(answer) {
+    answer.at == max(start, arrival_of(outcomes[answer.outcome], delay))
+  }
+
   end = block.end_from(start)
   for i in 0..outcomes.size {
     (press, fate) = (outcomes[i].press, outcomes[i].fate)
@@ -83,8 +98,47 @@ pub fn forget(edit outcomes: List<Outcome>, turn: Int) {
     outcome.press == (old outcomes)[i].press and has_same_use(outcome, (old outcomes)[i])
   }
 
+  claim every i, outcome in outcomes {
+    before = (old outcomes)[i].fate
+    outcome.fate == if before is :remembered { :ignored(turn, :forgotten) } else { before }
+  }
+
   for edit outcome in outcomes {
     if outcome.fate is :remembered { outcome.fate = :ignored(turn, :forgotten) }
+  }
+}
+
+// `fate` is what a block makes of one press.
+spec fn is_received(
+  before: Outcome,
+  fate: Fate,
+  delay: Delay,
+  turn: Int,
+  question: Question,
+  block: Block,
+  start: Int,
+) -> Bool {
+  if before.fate is not :on_the_line | :remembered
+      or arrival_of(before, delay) >= start + block.length {
+    return fate == before.fate
+  }
+
+  is_offered = offers(question, before.press.phone_key)
+  match fate {
+    :on_the_line => false
+    :remembered => block.rule == :remembered or (block.rule == :ignored and before.fate == fate)
+    :used(number) => number == turn and block.rule == :counted and is_offered
+    :ignored(number, :not_a_choice) => number == turn and block.rule == :counted and not is_offered
+    :ignored(number, reason) => number == turn
+      and block.rule == :ignored
+      and before.fate == :on_the_line
+      and reason == reason_during(block.kind)
+  }
+}
+
+pub spec fn are_in_order(outcomes: [Outcome]) -> Bool {
+  every later in 0..outcomes.size {
+    every earlier in 0..later { outcomes[earlier].press.heard <= outcomes[later].press.heard }
   }
 }
 

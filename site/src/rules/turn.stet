@@ -2,7 +2,8 @@
 import ./block { Block }
 import ./caller { Delay }
 import ./menu { Question }
-import ./receiver { Answer, Outcome, has_same_use, is_given_by }
+import ./reasons { after_a_clip, arrival_of, is_one_clip_on, is_settled_in, outlasts_turn }
+import ./receiver { Answer, Fate, Outcome, are_in_order, has_same_use, is_given_by }
 
 // A block as it was played. One that was skipped ends where it starts.
 pub data Clip { block: Block, start: Int, end: Int }
@@ -38,6 +39,8 @@ spec fn is_played_so_far(turn: Turn) -> Bool {
       clip.block == turn.question.blocks[i]
         and clip.start == (if i == 0 { turn.start } else { turn.clips[i - 1].end })
         and clip.start <= clip.end <= clip.start + clip.block.length
+        and turn.start <= clip.start
+        and clip.end <= turn.end
         and (clip.block.kind != :warning or clip.end == clip.start + clip.block.length)
     }
 }
@@ -62,6 +65,26 @@ pub spec fn is_cut_only_by_answer(turn: Turn) -> Bool {
     }
 }
 
+// A press that was waiting is either settled in this turn or outlasts it, and any other is left
+// alone.
+pub spec fn is_accounted_for(
+  before: Fate,
+  outcome: Outcome,
+  delay: Delay,
+  number: Int,
+  turn: Turn,
+) -> Bool {
+  if before is not :on_the_line | :remembered { return outcome.fate == before }
+
+  arrival = arrival_of(outcome, delay)
+  match outcome.fate {
+    :on_the_line => arrival >= turn.end
+    :remembered => arrival < turn.end and outlasts_turn(arrival, turn)
+    :used(settled_in) | :ignored(settled_in, _) =>
+      settled_in == number and is_settled_in(outcome, delay, turn)
+  }
+}
+
 // `number` is this turn's place in the call.
 pub fn play_turn(
   edit outcomes: List<Outcome>,
@@ -70,6 +93,11 @@ pub fn play_turn(
   question: Question,
   start: Int,
 ) -> Turn {
+  proved require are_in_order(outcomes)
+  proved require every outcome in outcomes {
+    outcome.fate != if arrival_of(outcome, delay) < start { :on_the_line } else { :remembered }
+  }
+
   claim result.question == question and result.start == start and is_played_properly(result)
   claim is_cut_only_by_answer(result)
   claim outcomes.size == old outcomes.size
@@ -83,10 +111,19 @@ pub fn play_turn(
       and (old outcomes)[answer.outcome].fate is not :used(_)
   }
 
+  claim every i, outcome in outcomes {
+    is_accounted_for((old outcomes)[i].fate, outcome, delay, number, result)
+  }
+
   if question.starts_fresh { receiver.forget(edit outcomes, number) }
 
   var turn = Turn { question, start, end: start }
   for block in question.blocks {
+    invariant every i, outcome in outcomes {
+      is_accounted_for((old outcomes)[i].fate, outcome, delay, number, turn)
+    }
+
+    spec so_far = turn
     var clip = Clip { block, start: turn.end, end: block.end_from(turn.end) }
 
     // An answer skips the rest of the question, except for its safety warnings.
@@ -100,6 +137,13 @@ pub fn play_turn(
 
     turn.end = clip.end
     turn.clips.push(clip)
+    prove is_one_clip_on(so_far, turn)
+    prove every i, outcome in outcomes {
+      is_accounted_for((old outcomes)[i].fate, outcome, delay, number, turn)
+    } by {
+      after_a_clip(outcome, delay, so_far, turn)
+      cases outcome.fate
+    }
   }
 
   turn

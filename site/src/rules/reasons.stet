@@ -1,0 +1,79 @@
+// What has to be so for a press's fate to be the true one. This looks only at what was played, and
+// at when the press arrived. It shares no code with the receiver, which it judges.
+import ./block { Kind }
+import ./caller { Delay }
+import ./menu { PhoneKey, Question }
+import ./receiver { Outcome }
+import ./turn { Clip, Turn, is_accounted_for, is_played_properly }
+
+part reasons_proof
+
+pub spec fn arrival_of(outcome: Outcome, delay: Delay) -> Int { outcome.press.heard + 2 * delay }
+
+pub spec fn offers(question: Question, phone_key: PhoneKey) -> Bool {
+  any choice in question.choices { choice.phone_key == phone_key }
+}
+
+// The turns have been played up to `now`.
+pub spec fn has_true_fate(outcome: Outcome, delay: Delay, turns: [Turn], now: Int) -> Bool {
+  arrival = arrival_of(outcome, delay)
+  match outcome.fate {
+    :on_the_line => arrival >= now
+    :remembered => arrival < now and every turn in turns { outlasts_turn(arrival, turn) }
+    :used(number) | :ignored(number, _) => 0 <= number < turns.size
+      and (every earlier in 0..number { outlasts_turn(arrival, turns[earlier]) })
+      and is_settled_in(outcome, delay, turns[number])
+  }
+}
+
+// The turn uses the press, or else ignores it for the reason that's given.
+pub spec fn is_settled_in(outcome: Outcome, delay: Delay, turn: Turn) -> Bool {
+  arrival = arrival_of(outcome, delay)
+  is_offered = offers(turn.question, outcome.press.phone_key)
+  match outcome.fate {
+    :on_the_line | :remembered => false
+    :used(_) => is_offered and is_listened_to(arrival, turn)
+    :ignored(_, :not_a_choice) => not is_offered and is_listened_to(arrival, turn)
+    :ignored(_, :during_phrase) => is_ignored_by(:phrase, arrival, turn)
+    :ignored(_, :during_warning) => is_ignored_by(:warning, arrival, turn)
+    :ignored(_, :during_silence) => is_ignored_by(:silence, arrival, turn)
+    :ignored(_, :forgotten) => is_forgotten(arrival, turn)
+  }
+}
+
+spec fn is_ignored_by(kind: Kind, arrival: Int, turn: Turn) -> Bool {
+  any clip in turn.clips {
+    clip.start <= arrival < clip.end and clip.block.kind == kind and clip.block.rule == :ignored
+  }
+}
+
+spec fn is_forgotten(arrival: Int, turn: Turn) -> Bool {
+  turn.question.starts_fresh and arrival < turn.start
+}
+
+// The press arrives while presses count, or waits until they do.
+spec fn is_listened_to(arrival: Int, turn: Turn) -> Bool {
+  not is_forgotten(arrival, turn) and any i, clip in turn.clips {
+    listens_to(arrival, clip, turn)
+      and every earlier in 0..i { outlasts_clip(arrival, turn.clips[earlier]) }
+  }
+}
+
+spec fn listens_to(arrival: Int, clip: Clip, turn: Turn) -> Bool {
+  clip.block.rule == :counted
+    and arrival < clip.start + clip.block.length
+    and max(arrival, clip.start) <= (turn.answer?.at else turn.end)
+}
+
+// Nothing in the turn would use, ignore or forget a press that arrives at this time.
+pub spec fn outlasts_turn(arrival: Int, turn: Turn) -> Bool {
+  not is_forgotten(arrival, turn) and every clip in turn.clips { outlasts_clip(arrival, clip) }
+}
+
+spec fn outlasts_clip(arrival: Int, clip: Clip) -> Bool {
+  match clip.block.rule {
+    :remembered => true
+    :ignored => not (clip.start <= arrival < clip.end)
+    :counted => clip.end <= arrival or clip.end == clip.start
+  }
+}
