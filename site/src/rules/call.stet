@@ -3,7 +3,7 @@ import ./block { Block, Kind, PressRule }
 import ./caller { Caller, Delay }
 import ./menu { Menu, Question }
 import ./reasons { after_a_turn, has_true_fate }
-import ./receiver { Answer, Outcome, are_in_order, is_given_by }
+import ./receiver { Answer, Outcome, are_in_order, are_taken_in_order, is_given_by }
 import ./turn { Clip, Turn, is_cut_only_by_answer, is_played_properly, play_turn }
 
 part call_ends
@@ -22,7 +22,7 @@ pub type Call {
   claim every turn in @turns { is_played_properly(turn) and is_cut_only_by_answer(turn) }
   claim follow_one_another(@turns, @length)
   claim are_paired(@turns, @outcomes, @delay)
-  claim are_in_order(@outcomes)
+  claim are_in_order(@outcomes) and are_taken_in_order(@outcomes)
   claim every outcome in @outcomes { has_true_fate(outcome, @delay, @turns, @length) }
 
 spec fn follow_one_another(turns: [Turn], length: Int) -> Bool {

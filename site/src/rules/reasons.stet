@@ -1,6 +1,7 @@
 // What has to be so for a press's fate to be the true one. This looks only at what was played, and
 // at when the press arrived. It shares no code with the receiver, which it judges.
 import ./block { Kind }
+import ./call { Call }
 import ./caller { Delay }
 import ./menu { PhoneKey, Question }
 import ./receiver { Outcome }
@@ -32,7 +33,7 @@ pub spec fn is_settled_in(outcome: Outcome, delay: Delay, turn: Turn) -> Bool {
   is_offered = offers(turn.question, outcome.press.phone_key)
   match outcome.fate {
     :on_the_line | :remembered => false
-    :used(_) => is_offered and is_listened_to(arrival, turn)
+    :used(_) => is_offered and is_listened_to(arrival, turn) and stops_listening(arrival, turn)
     :ignored(_, :not_a_choice) => not is_offered and is_listened_to(arrival, turn)
     :ignored(_, :during_phrase) => is_ignored_by(:phrase, arrival, turn)
     :ignored(_, :during_warning) => is_ignored_by(:warning, arrival, turn)
@@ -65,6 +66,12 @@ spec fn listens_to(arrival: Int, clip: Clip, turn: Turn) -> Bool {
     and max(arrival, clip.start) <= (turn.answer?.at else turn.end)
 }
 
+// Once the press has arrived, nothing plays that it could interrupt.
+spec fn stops_listening(arrival: Int, turn: Turn) -> Bool {
+  turn.answer is not none
+    and every clip in turn.clips { clip.block.rule != :counted or outlasts_clip(arrival, clip) }
+}
+
 // Nothing in the turn would use, ignore or forget a press that arrives at this time.
 pub spec fn outlasts_turn(arrival: Int, turn: Turn) -> Bool {
   not is_forgotten(arrival, turn) and every clip in turn.clips { outlasts_clip(arrival, clip) }
@@ -75,5 +82,51 @@ spec fn outlasts_clip(arrival: Int, clip: Clip) -> Bool {
     :remembered => true
     :ignored => not (clip.start <= arrival < clip.end)
     :counted => clip.end <= arrival or clip.end == clip.start
+  }
+}
+
+// The harm: the system plays on past a good key, though presses count there. A press that arrives
+// at a clip's first instant may be the one that ended the clip before, so only `has_true_fate`
+// covers it.
+pub proof fn no_choice_is_talked_over(call: Call) {
+  claim every outcome in call.outcomes {
+    every turn in call.turns {
+      every clip in turn.clips {
+        if clip.block.rule == :counted and clip.start < arrival_of(outcome, call.delay) < clip.end {
+          not offers(turn.question, outcome.press.phone_key)
+        }
+      }
+    }
+  }
+}
+
+// The other harm: a press chooses the crop, though it came partway through a clip that ignores
+// presses.
+pub proof fn deaf_clips_stay_deaf(call: Call) {
+  claim every outcome in call.outcomes {
+    every number, turn in call.turns {
+      every clip in turn.clips {
+        if clip.block.rule == :ignored and clip.start < arrival_of(outcome, call.delay) < clip.end {
+          outcome.fate is :ignored(ignored_in, :during_phrase | :during_warning | :during_silence)
+            and ignored_in == number
+        }
+      }
+    }
+  }
+}
+
+// Two of the reasons begin "It was remembered".
+pub proof fn remembered_presses_met_a_clip_that_remembers(call: Call) {
+  claim every outcome in call.outcomes {
+    if outcome.fate is :remembered | :ignored(_, :forgotten) {
+      any turn in call.turns {
+        any clip in turn.clips {
+          clip.block.rule == :remembered
+            and clip.start <= arrival_of(outcome, call.delay) < clip.end
+        }
+      }
+    }
+  } by {
+    some_clip_is_playing(call, arrival_of(outcome, call.delay))
   }
 }

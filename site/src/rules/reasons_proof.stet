@@ -7,6 +7,8 @@ pub spec fn is_one_clip_on(so_far: Turn, turn: Turn) -> Bool {
   turn.clips == so_far.clips + [clip]
     and turn.question == so_far.question
     and turn.start == so_far.start
+    and (so_far.answer is none
+      or (turn.answer is not none and (clip.block.rule != :counted or clip.end == clip.start)))
     and (so_far.answer?.at else so_far.end) <= (turn.answer?.at else turn.end)
 }
 
@@ -20,6 +22,10 @@ pub proof fn after_a_clip(outcome: Outcome, delay: Delay, so_far: Turn, turn: Tu
     == (outlasts_turn(arrival, so_far) and outlasts_clip(arrival, clip))
   claim if outlasts_turn(arrival, so_far) and listens_to(arrival, clip, turn) {
     is_listened_to(arrival, turn)
+  }
+
+  claim if outlasts_turn(arrival, turn) and turn.answer is not none {
+    stops_listening(arrival, turn)
   }
 }
 
@@ -39,4 +45,15 @@ pub proof fn after_a_turn(
   if before.fate is :on_the_line {
     prove every earlier in turns { outlasts_turn(arrival_of(outcome, delay), earlier) }
   }
+}
+
+proof fn some_clip_is_playing(call: Call, time: Int) {
+  require 0 <= time < call.length
+  claim any turn in call.turns {
+    any clip in turn.clips { clip.start <= time < clip.end }
+  }
+
+  turn = call.turns.first_where(other => time < other.end) else never
+  clip = turn.clips.first_where(other => time < other.end) else never
+  prove clip.start <= time
 }

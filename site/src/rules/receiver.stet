@@ -142,6 +142,22 @@ pub spec fn are_in_order(outcomes: [Outcome]) -> Bool {
   }
 }
 
+// No press is used while an older one is still waiting.
+pub spec fn are_taken_in_order(outcomes: [Outcome]) -> Bool {
+  every later, outcome in outcomes {
+    if outcome.fate is :used(turn) {
+      every earlier in 0..later { is_settled_by(outcomes[earlier].fate, turn) }
+    }
+  }
+}
+
+pub spec fn is_settled_by(fate: Fate, turn: Int) -> Bool {
+  match fate {
+    :on_the_line | :remembered => false
+    :used(number) | :ignored(number, _) => number <= turn
+  }
+}
+
 // The answer comes from a press of its own key, which had arrived and is shown as used in `turn`.
 pub spec fn is_given_by(answer: Answer, outcomes: [Outcome], delay: Delay, turn: Int) -> Bool {
   outcome = outcomes.get(answer.outcome) else return false

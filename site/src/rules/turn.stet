@@ -41,6 +41,7 @@ spec fn is_played_so_far(turn: Turn) -> Bool {
         and clip.start <= clip.end <= clip.start + clip.block.length
         and turn.start <= clip.start
         and clip.end <= turn.end
+        and (every earlier in 0..i { turn.clips[earlier].end <= clip.start })
         and (clip.block.kind != :warning or clip.end == clip.start + clip.block.length)
     }
 }
@@ -109,6 +110,9 @@ pub fn play_turn(
   claim if result.answer is some(answer) {
     is_given_by(answer, outcomes, delay, number)
       and (old outcomes)[answer.outcome].fate is not :used(_)
+      and every earlier in 0..answer.outcome {
+        outcomes[earlier].fate is not :on_the_line | :remembered
+      }
   }
 
   claim every i, outcome in outcomes {
@@ -119,11 +123,14 @@ pub fn play_turn(
 
   var turn = Turn { question, start, end: start }
   for block in question.blocks {
+    invariant is_played_so_far(turn) and is_cut_only_by_answer(turn)
+    invariant every i, outcome in outcomes { outcome.press == (old outcomes)[i].press }
     invariant every i, outcome in outcomes {
       is_accounted_for((old outcomes)[i].fate, outcome, delay, number, turn)
     }
 
     spec so_far = turn
+    spec before = outcomes
     var clip = Clip { block, start: turn.end, end: block.end_from(turn.end) }
 
     // An answer skips the rest of the question, except for its safety warnings.
@@ -142,6 +149,13 @@ pub fn play_turn(
       is_accounted_for((old outcomes)[i].fate, outcome, delay, number, turn)
     } by {
       after_a_clip(outcome, delay, so_far, turn)
+      prove is_accounted_for((old outcomes)[i].fate, before[i], delay, number, so_far)
+      prove if before[i].fate is :on_the_line | :remembered {
+        outlasts_turn(arrival_of(outcome, delay), so_far)
+      } else {
+        outcome.fate == before[i].fate
+      }
+
       cases outcome.fate
     }
   }
