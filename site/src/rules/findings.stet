@@ -7,7 +7,7 @@ import ./receiver { Outcome }
 pub const reaction_time = 10
 
 // A crossed press was made during one question and applied to another. One that's too soon was made
-// and applied as a question began, so it was probably meant for the one before.
+// as its question began, so it was probably meant for the one before.
 pub type Flag = crossed | too_soon
 
 // The place of the turn that the caller was hearing as they made a press that was used. On a line
@@ -18,6 +18,10 @@ pub fn turn_heard(call: Call, press: Press, used_in: Int) -> Int {
 }
 
 pub fn flag_of(call: Call, outcome: Outcome) -> Flag? {
+  require if outcome.fate is :used(number) { 0 <= number < call.turns.size }
+  claim never panics
+  claim result is none or outcome.fate is :used(_)
+
   :used(used_in) = outcome.fate else return none
   made_in = turn_heard(call, outcome.press, used_in)
   turn = call.turns[made_in]
@@ -69,6 +73,40 @@ pub proof fn timely_answers_are_not_crossed(call: Call) {
   }
 }
 
+// A press is too soon just if it was made in the first second of the question that took it, and
+// that came straight after another question with choices.
+pub proof fn soon_presses_are_flagged(call: Call) {
+  claim every number, used_in in call.turns {
+    if used_in.answer is some(answer) {
+      outcome = call.outcomes[answer.outcome]
+      heard = outcome.press.heard
+      every place, made_in in call.turns[..=number] {
+        if made_in.start <= heard and (heard < made_in.end or place == number) {
+          (flag_of(call, outcome) is some(:too_soon))
+            == (made_in.question.id == used_in.question.id
+              and heard < made_in.start + 10
+              and place > 0
+              and call.turns[place - 1].question.id != made_in.question.id
+              and call.turns[place - 1].question.choices.size > 0)
+        }
+      }
+    }
+  }
+}
+
+// The harm: suspicion falls on a press that can't have been meant for any other question.
+pub proof fn soon_presses_just_missed_another_question(call: Call) {
+  claim every outcome in call.outcomes {
+    if outcome.fate is :used(number) and flag_of(call, outcome) is some(:too_soon) {
+      any missed in call.turns[..number] {
+        missed.question.id != call.turns[number].question.id
+          and missed.question.choices.size > 0
+          and 0 <= outcome.press.heard - missed.end < 10
+      }
+    }
+  }
+}
+
 pub table Verdict | label: Str {
   right           | "Right advice"
   wrong           | "Wrong advice"
@@ -107,6 +145,8 @@ pub proof fn advice_is_neither_hidden_nor_invented(call: Call, goal: Int?) {
 }
 
 pub fn count_flags(call: Call) -> Int {
+  claim result == call.outcomes.count(outcome => mark_of(call, outcome) is :crossed | :too_soon)
+
   call.outcomes.count(outcome => flag_of(call, outcome) is not none)
 }
 
@@ -119,8 +159,11 @@ pub table Mark | label: Str {
 }
 
 pub fn mark_of(call: Call, outcome: Outcome) -> Mark {
+  require if outcome.fate is :used(number) { 0 <= number < call.turns.size }
+  claim never panics
   claim (result == :ignored) == (outcome.fate is not :used(_))
   claim (result == :crossed) == (flag_of(call, outcome) is some(:crossed))
+  claim (result == :too_soon) == (flag_of(call, outcome) is some(:too_soon))
 
   match flag_of(call, outcome) {
     some(:crossed) => :crossed

@@ -1,4 +1,5 @@
 import ../sample
+import ./block { Block }
 import ./call { replay }
 import ./caller { Caller, Delay, Press }
 import ./menu { Menu, PhoneKey, Question }
@@ -21,6 +22,27 @@ test "a press in the first second of the next question is suspicious" {
   expect flags(line.menu, [(:one, 69)], delay: 1) == [some(:crossed)]
   expect flags(line.menu, [(:one, each(70, 79))], delay: 1) == [some(:too_soon)]
   expect flags(line.menu, [(:one, 80)], delay: 1) == [none]
+}
+
+test "an early press isn't suspicious in the first question, or after a message" {
+  var menu = line.menu
+  menu.start_at(3)
+  expect flags(menu, [(:one, 2)]) == [none]
+
+  // The greeting ends at 20.
+  greeting = Question { id: 99, name: "Greeting", blocks: [Block(1, :phrase)], otherwise: 3 }
+  menu.questions.insert(0, greeting)
+  expect flags(menu, [(:one, 22)]) == [none]
+  menu.questions[0].add_choice()
+  expect flags(menu, [(:one, 22)]) == [some(:too_soon)]
+}
+
+// "Crop to plant" starts at 20, and here its first choice plays it again.
+test "a press that was made too soon is still suspicious if a repeat takes it" {
+  var menu = line.menu
+  menu.questions[2].choices[0].next = 3
+  expect flags(menu, [(:two, 20), (:one, 22), (:two, 24)])
+    == [none, some(:too_soon), some(:too_soon)]
 }
 
 test "an ignored press isn't flagged" {
