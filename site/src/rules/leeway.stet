@@ -1,7 +1,7 @@
 // How much hastier or more hesitant could a caller be? This replays their call with one press moved
 // to every moment near its own.
 import ./call { replay }
-import ./caller { Caller, Press, latest_press }
+import ./caller { Caller, HeardTime, Press, latest_press }
 import ./findings { Verdict, verdict_of }
 import ./menu { Menu }
 import ./tenths { seconds }
@@ -10,13 +10,31 @@ import ./tenths { seconds }
 const reach = 150
 
 // A press at any heard time from `first` to `last` gives this verdict.
-pub data Zone { first: Int, last: Int, verdict: Verdict }
+pub data Zone { first: HeardTime, last: HeardTime, verdict: Verdict } where first <= last
 
 pub fn zones(menu: Menu, caller: Caller, press: Press) -> List<Zone> {
+  claim terminates
+
+  // They run from 15 seconds sooner to 15 seconds later, as far as a press can go.
+  claim result.first()?.first == max(0, press.heard - 150)
+  claim result.last()?.last == min(press.heard + 150, 18_000)
+
+  claim are_joined(result)
+  claim have_true_verdicts(result, menu, caller, press.id)
+
   var found = List<Zone>()
   var moved = copy caller
-  for heard in max(0, press.heard - reach)..=min(press.heard + reach, latest_press) {
+  earliest = max(0, press.heard - reach)
+  for heard in earliest..min(press.heard + reach, latest_press) + 1 {
+    invariant are_joined(found) and have_true_verdicts(found, menu, caller, press.id)
+    invariant if found.last() is some(zone) {
+      zone.last == heard - 1 and identical(moved, with_press_at(caller, press.id, zone.last))
+    } else {
+      heard == earliest and identical(moved, caller)
+    }
+
     moved.change_press(press.id, it => it.heard = heard)
+    prove identical(moved, with_press_at(caller, press.id, heard))
     verdict = verdict_of(replay(menu, moved), caller.goal)
     if found.last()?.verdict == verdict {
       found[found.size - 1].last = heard
@@ -28,8 +46,33 @@ pub fn zones(menu: Menu, caller: Caller, press: Press) -> List<Zone> {
   found
 }
 
+// There's no gap or overlap, and each edge is a change of verdict.
+spec fn are_joined(found: [Zone]) -> Bool {
+  every i in 1..found.size {
+    found[i].first == found[i - 1].last + 1
+      and found[i].verdict != found[i - 1].verdict
+      and every earlier in 0..i { found[earlier].last < found[i].first }
+  }
+}
+
+// Every moment of a zone has the verdict of a call in which the press is made then.
+spec fn have_true_verdicts(found: [Zone], menu: Menu, caller: Caller, press_id: Int) -> Bool {
+  every zone in found {
+    every heard in zone.first..=zone.last {
+      verdict_of(replay(menu, with_press_at(caller, press_id, heard)), caller.goal) == zone.verdict
+    }
+  }
+}
+
+spec fn with_press_at(caller: Caller, press_id: Int, heard: HeardTime) -> Caller {
+  place = caller.presses.find_where(press => press.id == press_id) else return caller
+  var moved = caller
+  moved.presses[place].heard = heard
+  moved
+}
+
 // Says how close a press at `heard` is to changing from the right advice, or to it.
-pub fn describe(found: [Zone], heard: Int) -> Text {
+pub fn describe(found: [Zone], heard: HeardTime) -> Text {
   here = found.first_where(zone => zone.first <= heard <= zone.last) else return ""
   is_right = here.verdict == :right
   others = found.filter(zone => (zone.verdict == :right) != is_right)

@@ -16,6 +16,13 @@ test "the hesitant caller's first press has one stretch in which it works" {
   expect describe(found, 60) == "Made 0.2 s later, this press would lose the right advice."
 }
 
+test "the strip stops at the latest time that a press can have" {
+  var caller = line.callers[3]
+  caller.presses[1].heard = 17_990
+  expect zones(line.menu, caller, caller.presses[1])
+    == [Zone { first: 17_840, last: 18_000, verdict: :nothing }]
+}
+
 test "a press that makes no difference is described as such" {
   expect describe([Zone { first: 0, last: 9, verdict: :right }], 4)
     .starts_with("The advice is right")
