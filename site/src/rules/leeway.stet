@@ -73,6 +73,14 @@ spec fn with_press_at(caller: Caller, press_id: Int, heard: HeardTime) -> Caller
 
 // Says how close a press at `heard` is to changing from the right advice, or to it.
 pub fn describe(found: [Zone], heard: HeardTime) -> Text {
+  claim if are_joined(found) {
+    every here in found {
+      if here.first <= heard <= here.last {
+        tells_nearest_change(result, found, heard, here.verdict == :right)
+      }
+    }
+  }
+
   here = found.first_where(zone => zone.first <= heard <= zone.last) else return ""
   is_right = here.verdict == :right
   others = found.filter(zone => (zone.verdict == :right) != is_right)
@@ -85,6 +93,39 @@ pub fn describe(found: [Zone], heard: HeardTime) -> Text {
     }
   }
 
+  prove if are_joined(found) { is_nearest_change(found, heard, is_right, heard + shift) }
   moved = "{seconds(shift.abs())} {if shift < 0 { "sooner" } else { "later" }}"
   "Made {moved}, this press would {if is_right { "lose" } else { "get" }} the right advice."
+}
+
+spec fn tells_nearest_change(sentence: Str, found: [Zone], heard: Int, is_right: Bool) -> Bool {
+  if every zone in found { zone.verdict == :right } {
+    return sentence == "The advice is right anywhere along the colored strip."
+  }
+
+  if every zone in found { zone.verdict != :right } {
+    return sentence == "Nowhere along the colored strip gets the right advice."
+  }
+
+  any moment: HeardTime {
+    gap = (moment - heard).abs()
+    way = if moment < heard { "sooner" } else { "later" }
+    effect = if is_right { "lose" } else { "get" }
+    is_nearest_change(found, heard, is_right, moment)
+      and sentence
+        == "Made {gap / 10}.{gap % 10} s {way}, this press would {effect} the right advice."
+  }
+}
+
+// Whether the advice is right differs at this moment, and at none that's nearer to `heard`.
+spec fn is_nearest_change(found: [Zone], heard: Int, is_right: Bool, moment: Int) -> Bool {
+  moment != heard
+    and (any zone in found {
+      zone.first <= moment <= zone.last and (zone.verdict == :right) != is_right
+    })
+    and every zone in found {
+      every other in zone.first..=zone.last {
+        (zone.verdict == :right) == is_right or (other - heard).abs() >= (moment - heard).abs()
+      }
+    }
 }

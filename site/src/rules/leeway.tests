@@ -23,6 +23,22 @@ test "the strip stops at the latest time that a press can have" {
     == [Zone { first: 17_840, last: 18_000, verdict: :nothing }]
 }
 
+test "the sentence passes over a change from one failure to another, and a tie goes to sooner" {
+  found = [
+    Zone { first: 0, last: 9, verdict: :right },
+    Zone { first: 10, last: 20, verdict: :wrong },
+    Zone { first: 21, last: 30, verdict: :nothing },
+    Zone { first: 31, last: 31, verdict: :right },
+  ]
+
+  expect describe(found, 20) == "Made 1.1 s sooner, this press would get the right advice."
+  expect describe(found, 21) == "Made 1.0 s later, this press would get the right advice."
+  expect describe(found, 31) == "Made 0.1 s sooner, this press would lose the right advice."
+
+  // A drag can take a press off the strip.
+  expect describe(found, 32) == ""
+}
+
 test "a press that makes no difference is described as such" {
   expect describe([Zone { first: 0, last: 9, verdict: :right }], 4)
     .starts_with("The advice is right")
