@@ -1,9 +1,10 @@
-// The claims say that no press is used twice, but not that the right one is used. So this compares
-// whole calls with a slow model, which has a real queue and goes forward a tenth at a time.
+// A claim can share a mistake with the code. So this compares whole calls with a slow model, which
+// has a real queue and goes forward a tenth at a time.
+import random
 import ./block { PressRule, allows }
-import ./call { replay }
+import ./call { Call, replay }
 import ./caller { Caller }
-import ./findings { Verdict, flag_of, verdict_of }
+import ./findings { Flag, Verdict, count_flags, flag_of, mark_of, verdict_of }
 import ./menu { Menu, PhoneKey }
 import ./story
 import ./turn { Turn }
@@ -12,9 +13,16 @@ type Few = Int where 0 <= it <= 3
 type Brief = Int where 1 <= it <= 6
 type Early = Int where 0 <= it <= 40
 
+table Offer | choices: Int {
+  two_keys  | 2
+  one_key   | 1
+  message   | 0
+}
+
 // Everything is small, so that presses often meet the edges of blocks and each other.
 data Sketch {
   blocks: [(Kind, PressRule, Brief); 3],
+  offer: Offer,
   exits: [Few; 3],
   starts_fresh: Bool,
   is_advice: Bool,
@@ -33,28 +41,49 @@ fn question_from(id: Int, sketch: Sketch) -> Question {
     if allows(kind, rule) { question.blocks.push(Block { id: i, kind, rule, length }) }
   }
 
-  for i in 0..2 {
+  for i in 0..sketch.offer.choices {
     question.choices.push(Choice { phone_key: PhoneKey.all[i], meaning: "", next: sketch.exits[i] })
   }
 
   question
 }
 
-fn caller_from(keys: [(Few, Early)], delay: Few) -> Caller {
+fn menu_from(sketches: [Sketch; 3]) -> Menu {
+  Menu { questions: List.filled_by(3, id => question_from(id, sketches[id])) }
+}
+
+fn caller_from(keys: [(Few, Early)], delay: Few, goal: Int? = none) -> Caller {
   presses = List.filled_by(keys.size, id => Press {
     id,
     phone_key: PhoneKey.all[keys[id].0],
     heard: keys[id].1,
   })
 
-  Caller { id: 1, name: "", delay, presses }
+  Caller { id: 1, name: "", delay, presses, goal }
 }
 
-type Model { caller: Caller, fates: List<Fate>, queue: List<Int> = [], now: Int = 0, turn: Int = 0 }
+// What the system plays for a tenth of a second. It's `is_soon` if a press that's made on hearing
+// it may be meant for the question before.
+data Tenth { question: Question, block: Block, is_soon: Bool }
+
+type Model {
+  caller: Caller,
+  fates: List<Fate>,
+  flags: List<Flag?>,
+  queue: List<Int> = [],
+  tape: List<Tenth> = [],
+  route: List<(Question, Int)> = [],
+  now: Int = 0,
+  turn: Int = 0,
+  soon_until: Int = 0,
+  verdict: Verdict = :nothing,
+  gave_up: Bool = false,
+}
 
 fn Model.tick(edit self, question: Question, block: Block) -> Choice? {
+  tenth = Tenth { question, block, is_soon: @now < @soon_until }
   for i in 0..@fates.size {
-    if block.rule == :counted and @take_queued(question) is some(choice) { return choice }
+    if block.rule == :counted and @take_queued(tenth) is some(choice) { return choice }
     if @fates[i] != :on_the_line or @caller.presses[i].heard + 2 * @caller.delay != @now {
       continue
     }
@@ -69,23 +98,32 @@ fn Model.tick(edit self, question: Question, block: Block) -> Choice? {
     if block.rule != :ignored { @queue.push(i) }
   }
 
-  if block.rule == :counted and @take_queued(question) is some(choice) { return choice }
+  if block.rule == :counted and @take_queued(tenth) is some(choice) { return choice }
+  @tape.push(tenth)
   @now += 1
   none
 }
 
-fn Model.take_queued(edit self, question: Question) -> Choice? {
+fn Model.take_queued(edit self, playing: Tenth) -> Choice? {
   while not @queue.is_empty() {
     i = @queue.remove(0)
-    choice = question.choices.get(Int(@caller.presses[i].phone_key))
+    choice = playing.question.choices.get(Int(@caller.presses[i].phone_key))
     @fates[i] = if choice is none { :ignored(@turn, :not_a_choice) } else { :used(@turn) }
-    if choice is not none { return choice }
+    if choice is none { continue }
+
+    heard = @tape.get(@caller.presses[i].heard) else playing
+    if heard.is_soon { @flags[i] = :too_soon }
+    if heard.question.id != playing.question.id { @flags[i] = :crossed }
+    return choice
   }
 
   none
 }
 
 fn Model.ask(edit self, question: Question) -> Choice? {
+  is_change =
+    @route.last() is some((before, _)) and before.id != question.id and before.choices.size > 0
+  @soon_until = if is_change { @now + 10 } else { 0 }
   while question.starts_fresh and @queue.pop() is some(i) {
     @fates[i] = :ignored(@turn, :forgotten)
   }
@@ -98,8 +136,42 @@ fn Model.ask(edit self, question: Question) -> Choice? {
     }
   }
 
+  @route.push((question, @now))
   @turn += 1
   answer
+}
+
+// Calls start at question 0, and there's no question 3, so a link to that hangs up.
+fn run_model(menu: Menu, caller: Caller) -> Model {
+  var model = Model {
+    caller,
+    fates: List.filled(caller.presses.size, Fate.on_the_line),
+    flags: List<Flag?>.filled(caller.presses.size, none),
+  }
+
+  var misses = [0; 3], id = 0
+  while id < 3 and misses[id] < 3 {
+    question = menu.questions[id]
+    if model.verdict == :nothing and id == caller.goal { model.verdict = :right }
+    if model.verdict == :nothing and question.is_advice { model.verdict = :wrong }
+    answer = model.ask(question)
+    if answer is none { misses[id] += 1 } else { misses = [0; 3] }
+    id = (if answer is some(choice) { choice.next } else { question.otherwise }) else 3
+  }
+
+  model.gave_up = id < 3
+  model
+}
+
+fn expect_match(call: Call, model: Model) {
+  outcomes = call.outcomes.sorted_by(outcome => outcome.press.id)
+  expect call.turns.map(turn => (turn.question, turn.end)) == model.route
+  expect call.length == model.now and call.gave_up == model.gave_up
+  expect outcomes.map(outcome => outcome.fate) == model.fates
+  expect outcomes.map(outcome => flag_of(call, outcome)) == model.flags
+  expect count_flags(call) == model.flags.count(flag => flag is not none)
+  expect verdict_of(call, model.caller.goal) == model.verdict
+  expect outcomes.all(outcome => story.explain(call, outcome).ends_with("."))
 }
 
 test "a replay matches the slow model" (
@@ -108,39 +180,63 @@ test "a replay matches the slow model" (
   delay: Few,
   goal: Few,
 ) {
-  menu = Menu { questions: List.filled_by(3, id => question_from(id, sketches[id])) }
-  caller = caller_from(keys, delay)
+  (menu, caller) = (menu_from(sketches), caller_from(keys, delay, goal: goal))
+  expect_match(replay(menu, caller), run_model(menu, caller))
+}
 
-  var model = Model { caller, fates: List.filled(keys.size, Fate.on_the_line) }
-  var route = List<(Int, Int)>(), misses = [0; 3], id = 0, verdict = Verdict.nothing
-  while id < 3 and misses[id] < 3 {
-    if verdict == :nothing and id == goal { verdict = :right }
-    if verdict == :nothing and sketches[id].is_advice { verdict = :wrong }
-    answer = model.ask(menu.questions[id])
-    route.push((id, model.now))
-    if answer is none { misses[id] += 1 } else { misses = [0; 3] }
-    id = sketches[id].exits[answer.map(choice => Int(choice.phone_key)) else 2]
+// A test's parameters lean toward small numbers and the ends of ranges. These are spread evenly.
+fn even_trial(seed: u32) -> (Menu, Caller) {
+  var rng = random.new(seed)
+  sketches = [even_sketch(edit rng), even_sketch(edit rng), even_sketch(edit rng)]
+  var keys = List<(Few, Early)>()
+  for _ in 0..=rng.below(6) { keys.push((rng.below(3), rng.below(41))) }
+  (menu_from(sketches), caller_from(keys, rng.below(4), goal: rng.below(4)))
+}
+
+fn even_sketch(edit rng: random.Rng) -> Sketch {
+  Sketch {
+    blocks: [even_block(edit rng), even_block(edit rng), even_block(edit rng)],
+    offer: Offer.all[rng.below(3)],
+    exits: [rng.below(4), rng.below(4), rng.below(4)],
+    starts_fresh: rng.below(3) == 0,
+    is_advice: rng.below(3) == 0,
+  }
+}
+
+fn even_block(edit rng: random.Rng) -> (Kind, PressRule, Brief) {
+  (Kind.all[rng.below(4)], PressRule.all[rng.below(3)], 1 + rng.below(6))
+}
+
+// The cases in a call that a comparison could pass without ever meeting.
+fn cases_in(call: Call) -> List<Text> {
+  call.outcomes.map(outcome => match outcome.fate {
+    :on_the_line => "too late"
+    :remembered => "left waiting"
+    :used(_) => Text(mark_of(call, outcome).name)
+    :ignored(number, reason) => "{reason.name} in a {if call.turns[number].question.is_message() { "message" } else { "question" }}"
+  })
+}
+
+test "replays match the slow model on every flag, and every reason in a question and a message" {
+  var met = Map<Text, Int>()
+  for seed in 0..5000 {
+    (menu, caller) = even_trial(u32(seed))
+    call = replay(menu, caller)
+    expect_match(call, run_model(menu, caller))
+    for name in cases_in(call) { met.get_or_insert(name, 0) += 1 }
   }
 
-  call = replay(menu, caller)
-  expect call.turns.map(turn => (turn.question.id, turn.end)) == route
-  expect call.outcomes.sorted_by(outcome => outcome.press.id).map(outcome => outcome.fate)
-    == model.fates
-  expect verdict_of(call, goal) == verdict
-  expect call.outcomes.all(outcome => story.explain(call, outcome).ends_with("."))
+  // A press can outlast the call in two ways, and a used one can have three marks.
+  expect met.size == 2 + 3 + 2 * Reason.all.size
+  expect met.all((_, times) => times >= 50)
 }
 
 test "marking advice changes nothing that's played, no press, no flag and no call time" (
   sketches: [Sketch; 3],
-  has_choices: [Bool; 3],
   keys: List<(Few, Early)>,
   delay: Few,
 ) {
-  var menu = Menu { questions: List.filled_by(3, id => question_from(id, sketches[id])) }
-  for edit question in menu.questions {
-    if not has_choices[question.id] { question.choices.clear() }
-  }
-
+  var menu = menu_from(sketches)
   marked = replay(menu, caller_from(keys, delay))
   for edit question in menu.questions { question.is_advice = false }
   plain = replay(menu, caller_from(keys, delay))
