@@ -31,7 +31,7 @@ data Sketch {
 fn question_from(id: Int, sketch: Sketch) -> Question {
   var question = Question {
     id,
-    name: "",
+    name: "Q{id}",
     otherwise: sketch.exits[2],
     starts_fresh: sketch.starts_fresh,
     is_advice: sketch.is_advice,
@@ -42,7 +42,11 @@ fn question_from(id: Int, sketch: Sketch) -> Question {
   }
 
   for i in 0..sketch.offer.choices {
-    question.choices.push(Choice { phone_key: PhoneKey.all[i], meaning: "", next: sketch.exits[i] })
+    question.choices.push(Choice {
+      phone_key: PhoneKey.all[i],
+      meaning: "crop {id}{i}",
+      next: sketch.exits[i],
+    })
   }
 
   question
@@ -64,12 +68,14 @@ fn caller_from(keys: [(Few, Early)], delay: Few, goal: Int? = none) -> Caller {
 
 // What the system plays for a tenth of a second. It's `is_soon` if a press that's made on hearing
 // it may be meant for the question before.
-data Tenth { question: Question, block: Block, is_soon: Bool }
+data Tenth { question: Question, block: Block, since_start: Int, is_soon: Bool }
 
 type Model {
   caller: Caller,
   fates: List<Fate>,
   flags: List<Flag?>,
+  // The sentence for each press that has been used.
+  accounts: Map<Int, Text> = Map(),
   queue: List<Int> = [],
   tape: List<Tenth> = [],
   route: List<(Question, Int)> = [],
@@ -81,7 +87,8 @@ type Model {
 }
 
 fn Model.tick(edit self, question: Question, block: Block) -> Choice? {
-  tenth = Tenth { question, block, is_soon: @now < @soon_until }
+  since_start = @now - (@route.last()?.1 else 0)
+  tenth = Tenth { question, block, since_start, is_soon: @now < @soon_until }
   for i in 0..@fates.size {
     if block.rule == :counted and @take_queued(tenth) is some(choice) { return choice }
     if @fates[i] != :on_the_line or @caller.presses[i].heard + 2 * @caller.delay != @now {
@@ -109,15 +116,47 @@ fn Model.take_queued(edit self, playing: Tenth) -> Choice? {
     i = @queue.remove(0)
     choice = playing.question.choices.get(Int(@caller.presses[i].phone_key))
     @fates[i] = if choice is none { :ignored(@turn, :not_a_choice) } else { :used(@turn) }
-    if choice is none { continue }
+    chosen = choice else continue
 
     heard = @tape.get(@caller.presses[i].heard) else playing
     if heard.is_soon { @flags[i] = :too_soon }
     if heard.question.id != playing.question.id { @flags[i] = :crossed }
+    @accounts[i] = @account_of(i, chosen, heard, playing)
     return choice
   }
 
   none
+}
+
+fn in_seconds(tenths: Int) -> Text { "{(F64(tenths) / 10.0).to_fixed(1)} s" }
+
+fn Model.account_of(self, i: Int, choice: Choice, heard: Tenth, playing: Tenth) -> Text {
+  var taken = "taken as {choice.meaning} in “{playing.question.name}”"
+  wait = @now - 2 * @caller.delay - @caller.presses[i].heard
+  if wait != 0 { taken = "remembered for {in_seconds(wait)} and {taken}" }
+  match @flags[i] {
+    some(:crossed) => "It was made during “{heard.question.name}”, but {taken}."
+    some(:too_soon) =>
+      "It was {taken}, when the caller had heard just {in_seconds(heard.since_start)} of that."
+    none => "It was {taken}."
+  }
+}
+
+fn Model.sentence_for(self, i: Int) -> Text {
+  match @fates[i] {
+    :on_the_line => "The call was over before it arrived."
+    :remembered => "It was remembered, but the call ended before anything listened for it."
+    :used(_) => @accounts.get(i) else panic("a used press has its account")
+    :ignored(turn, reason) => wording(reason).replace("…", @route[turn].0.name)
+  }
+}
+
+table wording(reason: Reason) -> Str {
+  :during_phrase  => "It arrived during a phrase in “…” that can’t be interrupted."
+  :during_warning => "It arrived during a safety warning in “…”."
+  :during_silence => "It arrived during a silence in “…”, when nothing was listening."
+  :not_a_choice   => "This key isn’t a choice in “…”."
+  :forgotten      => "It was remembered, but “…” forgets earlier presses."
 }
 
 fn Model.ask(edit self, question: Question) -> Choice? {
@@ -171,7 +210,7 @@ fn expect_match(call: Call, model: Model) {
   expect outcomes.map(outcome => flag_of(call, outcome)) == model.flags
   expect count_flags(call) == model.flags.count(flag => flag is not none)
   expect verdict_of(call, model.caller.goal) == model.verdict
-  expect outcomes.all(outcome => story.explain(call, outcome).ends_with("."))
+  for i, outcome in outcomes { expect story.explain(call, outcome) == model.sentence_for(i) }
 }
 
 test "a replay matches the slow model" (
@@ -229,6 +268,21 @@ test "replays match the slow model on every flag, and every reason in a question
   // A press can outlast the call in two ways, and a used one can have three marks.
   expect met.size == 2 + 3 + 2 * Reason.all.size
   expect met.all((_, times) => times >= 50)
+}
+
+test "the timeline's lanes and the parts of the call time match the slow model" (seed: u32) {
+  (menu, caller) = even_trial(seed)
+  (call, tape) = (replay(menu, caller), run_model(menu, caller).tape)
+  for time in 0..=tape.size {
+    block = tape.get(time)?.block
+    expect call.clip_at(time)?.block == block
+    expect call.stretches().first_where(stretch => stretch.start <= time < stretch.end)?.rule
+      == block?.rule
+  }
+
+  for kind in Kind.all {
+    expect call.time_in(kind) == tape.count(tenth => tenth.block.kind == kind)
+  }
 }
 
 test "marking advice changes nothing that's played, no press, no flag and no call time" (
