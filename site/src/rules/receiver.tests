@@ -5,6 +5,7 @@ import ./block { PressRule, allows }
 import ./call { Call, replay }
 import ./caller { Caller }
 import ./findings { Flag, Verdict, count_flags, flag_of, mark_of, verdict_of }
+import ./leeway
 import ./menu { Menu, PhoneKey }
 import ./story
 import ./turn { Turn }
@@ -283,6 +284,46 @@ test "the timeline's lanes and the parts of the call time match the slow model" 
   for kind in Kind.all {
     expect call.time_in(kind) == tape.count(tenth => tenth.block.kind == kind)
   }
+}
+
+test "the strip and its sentence match the slow model" (seed: u32) {
+  (menu, caller) = even_trial(seed)
+  press = caller.presses[Int(seed) % caller.presses.size]
+
+  // These presses are all in the first 15 seconds, so the strip starts at 0.
+  var moved = copy caller, verdicts = List<Verdict>()
+  for heard in 0..=press.heard + 150 {
+    moved.presses[press.id].heard = heard
+    verdicts.push(run_model(menu, moved).verdict)
+  }
+
+  zones = leeway.zones(menu, caller, press)
+  var drawn = List<Verdict>()
+  for zone in zones {
+    expect zone.first == drawn.size
+    drawn.grow_by(zone.last + 1 - zone.first, zone.verdict)
+  }
+
+  expect drawn == verdicts
+  expect leeway.describe(zones, press.heard) == search_outward(verdicts, press.heard)
+}
+
+fn search_outward(verdicts: [Verdict], heard: Int) -> Text {
+  is_right = verdicts[heard] == :right
+  for gap in 1..=150 {
+    for (moment, way) in [(heard - gap, "sooner"), (heard + gap, "later")] {
+      verdict = verdicts.get(moment) else continue
+      made = "Made {in_seconds(gap)} {way}, this press would"
+      if is_right and verdict != :right { return "{made} lose the right advice." }
+      if not is_right and verdict == :right { return "{made} get the right advice." }
+    }
+  }
+
+  if is_right {
+    return "The advice is right anywhere along the colored strip."
+  }
+
+  "Nowhere along the colored strip gets the right advice."
 }
 
 test "marking advice changes nothing that's played, no press, no flag and no call time" (

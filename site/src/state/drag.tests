@@ -48,6 +48,16 @@ test "a window can be dragged out past the press that then ends it" {
   expect tab.texts(css("#block-3 .length")) == ["4.0 s"]
 }
 
+// Amina's first press arrives at 7.4 s, and the window then runs until 8.0 s.
+test "the strip's sentence follows a dragged window once it's dropped, and follows Undo" {
+  tab = open_tab("/")
+  pull(tab, ".grip.kind-window", 50)
+  tab.pointer_up()
+  expect tab.is_visible("Made 0.6 s later, this press would lose the right advice.")
+  tab.click("Undo")
+  expect tab.is_visible("Made 0.5 s sooner, this press would get the right advice.")
+}
+
 test "clicking a clip opens its block in the menu" {
   tab = open_tab("/")
   tab.click(css(".played .clip.kind-warning"))
