@@ -87,8 +87,19 @@ pub spec fn Question.leads_to(self, id: Int) -> Bool {
   @otherwise == id or any choice in @choices { choice.next == id }
 }
 
+// This is `before`, except that each link to `id` hangs up.
+pub spec fn Question.is_unlinked(self, before: Question, id: Int) -> Bool {
+  identical(self, Question { ..before, choices: @choices, otherwise: @otherwise })
+    and @otherwise == (if before.otherwise == id { none } else { before.otherwise })
+    and @choices.size == before.choices.size
+    and every i, choice in before.choices {
+      @choices[i] == if choice.next == id { Choice { ..choice, next: none } } else { choice }
+    }
+}
+
 pub fn Question.unlink(edit self, id: Int) {
   claim @id == old @id and not @leads_to(id)
+  claim @is_unlinked(old self, id)
 
   if @otherwise == id { @otherwise = none }
   for edit choice in @choices {

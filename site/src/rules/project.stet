@@ -16,6 +16,14 @@ pub fn Project.remove_question(edit self, id: Int) {
   claim every question in @menu.questions { question.id != id and not question.leads_to(id) }
   claim every caller in @callers { caller.goal != id }
 
+  // Nothing else is lost.
+  spec kept = (old @menu.questions).filter(question => question.id != id)
+  claim @menu.questions.size == kept.size and @callers.size == old @callers.size
+  claim every i, question in kept { @menu.questions[i].is_unlinked(question, id) }
+  claim every i, caller in old @callers {
+    @callers[i] == if caller.goal == id { Caller { ..caller, goal: none } } else { caller }
+  }
+
   @menu.questions.retain(question => question.id != id)
   for edit question in @menu.questions { question.unlink(id) }
   for edit caller in @callers {
