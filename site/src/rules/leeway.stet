@@ -34,7 +34,6 @@ pub fn zones(menu: Menu, caller: Caller, press: Press) -> List<Zone> {
     }
 
     moved.change_press(press.id, it => it.heard = heard)
-    prove identical(moved, with_press_at(caller, press.id, heard))
     verdict = verdict_of(replay(menu, moved), caller.goal)
     if found.last()?.verdict == verdict {
       found[found.size - 1].last = heard

@@ -41,10 +41,6 @@ pub proof fn after_a_turn(
   require has_true_fate(before, delay, turns, turn.start)
   require is_accounted_for(before.fate, outcome, delay, turns.size, turn)
   claim has_true_fate(outcome, delay, turns + [turn], turn.end)
-
-  if before.fate is :on_the_line {
-    prove every earlier in turns { outlasts_turn(arrival_of(outcome, delay), earlier) }
-  }
 }
 
 proof fn some_clip_is_playing(call: Call, time: Int) {

@@ -155,8 +155,6 @@ pub fn play_turn(
       } else {
         outcome.fate == before[i].fate
       }
-
-      cases outcome.fate
     }
   }
 
