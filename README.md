@@ -47,29 +47,68 @@ switching off by hand,** and advice that offers a choice needs switching on.
 
 ## The rules that it keeps
 
-These are **proved** of every replay that finishes, whatever the menu, the presses and the delay.
+These are **proved,** whatever the menu, the presses and the delay.
 
+- **Every replay finishes,** however the menu loops. It plays no more questions than three rounds of
+  the menu, and three more rounds for each press. It can't crash, unless memory runs out or its
+  clock overflows, which would take a call of millions of years.
+- **A call follows the menu.** It starts at the first question and takes each answer's link, or the
+  link for no answer. It ends only where there's no link, or in place of playing a question a fourth
+  time since the last answer.
 - **Each press is used once or is ignored.** Every press has exactly one outcome, and none answers
-  twice. Each answer comes from a press of its key that had arrived by then. If a key that's on
-  offer is remembered or arrives while presses count, the block takes an answer.
+  twice. Each answer is one of its question's choices, and comes from a press of its key that had
+  arrived by then. No press is used while an older one waits, and a clip that can be interrupted
+  never plays on past a key that's on offer.
+- **The reason that a press is ignored for is the true one,** and nothing earlier in the call should
+  have dealt with it.
+
+  | The reason | What is so |
+  |-|-|
+  | It arrived during a phrase, a warning or a silence | A clip of that kind, in the question named, was playing then, and ignores presses |
+  | It isn't a choice | It arrived or was waiting when presses counted in the question named, which doesn't offer its key |
+  | It was forgotten | It arrived in a clip that remembers, and was still waiting at the start of the question named, which is set to forget |
+  | Nothing listened for it | It arrived in a clip that remembers, nothing forgot it, and no clip in which presses count was played after that |
+  | The call was over | It arrived at or after the call's end |
+
 - **A safety warning always plays in full** in every question that the caller reaches, even if they
-  answered before it began. Nothing plays over it.
+  answered before it began. Nothing plays over it. Other clips are cut or skipped only by an answer,
+  and one that can't be interrupted is never cut partway.
 - **A press that's made during one question and applied to another is flagged** as crossed. One
   that's made during the question that it answers never is.
+- **A press is "Suspiciously soon" exactly when** it's made in the first second of the question that
+  takes it, and that came straight after another question with choices. An ignored press has no
+  flag, and a caller's count of flags includes both kinds.
 - **A caller with a goal gets Wrong advice exactly when the call reaches other advice without having
   reached what they want.** The other three verdicts follow the rule above too.
+- **The "If it moved" strip has no gap or overlap,** from 15 seconds sooner to 15 seconds later, or
+  as far as a press can go. Each moment on it has the verdict of a call with the press made then.
+- **The strip's sentence names the nearest moment on it** at which the right advice is got or lost,
+  with the distance and the direction. It says that there's no such moment only if there's none.
 - The call time is the sum of what was played, with no gap or overlap.
-- Deleting a question leaves no link or goal that points to it.
+- Deleting a question leaves no link or goal that points to it, and changes nothing else.
+
+**The proofs stop at the plain functions in site/src/rules.** None says that the page gives them the
+right menu, caller and press, or draws what they return. The strip's sentence is proved word for
+word, but a press's sentence isn't: the proof covers which reason it has, and in which question.
+`stet prove` lists `replay` as assumed to return in the strip's claim, which is the exception for
+memory and the clock above.
+
+These are **checked at run time,** wherever a block or a press is made, changed or read from a file.
+
+- A safety warning is never set to be interrupted, and a listening window always counts presses.
+- Lengths, delays and the times of presses are within their limits.
 
 These are **only tested.**
 
-- That a replay finishes, the way that it takes through the menu, which of several presses is used,
-  and the reason that each other is ignored. They're compared with a slow model, on generated menus.
+- The sentence for each press, what the "A press here" lane holds, and the parts of the call time.
+  They're compared with a slow model, on generated menus of questions and messages. So are the
+  route, the reasons, the flags, the verdicts and the strip, as a second opinion on the proofs. One
+  test fails unless its menus meet both flags, and every reason in both a question and a message.
 - That the advice switch never changes what is played, what becomes of a press, a flag or the call
   time. Generated menus are replayed with their switches set and with them all off.
-- The "Suspiciously soon" flag, the strip, and the notes on a menu's mistakes.
-- All that the page draws and says, including the flags, reasons and verdicts, and its editing,
-  dragging, undo, saving and files, including how older work opens.
+- The notes on a menu's mistakes.
+- All that the page draws and says, including the flags, reasons, verdicts and the strip, and its
+  editing, dragging, undo, saving and files, including how older work opens.
 - Playback, with a fake voice. Nobody has listened to the real voice or the key tones.
 
 ## What the brief left open
@@ -79,9 +118,13 @@ These are **only tested.**
   question is set to forget them. A key that isn't on offer is ignored, and interrupts nothing.
 - A press that arrives just as a block ends belongs to the next block.
 - The delay applies each way, and a press is "made during" the question that the caller is
-  *hearing*. A press that's taken by a repeat of the same question isn't flagged.
-- A press that's made and used in the first second of a question that follows another hasn't
-  crossed. It's probably a mistake all the same, so it's flagged as "Suspiciously soon".
+  *hearing*. A press that's taken by a repeat of the same question hasn't crossed.
+- Nor has a press that's made in the first second of the question that takes it. But it was probably
+  meant for the question before, so it's flagged as "Suspiciously soon", even if it's remembered and
+  taken later. It isn't flagged after a message, which is a question with no choices.
+- The strip's sentence is about the right advice, so it passes over a change between Wrong advice
+  and No advice. If two changes are equally near, it names the sooner. During a drag, the strip
+  stays as it was until the drop, and the sentence is read from it.
 - Presses are timed from the first sound that the caller hears. They move with the delay, but not
   when you edit the menu. Trial callers never hang up.
 - The call time runs until the system hangs up, which the caller hears one delay later. The system
@@ -95,7 +138,9 @@ These are **only tested.**
 ## The code
 
 In site/src, rules/ has plain functions and their claims, state/ has the vars, and views/ draws
-them. Begin with receiver.stet, turn.stet, call.stet and findings.stet, in rules/.
+them. Begin with receiver.stet, turn.stet, call.stet and findings.stet, in rules/. There,
+reasons.stet says what makes a reason true, call_ends.stet says why a replay ends, and
+receiver.tests has the slow model.
 
 It uses Stet's look, icons, data_table, sortable and its dragging, undo, uploads, tabs, menus,
 dialog, toasts, tooltips and shortcuts. It leaves out two parts that might fit. extra/zoomable scales
