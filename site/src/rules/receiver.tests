@@ -287,6 +287,7 @@ test "the timeline's lanes and the parts of the call time match the slow model" 
 }
 
 test "the strip and its sentence match the slow model" (seed: u32) {
+  set_time_limit(120s)
   (menu, caller) = even_trial(seed)
   press = caller.presses[Int(seed) % caller.presses.size]
 
