@@ -53,12 +53,12 @@ These are **proved,** whatever the menu, the presses and the delay.
   the menu, and three more rounds for each press. It can't crash, unless memory runs out or its
   clock overflows, which would take a call of millions of years.
 - **A call follows the menu.** It starts at the first question and takes each answer's link, or the
-  link for no answer. It ends only where there's no link, or in place of playing a question a fourth
-  time since the last answer.
+  link for no answer. It ends only where that leads to no question, or in place of playing one a
+  fourth time since the last answer.
 - **Each press is used once or is ignored.** Every press has exactly one outcome, and none answers
   twice. Each answer is one of its question's choices, and comes from a press of its key that had
   arrived by then. No press is used while an older one waits, and a clip that can be interrupted
-  never plays on past a key that's on offer.
+  never plays on while a key that's on offer is waiting.
 - **The reason that a press is ignored for is the true one,** and nothing earlier in the call should
   have dealt with it.
 
