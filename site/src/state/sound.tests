@@ -37,3 +37,19 @@ test "the playhead waits for a slow voice to finish a warning, but not forever"
   wait(3s)
   expect tab.has_text(css(".caption"), "armyworm")
 }
+
+// With Amina's first press gone, the crops start to be read out at 8.4 s.
+test "a warning is spoken when a key is dialed just as the clip before it starts"
+    with test_tabs, Speaker = FakeSpeaker { is_quick: true } {
+  set_time_limit(120s)
+  tab = open_tab("/")
+  tab.set_frame_rate(10)
+  tab.type("Line delay", "0")
+  tab.click("Remove press")
+  tab.type("Playhead", "84")
+  tab.click("Play")
+  tab.click("Dial 1")
+  wait(1s)
+  expect Speaker.speak.calls.map(call => call.args.words)
+    == ["For maize, press 1. For beans, press 2.", "Always wear gloves and a mask to spray."]
+}
