@@ -1,4 +1,4 @@
-import test_tabs { css, open_tab, wait }
+import test_tabs { BrowserTab, css, open_tab, wait }
 
 // This voice never gets to the end of its words, unless it's quick.
 type FakeSpeaker { is_quick: Bool, is_busy: Bool = false }
@@ -52,4 +52,49 @@ test "a warning is spoken when a key is dialed just as the clip before it starts
   wait(1s)
   expect Speaker.speak.calls.map(call => call.args.words)
     == ["For maize, press 1. For beans, press 2.", "Always wear gloves and a mask to spray."]
+}
+
+// The voice mustn't be a quick one, so that it's busy until it's hushed.
+fn expect_voice_to_match_caption(tab: BrowserTab) {
+  is_spoken = tab.count(css(".caption b")) == 1
+  expect Speaker.is_speaking() == is_spoken
+  if is_spoken {
+    words = Speaker.speak.calls.last()?.args.words else panic("it's speaking")
+    expect tab.texts(css(".caption"))[0].ends_with(words) and not words.is_empty()
+  }
+}
+
+test "the voice says what the phone shows, however the call changes as it plays"
+    with test_tabs, Speaker = FakeSpeaker { is_quick: false } {
+  set_time_limit(120s)
+  delay = each(0, 1)
+  tab = open_tab("/")
+  tab.set_frame_rate(10)
+  tab.type("Line delay slider", "{delay}")
+  for _ in 0..2 { tab.press_in(css(".press:last-child"), "delete") }
+
+  // Undoing these changes which question plays at 7.0 s, and then the words of the first clip.
+  tab.click(css("#block-1 .summary"))
+  tab.type("Words", "Welcome to the line.")
+  tab.type("With no answer", "Maize pests")
+
+  // These are the starts of clips, and a moment within one.
+  for heard in [0, 16, 30, 50, 70, 84] {
+    tab.type("Playhead", "{heard + delay}")
+    tab.click("Play")
+    for keys in ["ctrl+z", "ctrl+z", "ctrl+shift+z", "ctrl+shift+z"] {
+      tab.press(keys)
+      expect_voice_to_match_caption(tab)
+    }
+  }
+
+  tab.press("ctrl+z")
+  for heard in [0, 16, 30, 50, 70, 84, 116, 146] {
+    tab.type("Playhead", "{heard + delay}")
+    tab.click("Play")
+    for keys in ["1", "ctrl+z"] {
+      tab.press(keys)
+      expect_voice_to_match_caption(tab)
+    }
+  }
 }
