@@ -12,8 +12,9 @@ pub var is_on = true
 live is_audible = @is_on and player.is_playing
 live clip: Clip? = if @is_audible { trial.current.clip_at(player.heard) } else { none }
 
-// A press can move the clip's end, and that mustn't start its words again.
-live clip_start = @clip?.start
+// A press or an edit can put other words at the same start, and the voice has to change to them. It
+// can also just move the clip's end, and that mustn't start its words again.
+live cue = @clip.map(it => (it.start, it.block.kind, it.block.title()))
 
 // Whether this is the last tenth of a clip that nobody interrupts.
 pub live is_ending = @clip is some(clip) and clip.is_whole() and player.heard == clip.end - 1
@@ -25,7 +26,7 @@ pub fn beep(phone_key: PhoneKey) {
 }
 
 task read_aloud {
-  restart on @clip_start
+  restart on @cue
 
   Speaker.hush()
   playing = @clip else return

@@ -98,3 +98,14 @@ test "the voice says what the phone shows, however the call changes as it plays"
     }
   }
 }
+
+test "a key that's still on the line doesn't start the phrase again"
+    with test_tabs, Speaker = FakeSpeaker { is_quick: true } {
+  tab = open_tab("/")
+  tab.type("Playhead", "20")
+  tab.click("Play")
+  tab.click("Dial 1")
+  expect tab.count(css(".played .cut")) == 2
+  expect Speaker.speak.calls.map(call => call.args.words)
+    == ["For pests, press 1. For planting, press 2."]
+}
