@@ -58,6 +58,14 @@ test "the strip's sentence follows a dragged window once it's dropped, and follo
   expect tab.is_visible("Made 0.5 s sooner, this press would get the right advice.")
 }
 
+test "the strip's sentence agrees with the verdict while a window is being dragged" {
+  tab = open_tab("/")
+  pull(tab, ".grip.kind-window", 50)
+  expect tab.texts(css("[aria-selected=true] .tag")) == ["Right advice"]
+  expect tab.texts(css(".selected p"))
+    == ["Made 0.6 s later, this press would lose the right advice."]
+}
+
 test "clicking a clip opens its block in the menu" {
   tab = open_tab("/")
   tab.click(css(".played .clip.kind-warning"))
