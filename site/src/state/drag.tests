@@ -66,6 +66,28 @@ test "the strip's sentence agrees with the verdict while a window is being dragg
     == ["Made 0.6 s later, this press would lose the right advice."]
 }
 
+test "what the page shows during any drag is what it shows after the drop" {
+  set_time_limit(120s)
+  selector = each(".grip.kind-window", ".grip.kind-warning", "#press-1", "#press-2")
+  pixels = each(-60.0, 50.0)
+  tab = open_tab("/")
+  pull(tab, selector, pixels)
+  during = preview(tab)
+  tab.pointer_up()
+  expect tab.is_enabled("Undo") and preview(tab) == during
+}
+
+// The words beside the timeline, and where each stretch of the strip is drawn.
+fn preview(tab: BrowserTab) -> (List<Text>, List<Text?>) {
+  words = tab.texts(css("aside, [role=tab], .zone, .selected, .report"))
+  places = List.filled_by(
+    tab.count(css(".zone")),
+    i => tab.attribute(css(".zone:nth-child({i + 1})"), "style"),
+  )
+
+  (words, places)
+}
+
 test "clicking a clip opens its block in the menu" {
   tab = open_tab("/")
   tab.click(css(".played .clip.kind-warning"))
