@@ -123,8 +123,7 @@ These are **only tested.**
   meant for the question before, so it's flagged as "Suspiciously soon", even if it's remembered and
   taken later. It isn't flagged after a message, which is a question with no choices.
 - The strip's sentence is about the right advice, so it passes over a change between Wrong advice
-  and No advice. If two changes are equally near, it names the sooner. During a drag, the strip
-  stays as it was until the drop, and the sentence is read from it.
+  and No advice. If two changes are equally near, it names the sooner.
 - Presses are timed from the first sound that the caller hears. They move with the delay, but not
   when you edit the menu. Trial callers never hang up.
 - The call time runs until the system hangs up, which the caller hears one delay later. The system

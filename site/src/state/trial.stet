@@ -4,7 +4,6 @@ import ../rules/caller { Caller, Press, latest_press }
 import ../rules/ids { unused_id }
 import ../rules/leeway { Zone }
 import ../rules/menu { PhoneKey }
-import ../rules/project { Project }
 import ./player
 import ./work
 
@@ -17,14 +16,10 @@ pub live caller =
 pub live current = replay(work.project.menu, @caller)
 pub live press: Press? = @caller.presses.first_where(other => other.id == @press_id)
 
-pub live zones = zones_for(work.kept, @caller_id, @press_id)
-live caller_id = @caller.id
-
-// These take hundreds of replays, so they leave out the draft, which changes all through a drag.
-fn zones_for(project: Project, caller_id: Int, press_id: Int?) -> List<Zone> {
-  chosen = project.callers.first_where(other => other.id == caller_id) else return []
-  selected = chosen.presses.first_where(other => other.id == press_id) else return []
-  if chosen.goal is none { [] } else { leeway.zones(project.menu, chosen, selected) }
+pub live zones: List<Zone> = if @press is some(press) and @caller.goal is not none {
+  leeway.zones(work.project.menu, @caller, press)
+} else {
+  []
 }
 
 pub fn choose(id: Int) {

@@ -12,7 +12,7 @@ live saved = storage.slot(
   on.outside_change: forget_history(),
 )
 
-pub live kept = @saved.value
+live kept = @saved.value
 pub live is_unreadable = @saved.is_unreadable
 
 // What a drag would make of the project, if it ended now.
