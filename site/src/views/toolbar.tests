@@ -50,3 +50,12 @@ test "a file is opened and downloaded, and a bad one changes nothing" {
   tab.click("Download")
   expect tab.downloads()[0].body == text.bytes
 }
+
+test "the keyboard can undo past the naming of a new question" {
+  tab = open_tab("/")
+  tab.click("Add a question")
+  tab.type("Question name", "Region")
+  tab.click("This is advice")
+  for _ in 0..3 { tab.press("ctrl+z") }
+  expect tab.count(css(".question")) == 7
+}
