@@ -59,3 +59,28 @@ test "the keyboard can undo past the naming of a new question" {
   for _ in 0..3 { tab.press("ctrl+z") }
   expect tab.count(css(".question")) == 7
 }
+
+test "the keyboard undoes and redoes every kind of edit, one step for each key" {
+  set_time_limit(120s)
+  tab = open_tab("/")
+  var saved: List<Text?> = [json.encode(sample.advice_line())]
+  for (target, text) in [
+    ("Add a phrase", ""), ("Words", "Hello."), ("Add a safety warning", ""), ("Remove block", ""),
+    ("Add a question", ""), ("Question name", "Region"), ("Add a choice", ""),
+    ("Meaning of 1", "North"), ("Start calls here", ""), ("Add a question", ""),
+    ("Delete question", ""), ("Caller’s name", "Ann"), ("Line delay", "1"), ("Dial 5", ""),
+  ] {
+    if text.is_empty() { tab.click(target) } else { tab.type(target, text) }
+    saved.push(tab.stored(:local, "project"))
+  }
+
+  for earlier in reverse saved[..saved.size - 1] {
+    tab.press("ctrl+z")
+    expect tab.stored(:local, "project") == earlier
+  }
+
+  for later in saved[1..] {
+    tab.press("ctrl+shift+z")
+    expect tab.stored(:local, "project") == later
+  }
+}
