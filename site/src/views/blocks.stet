@@ -39,10 +39,15 @@ view Adder(kind: Kind, label: Str) {
   <button
     class="small kind-{kind.name}"
     aria-label="Add a {kind.label.lower_ascii()}"
-    on.click={editor.add_block(kind)}
+    on.click={add_block(kind)}
   >
     <Icon name={icons.plus}/>{label}
   </button>
+}
+
+fn add_block(kind: Kind) {
+  editor.add_block(kind)
+  if kind.is_spoken { Window.focus("block-words") }
 }
 
 view BlockRow(block: Block) {
@@ -99,7 +104,7 @@ view PhraseFields(block: Block) {
   <textarea
     aria-label="Words"
     placeholder="What does the clip say?"
-    autofocus={block.words.is_empty()}
+    id="block-words"
     value={block.words}
     on.input={editor.change_block(it => it.words = value, field: "words")}
   ></textarea>

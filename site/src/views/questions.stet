@@ -11,11 +11,16 @@ import ./choices { Choices }
 pub view Questions() {
   <div class="row">
     <h2>"The menu"</h2>
-    <button class="small end" on.click={editor.add_question()}>
+    <button class="small end" on.click={add_question()}>
       <Icon name={icons.plus}/>"Add a question"
     </button>
   </div>
   for question in work.project.menu.questions { <QuestionCard question={question}/> }
+}
+
+fn add_question() {
+  editor.add_question()
+  Window.focus("question-name")
 }
 
 view QuestionCard(question: Question) {
@@ -59,7 +64,7 @@ view QuestionForm(question: Question) {
       <input
         aria-label="Question name"
         placeholder="Such as Region"
-        autofocus={question.name.is_empty()}
+        id="question-name"
         value={question.name}
         on.input={editor.change_question(it => it.name = value, field: "question name")}
       />
