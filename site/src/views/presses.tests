@@ -37,3 +37,13 @@ test "a selection doesn't carry over to another caller's press" {
   tab.click(css("[role=tab]:nth-child(2)"))
   expect not tab.is_visible("Remove press")
 }
+
+test "a time that was typed follows the press when a finger then drags it" {
+  tab = open_tab("/")
+  tab.resize(1440, 900)
+  tab.type("Pressed at", "6.9")
+  tab.finger_down(css("#press-1"), 4, 15)
+  tab.finger_move(css("#press-1"), -46, 15)
+  tab.finger_up()
+  expect tab.is_visible("1 at 5.9 s: Used") and tab.value("Pressed at") == "5.9"
+}
