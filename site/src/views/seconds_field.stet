@@ -20,13 +20,17 @@ pub view SecondsField(
 
   // Each keystroke takes effect. On the way to a refused 500 that would leave 50, so a refusal puts
   // back the time from before the typing.
-  fn hear_typing(text: Str) {
-    if @typed is none { @before_typing = tenths }
-    @typed = text
-    on.set(valid(text) else @before_typing)
-  }
+  fn time_for(text: Str) -> Int { valid(text) else @before_typing }
 
-  live is_refused = @typed is some(text) and valid(text) is none
+  // The typing is over once something else changes the time, even if the field keeps the focus.
+  live typing: Text? = if @typed.map(text => time_for(text)) == tenths { @typed } else { none }
+  live is_refused = @typing is some(text) and valid(text) is none
+
+  fn hear_typing(text: Str) {
+    if @typing is none { @before_typing = tenths }
+    @typed = text
+    on.set(time_for(text))
+  }
 
   <div class="seconds">
     <span class="name">{label}</span>
@@ -47,7 +51,7 @@ pub view SecondsField(
       inputmode="decimal"
       aria-label={label}
       aria-invalid={@is_refused}
-      value={@typed else decimal(tenths)}
+      value={@typing else decimal(tenths)}
       on.input={hear_typing(value)}
       on.blur={@typed = none}
     />
