@@ -37,6 +37,24 @@ test "starting a blank menu can be undone" {
   expect tab.count(css(".question")) == 7
 }
 
+test "starting a blank menu doesn't silently lose the only copy of her work" {
+  tab = open_tab("/")
+  tab.type("Question name", "Subject")
+  tab.click("New")
+  tab.click("Start a blank menu")
+  tab.reload()
+  expect tab.value("Question name") == "Subject"
+}
+
+test "opening the work that's already there doesn't send her to Undo" {
+  tab = open_tab("/")
+  tab.type("Question name", "Subject")
+  tab.click("Download")
+  tab.add_file("line.json", "application/json", tab.downloads()[0].body)
+  tab.type(css("input[type=file]"), "line.json")
+  expect tab.is_visible("Opened line.json.")
+}
+
 test "a file is opened and downloaded, and a bad one changes nothing" {
   tab = open_tab("/")
   text = json.encode(sample.advice_line()).replace("Topic", "Subject")
