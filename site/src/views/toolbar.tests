@@ -1,5 +1,5 @@
 import json
-import test_tabs { css, open_tab }
+import test_tabs { BrowserTab, css, open_tab }
 import ../sample
 
 with test_tabs
@@ -44,6 +44,37 @@ test "starting a blank menu doesn't silently lose the only copy of her work" {
   tab.click("Start a blank menu")
   tab.reload()
   expect tab.value("Question name") == "Subject"
+}
+
+fn ask_for(tab: BrowserTab, replacement: Str) {
+  if replacement.ends_with(".json") {
+    tab.type(css("input[type=file]"), replacement)
+  } else {
+    tab.click("New")
+    tab.click(replacement)
+  }
+}
+
+test "no work is replaced without a yes, whatever it is and whatever would replace it" {
+  set_time_limit(120s)
+  field = each("Question name", "Caller’s name")
+  replacement = each("Start a blank menu", "Start from the sample", "other.json")
+  tab = open_tab("/")
+  other = json.encode(sample.blank()).replace("First", "Other")
+  tab.add_file("other.json", "application/json", other.bytes)
+  tab.type(field, "Mine")
+  mine = tab.stored(:local, "project")
+
+  ask_for(tab, replacement)
+  expect tab.stored(:local, "project") == mine
+  tab.click("Keep my work")
+  expect tab.stored(:local, "project") == mine and tab.value(field) == "Mine"
+
+  ask_for(tab, replacement)
+  tab.click("Replace it")
+  expect tab.stored(:local, "project") != mine and tab.value(field) != "Mine"
+  tab.click("Undo")
+  expect tab.stored(:local, "project") == mine
 }
 
 test "opening the work that's already there doesn't send her to Undo" {
