@@ -28,7 +28,9 @@ mend it.
 - **Read the preview:** what the caller heard, what the system understood, and the call time.
 - **Play the call** in the browser's voice, or choose **Call it yourself** and dial as you listen.
 
-Your work is kept in the browser, and can be downloaded and opened as a file.
+Your work is kept in the browser, and can be downloaded and opened as a file. The browser keeps one
+menu, and Undo lasts only until a reload or an edit in another tab. So **New** and **Open** ask before
+they replace anything but the untouched sample or a blank menu.
 
 ## Verdicts
 
