@@ -31,7 +31,7 @@ fn may_replace(name: Str) -> Bool {
 
   await dialog.confirm(
     "Replace your work with {name}?",
-    detail: "Undo can bring it back only for now, and not once this page is closed or reloaded. To keep it, download it first.",
+    detail: "Undo can’t bring it back once this page is closed or reloaded. To keep it, download it first.",
     accept: "Replace it",
     decline: "Keep my work",
     is_destructive: true,
