@@ -12,6 +12,22 @@ only been tried in Chromium.
     stet prove
     stet release        # writes the site to site/dist
 
+## Questions for the owner
+
+1. **Should a short message turn off "Suspiciously soon"?** Today it does. Put a 0.1 s message after
+   the sample's Topic, and a press made 0.1 s too late for Topic chooses the wrong crop with no flag.
+   The flag could go by the time since the last question with choices ended.
+2. **Is advice that was never heard still Right advice?** Today it is. If a remembered press answers
+   the advice as it starts, none of it plays, and only that press's flag and the transcript show it.
+   The verdict could require that some of it, or all of it, was played.
+3. **Should the strip's sentence also tell of a change between Wrong advice and No advice?** Today
+   only the strip's colors do, so someone with a screen reader isn't told.
+4. **Will clips be in a language that's written without spaces,** such as Chinese or Thai? Today such
+   a sentence counts as one word. "Fit to words" offers 0.4 s for it, and playback waits only 2.8 s
+   for a slow voice, even in a warning. The estimates could go by letters.
+5. **Should the sliders reach further?** They stop at 10 s for a length and 30 s for a press. A longer
+   time can be typed, but one nudge of its slider then cuts it, as from 45 s to 9.9 s.
+
 ## Using it
 
 It opens on a farm advice line that fails three of its four callers. **How it works** says how to
@@ -29,8 +45,8 @@ mend it.
 - **Play the call** in the browser's voice, or choose **Call it yourself** and dial as you listen.
 
 Your work is kept in the browser, and can be downloaded and opened as a file. The browser keeps one
-menu, and Undo lasts only until a reload or an edit in another tab. So **New** and **Open** ask before
-they replace anything but the untouched sample or a blank menu.
+menu, and Undo lasts only until a reload or an edit in another tab. So **New** and **Open** ask
+before they replace anything but the untouched sample or a blank menu.
 
 ## Verdicts
 
@@ -90,10 +106,10 @@ These are **proved,** whatever the menu, the presses and the delay.
 - Deleting a question leaves no link or goal that points to it, and changes nothing else.
 
 **The proofs stop at the plain functions in site/src/rules.** None says that the page gives them the
-right menu, caller and press, or draws what they return. The strip's sentence is proved word for
-word, but a press's sentence isn't: the proof covers which reason it has, and in which question.
-`stet prove` lists `replay` as assumed to return in the strip's claim, which is the exception for
-memory and the clock above.
+right menu, caller and press, or draws what they return. Nor does any say that the browser's voice
+reads a warning out. The strip's sentence is proved word for word, but a press's sentence isn't: the
+proof covers which reason it has, and in which question. `stet prove` lists `replay` as assumed to
+return in the strip's claim, which is the exception for memory and the clock above.
 
 These are **checked at run time,** wherever a block or a press is made, changed or read from a file.
 
@@ -111,14 +127,16 @@ These are **only tested.**
 - The notes on a menu's mistakes.
 - All that the page draws and says, including the flags, reasons, verdicts and the strip, and its
   editing, dragging, undo, saving and files, including how older work opens.
-- Playback, with a fake voice. Nobody has listened to the real voice or the key tones.
+- Playback, with a fake voice, which has to say what the phone shows as a call is dialed into or
+  edited. Nobody has listened to the real voice or the key tones.
 
 ## What the brief left open
 
 - An answer skips the rest of its question, apart from safety warnings.
 - Remembered presses wait in order until presses next count, even in a later question, unless that
   question is set to forget them. A key that isn't on offer is ignored, and interrupts nothing.
-- A press that arrives just as a block ends belongs to the next block.
+- A press that arrives just as a block ends belongs to the next block. Presses in the same tenth of
+  a second are taken in the order that they were added.
 - The delay applies each way, and a press is "made during" the question that the caller is
   *hearing*. A press that's taken by a repeat of the same question hasn't crossed.
 - Nor has a press that's made in the first second of the question that takes it. But it was probably
