@@ -1,4 +1,7 @@
 import test_tabs { BrowserTab, css, open_tab }
+import ../helpers { blocks_of, open_menu }
+import ../rules/block { Block }
+import ../rules/menu { Choice, Question }
 
 with test_tabs
 
@@ -124,4 +127,63 @@ test "the older sample keeps its verdicts, from the browser or from a file" {
   expect marked_as_advice(tab) == ["Maize pests", "Bean pests", "Planting maize", "Planting beans"]
   expect tab.texts(css("[role=tab] .tag:first-child"))
     == ["Wrong advice", "Wrong advice", "No advice", "Right advice"]
+}
+
+const maize = 2
+const beans = 3
+
+// "Crop" remembers presses for 4.0 s, and key 1 answers both it and the advice that follows.
+fn advice_menu(after_maize: Int? = none) -> List<Question> {
+  [
+    Question {
+      id: 1,
+      name: "Crop",
+      blocks: blocks_of([(:phrase, :remembered, 40), (:window, :counted, 30)]),
+      choices: [Choice { phone_key: :one, meaning: "Maize", next: maize }],
+    },
+    Question {
+      id: maize,
+      name: "Maize advice",
+      blocks: blocks_of([(:phrase, :counted, 80)]),
+      choices: [Choice { phone_key: :one, meaning: "Skip", next: after_maize }],
+      is_advice: true,
+    },
+    Question {
+      id: beans,
+      name: "Bean advice",
+      blocks: blocks_of([(:phrase, :ignored, 6)]),
+      is_advice: true,
+    },
+  ]
+}
+
+const maize_was_cut = "“Maize advice” was cut too short to count."
+
+test "advice that a double press skips doesn't count, until a second of it is played" {
+  tab = open_menu(advice_menu(), [(:one, 30), (:one, 33)], goal: maize)
+  expect card(tab, "Farmer") == ["4.0 s", "No advice", "1 flagged"]
+  expect tab.is_visible(maize_was_cut)
+  tab.click(css("#press-2"))
+  expect tab.is_visible("Made 1.7 s later, this press would get the right advice.")
+  tab.type("Pressed at", "4.9")
+  expect card(tab, "Farmer")[1] == "No advice" and tab.is_visible(maize_was_cut)
+  tab.type("Pressed at", "5.0")
+  expect card(tab, "Farmer")[1] == "Right advice" and not tab.is_visible(maize_was_cut)
+}
+
+test "a safety warning doesn't make skipped advice count" {
+  var questions = advice_menu()
+  questions[1].blocks.push(Block { id: 2, kind: :warning, rule: :ignored, length: 30 })
+  tab = open_menu(questions, [(:one, 30), (:one, 33)], goal: maize)
+  expect card(tab, "Farmer") == ["7.0 s", "No advice", "1 flagged"]
+  expect tab.is_visible("in full") and tab.is_visible(maize_was_cut)
+}
+
+test "advice that's skipped is passed over, and later advice decides even if it's brief" {
+  tab = open_menu(advice_menu(after_maize: beans), [(:one, 30), (:one, 33)], goal: beans)
+  expect card(tab, "Farmer") == ["4.6 s", "Right advice", "1 flagged"]
+  expect tab.is_visible(maize_was_cut)
+  tab.click(css("#press-2"))
+  tab.type("Pressed at", "5.0")
+  expect card(tab, "Farmer") == ["5.6 s", "Wrong advice"] and not tab.is_visible(maize_was_cut)
 }
