@@ -2,6 +2,7 @@
 import ./call { Call }
 import ./caller { Press }
 import ./receiver { Outcome }
+import ./turn { Turn }
 
 // Nobody can take in a question and answer it in less than a second.
 pub const reaction_time = 10
@@ -114,20 +115,33 @@ pub table Verdict | label: Str {
   unjudged        | "No goal set"
 }
 
-// Whichever the call reaches first decides: the caller's goal, or another question that's advice.
+// A playing counts if a second of its phrases was played, or if none of them lost anything.
+spec fn is_heard_enough(turn: Turn) -> Bool {
+  turn.clips.sum(clip => if clip.block.kind == :phrase { clip.end - clip.start } else { 0 }) >= 10
+    or every clip in turn.clips {
+      clip.block.kind != :phrase or clip.end == clip.start + clip.block.length
+    }
+}
+
+spec fn gives_goal(turn: Turn, goal: Int?) -> Bool {
+  turn.question.id == goal and is_heard_enough(turn)
+}
+
+spec fn gives_advice(turn: Turn) -> Bool { turn.question.is_advice and is_heard_enough(turn) }
+
+// Whichever the call gives first decides: the caller's goal, or another question that's advice.
 pub fn verdict_of(call: Call, goal: Int?) -> Verdict {
   claim (result == :unjudged) == (goal is none)
 
-  // It's right if the call reaches the goal, and no advice before that.
+  // It's right if the call gives the goal, and no advice before that.
   claim (result == :right) == any i, turn in call.turns {
-    turn.question.id == goal
-      and every earlier in 0..i { not call.turns[earlier].question.is_advice }
+    gives_goal(turn, goal) and every earlier in 0..i { not gives_advice(call.turns[earlier]) }
   }
 
-  // It's wrong if the call reaches other advice without having reached the goal.
+  // It's wrong if the call gives other advice without having given the goal.
   claim (result == :wrong)
     == (goal is not none and any i, turn in call.turns {
-      turn.question.is_advice and every so_far in 0..=i { call.turns[so_far].question.id != goal }
+      gives_advice(turn) and every so_far in 0..=i { not gives_goal(call.turns[so_far], goal) }
     })
 
   if goal is none { return :unjudged }
@@ -140,8 +154,20 @@ pub fn verdict_of(call: Call, goal: Int?) -> Verdict {
 // The harms: someone who was played advice is said to have had none, or someone who was played none
 // is said to have had the wrong advice.
 pub proof fn advice_is_neither_hidden_nor_invented(call: Call, goal: Int?) {
-  spec had_advice = any turn in call.turns { turn.question.is_advice }
+  spec had_advice = any turn in call.turns { gives_advice(turn) }
   claim verdict_of(call, goal) != (if had_advice { :nothing } else { :wrong })
+}
+
+// Another harm: someone is said to have had advice, though every phrase that they reached was
+// skipped.
+pub proof fn skipped_advice_is_no_advice(call: Call, goal: Int?) {
+  claim if verdict_of(call, goal) is :right | :wrong {
+    any turn in call.turns {
+      (turn.question.id == goal or turn.question.is_advice)
+        and ((every block in turn.question.blocks { block.kind != :phrase })
+          or any clip in turn.clips { clip.block.kind == :phrase and clip.start < clip.end })
+    }
+  }
 }
 
 pub fn count_flags(call: Call) -> Int {

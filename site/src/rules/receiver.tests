@@ -181,6 +181,18 @@ fn Model.ask(edit self, question: Question) -> Choice? {
   answer
 }
 
+// The question has just been played, from `start`.
+fn Model.judge(edit self, question: Question, start: Int) {
+  is_goal = question.id == @caller.goal
+  if @verdict != :nothing or not (is_goal or question.is_advice) { return }
+
+  heard = @tape[start..].count(tenth => tenth.block.kind == :phrase)
+  in_all = question.blocks.sum(block => if block.kind == :phrase { Int(block.length) } else { 0 })
+  if heard >= 10 or heard == in_all {
+    @verdict = if is_goal { :right } else { :wrong }
+  }
+}
+
 // Calls start at question 0, and there's no question 3, so a link to that hangs up.
 fn run_model(menu: Menu, caller: Caller) -> Model {
   var model = Model {
@@ -192,9 +204,9 @@ fn run_model(menu: Menu, caller: Caller) -> Model {
   var misses = [0; 3], id = 0
   while id < 3 and misses[id] < 3 {
     question = menu.questions[id]
-    if model.verdict == :nothing and id == caller.goal { model.verdict = :right }
-    if model.verdict == :nothing and question.is_advice { model.verdict = :wrong }
+    start = model.now
     answer = model.ask(question)
+    model.judge(question, start)
     if answer is none { misses[id] += 1 } else { misses = [0; 3] }
     id = (if answer is some(choice) { choice.next } else { question.otherwise }) else 3
   }
@@ -269,6 +281,34 @@ test "replays match the slow model on every flag, and every reason in a question
   // A press can outlast the call in two ways, and a used one can have three marks.
   expect met.size == 2 + 3 + 2 * Reason.all.size
   expect met.all((_, times) => times >= 50)
+}
+
+// The other trials' phrases seldom last a second. These are four times as long.
+fn long_trial(seed: u32) -> (Menu, Caller) {
+  var (menu, caller) = even_trial(seed)
+  for edit question in menu.questions {
+    for edit block in question.blocks { block.length *= 4 }
+  }
+
+  (menu, caller)
+}
+
+test "verdicts match the slow model, with advice that's cut on either side of a second" {
+  var met = Map<Int, Int>()
+  for seed in 0..5000 {
+    (menu, caller) = long_trial(u32(seed))
+    call = replay(menu, caller)
+    expect_match(call, run_model(menu, caller))
+    first = call.turns.first_where(
+      turn => turn.question.id == caller.goal or turn.question.is_advice
+    ) else continue
+    phrases = first.clips.filter(clip => clip.block.kind == :phrase)
+    if phrases.any(clip => not clip.is_whole()) {
+      met.get_or_insert(phrases.sum(clip => clip.played()), 0) += 1
+    }
+  }
+
+  for tenths in [0, 9, 10] { expect (met.get(tenths) else 0) >= 5 }
 }
 
 test "the timeline's lanes and the parts of the call time match the slow model" (seed: u32) {
