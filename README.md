@@ -12,22 +12,6 @@ only been tried in Chromium.
     stet prove
     stet release        # writes the site to site/dist
 
-## Questions for the owner
-
-1. **Should a short message turn off "Suspiciously soon"?** Today it does. Put a 0.1 s message after
-   the sample's Topic, and a press made 0.1 s too late for Topic chooses the wrong crop with no flag.
-   The flag could go by the time since the last question with choices ended.
-2. **Is advice that was never heard still Right advice?** Today it is. If a remembered press answers
-   the advice as it starts, none of it plays, and only that press's flag and the transcript show it.
-   The verdict could require that some of it, or all of it, was played.
-3. **Should the strip's sentence also tell of a change between Wrong advice and No advice?** Today
-   only the strip's colors do, so someone with a screen reader isn't told.
-4. **Will clips be in a language that's written without spaces,** such as Chinese or Thai? Today such
-   a sentence counts as one word. "Fit to words" offers 0.4 s for it, and playback waits only 2.8 s
-   for a slow voice, even in a warning. The estimates could go by letters.
-5. **Should the sliders reach further?** They stop at 10 s for a length and 30 s for a press. A longer
-   time can be typed, but one nudge of its slider then cuts it, as from 45 s to 9.9 s.
-
 ## Using it
 
 It opens on a farm advice line that fails three of its four callers. **How it works** says how to
@@ -50,14 +34,19 @@ before they replace anything but the untouched sample or a blank menu.
 
 ## Verdicts
 
-Whichever of these a call reaches first decides its verdict:
+Whichever of these a call plays first decides its verdict:
 
 - the question that the caller wants, whatever its switch says: **Right advice**
 - any other question that is advice: **Wrong advice**
 
-If it reaches neither, the verdict is **No advice**. A caller with no goal gets **No goal set**. The
-"If it moved" strip and its sentence follow the same rule. A question is reached as soon as it
-starts, even if a press cuts it short.
+**A playing counts only if at least 1.0 s of its phrases was played,** or all of them if they total
+less. Silences, listening windows and safety warnings are no part of that second, and a question with
+no phrases counts as soon as it starts. Each playing is judged alone. One that doesn't count is
+passed over, so a later one can decide. Wherever that happens before the verdict is decided, "What
+the caller heard" says that it was cut too short to count.
+
+If nothing decides, the verdict is **No advice**. A caller with no goal gets **No goal set**, and
+nothing is said to be passed over. The "If it moved" strip and its sentence follow the same rule.
 
 In work that was saved or downloaded before there was a switch, it starts on for each question with
 no choices, except the one where calls start. So **in older work, a goodbye or an apology needs
@@ -96,8 +85,10 @@ These are **proved,** whatever the menu, the presses and the delay.
 - **A press is "Suspiciously soon" exactly when** it's made in the first second of the question that
   takes it, and that came straight after another question with choices. An ignored press has no
   flag, and a caller's count of flags includes both kinds.
-- **A caller with a goal gets Wrong advice exactly when the call reaches other advice without having
-  reached what they want.** The other three verdicts follow the rule above too.
+- **No caller gets Right advice or Wrong advice from a playing that was cut too short to count.** One
+  with a goal gets Wrong advice exactly when a playing of other advice counts before any of what they
+  want. The other three verdicts follow the rule above too, and so does the list of playings that
+  were passed over.
 - **The "If it moved" strip has no gap or overlap,** from 15 seconds sooner to 15 seconds later, or
   as far as a press can go. Each moment on it has the verdict of a call with the press made then.
 - **The strip's sentence names the nearest moment on it** at which the right advice is got or lost,
@@ -109,7 +100,8 @@ These are **proved,** whatever the menu, the presses and the delay.
 right menu, caller and press, or draws what they return. Nor does any say that the browser's voice
 reads a warning out. The strip's sentence is proved word for word, but a press's sentence isn't: the
 proof covers which reason it has, and in which question. `stet prove` lists `replay` as assumed to
-return in the strip's claim, which is the exception for memory and the clock above.
+return in the strip's claim, which is the exception for memory and the clock above. It lists
+`verdict_of` there too, whose own claims prove that it returns.
 
 These are **checked at run time,** wherever a block or a press is made, changed or read from a file.
 

@@ -40,7 +40,7 @@ view Page() {
         <TrackPanel/>
         <div class="report">
           <div class="handset"><Phone/><CallTime call={trial.current}/></div>
-          <div class="caller-side"><Transcript call={trial.current}/></div>
+          <div class="caller-side"><Transcript call={trial.current} goal={trial.caller.goal}/></div>
           <div class="system-side"><Ledger call={trial.current}/></div>
         </div>
       </tabs.Panel>

@@ -2,7 +2,7 @@
 import ./call { Call }
 import ./caller { Press }
 import ./receiver { Outcome }
-import ./turn { Turn }
+import ./turn { Turn, is_played_properly }
 
 // Nobody can take in a question and answer it in less than a second.
 pub const reaction_time = 10
@@ -115,8 +115,39 @@ pub table Verdict | label: Str {
   unjudged        | "No goal set"
 }
 
+// How much of a question's phrases has to be played for it to count as given.
+const least_heard = 10
+
+fn is_cut_too_short(turn: Turn) -> Bool {
+  proved require is_played_properly(turn) and turn.start >= 0
+  claim result == not is_heard_enough(turn)
+
+  phrases = turn.clips.filter(clip => clip.block.kind == :phrase)
+  phrases.sum(clip => clip.played()) < least_heard and phrases.any(clip => not clip.is_whole())
+}
+
+fn could_decide(turn: Turn, goal: Int?) -> Bool {
+  turn.question.id == goal or turn.question.is_advice
+}
+
+// The place of the turn that decides the verdict.
+fn deciding_turn(call: Call, goal: Int?) -> Int? {
+  claim if result is some(place) {
+    0 <= place < call.turns.size
+      and (gives_goal(call.turns[place], goal) or gives_advice(call.turns[place]))
+  }
+
+  claim every earlier in 0..(result else call.turns.size) {
+    not gives_goal(call.turns[earlier], goal) and not gives_advice(call.turns[earlier])
+  }
+
+  call.turns.find_where(turn => could_decide(turn, goal) and not is_cut_too_short(turn))
+}
+
 // A playing counts if a second of its phrases was played, or if none of them lost anything.
 spec fn is_heard_enough(turn: Turn) -> Bool {
+  opaque
+
   turn.clips.sum(clip => if clip.block.kind == :phrase { clip.end - clip.start } else { 0 }) >= 10
     or every clip in turn.clips {
       clip.block.kind != :phrase or clip.end == clip.start + clip.block.length
@@ -131,6 +162,8 @@ spec fn gives_advice(turn: Turn) -> Bool { turn.question.is_advice and is_heard_
 
 // Whichever the call gives first decides: the caller's goal, or another question that's advice.
 pub fn verdict_of(call: Call, goal: Int?) -> Verdict {
+  claim terminates
+  claim never panics
   claim (result == :unjudged) == (goal is none)
 
   // It's right if the call gives the goal, and no advice before that.
@@ -146,9 +179,29 @@ pub fn verdict_of(call: Call, goal: Int?) -> Verdict {
 
   if goal is none { return :unjudged }
 
-  deciding = call.turns.first_where(turn => turn.question.id == goal or turn.question.is_advice)
-    else return :nothing
-  if deciding.question.id == goal { :right } else { :wrong }
+  deciding = deciding_turn(call, goal) else return :nothing
+  if call.turns[deciding].question.id == goal { :right } else { :wrong }
+}
+
+// The places of the turns that would have decided the verdict, but were cut too short to count.
+pub fn passed_over(call: Call, goal: Int?) -> List<Int> {
+  claim every i, turn in call.turns {
+    result.has(i)
+      == (goal is not none
+        and (turn.question.id == goal or turn.question.is_advice)
+        and every so_far in 0..=i {
+          not gives_goal(call.turns[so_far], goal) and not gives_advice(call.turns[so_far])
+        })
+  }
+
+  if goal is none { return [] }
+
+  var places = List<Int>()
+  for place in 0..(deciding_turn(call, goal) else call.turns.size) {
+    if could_decide(call.turns[place], goal) { places.push(place) }
+  }
+
+  places
 }
 
 // The harms: someone who was played advice is said to have had none, or someone who was played none

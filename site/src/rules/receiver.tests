@@ -4,7 +4,7 @@ import random
 import ./block { PressRule, allows }
 import ./call { Call, replay }
 import ./caller { Caller }
-import ./findings { Flag, Verdict, count_flags, flag_of, mark_of, verdict_of }
+import ./findings { Flag, Verdict, count_flags, flag_of, mark_of, passed_over, verdict_of }
 import ./leeway
 import ./menu { Menu, PhoneKey }
 import ./story
@@ -84,6 +84,7 @@ type Model {
   turn: Int = 0,
   soon_until: Int = 0,
   verdict: Verdict = :nothing,
+  passed_over: List<Int> = [],
   gave_up: Bool = false,
 }
 
@@ -190,6 +191,8 @@ fn Model.judge(edit self, question: Question, start: Int) {
   in_all = question.blocks.sum(block => if block.kind == :phrase { Int(block.length) } else { 0 })
   if heard >= 10 or heard == in_all {
     @verdict = if is_goal { :right } else { :wrong }
+  } else {
+    @passed_over.push(@turn - 1)
   }
 }
 
@@ -223,6 +226,7 @@ fn expect_match(call: Call, model: Model) {
   expect outcomes.map(outcome => flag_of(call, outcome)) == model.flags
   expect count_flags(call) == model.flags.count(flag => flag is not none)
   expect verdict_of(call, model.caller.goal) == model.verdict
+  expect passed_over(call, model.caller.goal) == model.passed_over
   for i, outcome in outcomes { expect story.explain(call, outcome) == model.sentence_for(i) }
 }
 
@@ -294,8 +298,9 @@ fn long_trial(seed: u32) -> (Menu, Caller) {
 }
 
 test "verdicts match the slow model, with advice that's cut on either side of a second" {
+  set_time_limit(120s)
   var met = Map<Int, Int>()
-  for seed in 0..5000 {
+  for seed in 0..15_000 {
     (menu, caller) = long_trial(u32(seed))
     call = replay(menu, caller)
     expect_match(call, run_model(menu, caller))

@@ -1,7 +1,8 @@
 import test_tabs { BrowserTab, css, open_tab }
 import ../helpers { blocks_of, open_menu }
 import ../rules/block { Block }
-import ../rules/menu { Choice, Question }
+import ../rules/caller { HeardTime }
+import ../rules/menu { Choice, PhoneKey, Question }
 
 with test_tabs
 
@@ -186,4 +187,14 @@ test "advice that's skipped is passed over, and later advice decides even if it'
   tab.click(css("#press-2"))
   tab.type("Pressed at", "5.0")
   expect card(tab, "Farmer") == ["5.6 s", "Wrong advice"] and not tab.is_visible(maize_was_cut)
+}
+
+test "each playing is judged alone, and only one before the verdict is said to be too short" {
+  // Maize advice starts at 4.0 s, and again at each press after that.
+  keys = [30, 46, 52, 70, 71].map(heard => (PhoneKey.one, HeardTime(heard)))
+  tab = open_menu(advice_menu(after_maize: maize), keys, goal: maize)
+  expect card(tab, "Farmer")[1] == "Right advice"
+  expect tab.texts(css(".passed-over")) == [maize_was_cut, maize_was_cut]
+  tab.type("Wants", "Nothing in particular")
+  expect tab.count(css(".passed-over")) == 0
 }

@@ -39,6 +39,13 @@ pub view Help(on.close) {
           <dd>{meaning(mark)}</dd>
         }
       </dl>
+      <h3>"Who gets the right advice"</h3>
+      <p>
+        "Whichever plays first decides: the question that the caller wants, or any other advice. "
+        "A playing counts only if at least a second of its phrases is played, or all of them if they’re shorter. "
+        "Silences, listening windows and safety warnings are no part of that second. "
+        "One that’s cut too short is passed over, so a later one can decide."
+      </p>
       <h3>"Keys"</h3>
       <p>
         "While a call plays, type digits to dial. "

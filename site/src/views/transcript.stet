@@ -2,11 +2,14 @@
 import icons { Icon }
 import ../rules/block { Kind }
 import ../rules/call { Call }
+import ../rules/findings { passed_over }
 import ../rules/story
 import ../rules/tenths { seconds }
 import ../rules/turn { Clip }
 
-pub view Transcript(call: Call) {
+pub view Transcript(call: Call, goal: Int?) {
+  live too_short = passed_over(call, goal)
+
   <section class="panel stack">
     <h2>"What the caller heard"</h2>
     <ol class="transcript">
@@ -18,6 +21,11 @@ pub view Transcript(call: Call) {
               if clip.played() > 0 { {seconds(clip.start + call.delay)} }
             </time>
             <p><Heard clip={clip}/></p>
+          </li>
+        }
+        if @too_short.has(number) {
+          <li>
+            <p class="passed-over">"“{turn.question.title()}” was cut too short to count."</p>
           </li>
         }
       }
