@@ -74,8 +74,8 @@ pub proof fn timely_answers_are_not_crossed(call: Call) {
   }
 }
 
-// A press is too soon just if it was made in the first second of the question that took it, and
-// that came straight after another question with choices.
+// A press is too soon just if it was made during the question that took it, less than a second
+// after the last question with choices ended, and that was another question.
 pub proof fn soon_presses_are_flagged(call: Call) {
   claim every number, used_in in call.turns {
     if used_in.answer is some(answer) {
@@ -84,18 +84,39 @@ pub proof fn soon_presses_are_flagged(call: Call) {
       every place, made_in in call.turns[..=number] {
         if made_in.start <= heard and (heard < made_in.end or place == number) {
           (flag_of(call, outcome) is some(:too_soon))
-            == (made_in.question.id == used_in.question.id
-              and heard < made_in.start + 10
-              and place > 0
-              and call.turns[place - 1].question.id != made_in.question.id
-              and call.turns[place - 1].question.choices.size > 0)
+            == (made_in.question.id == used_in.question.id and any asked in 0..place {
+              is_last_with_choices(call.turns, asked, place)
+                and call.turns[asked].question.id != made_in.question.id
+                and heard < call.turns[asked].end + 10
+            })
         }
       }
     }
   }
 }
 
-// The harm: suspicion falls on a press that can't have been meant for any other question.
+// The turn at `asked` has choices, and only messages come between it and the one at `place`.
+spec fn is_last_with_choices(turns: [Turn], asked: Int, place: Int) -> Bool {
+  turns[asked].question.choices.size > 0
+    and every between in asked + 1..place { turns[between].question.choices.size == 0 }
+}
+
+// The harm: a press just misses one question and answers the next, and the designer isn't told.
+pub proof fn near_misses_are_flagged(call: Call) {
+  claim every outcome in call.outcomes {
+    if outcome.fate is :used(number) {
+      every asked, missed in call.turns[..number] {
+        if is_last_with_choices(call.turns, asked, number)
+            and missed.question.id != call.turns[number].question.id
+            and missed.end <= outcome.press.heard < missed.end + 10 {
+          flag_of(call, outcome) is not none
+        }
+      }
+    }
+  }
+}
+
+// The other harm: suspicion falls on a press that can't have been meant for any other question.
 pub proof fn soon_presses_just_missed_another_question(call: Call) {
   claim every outcome in call.outcomes {
     if outcome.fate is :used(number) and flag_of(call, outcome) is some(:too_soon) {

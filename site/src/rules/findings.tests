@@ -37,6 +37,27 @@ test "an early press isn't suspicious in the first question, or after a message"
   expect flags(menu, [(:one, 22)]) == [some(:too_soon)]
 }
 
+// The topic ends at 70, and each beep takes 2.
+test "the second runs from the end of the last question with choices, through any messages" {
+  beeps = each(0..=6)
+  var menu = line.menu
+  for id in 100..100 + beeps {
+    beep = Block { id: 1, kind: :phrase, rule: :ignored, length: 2 }
+    menu.questions.push(Question {
+      id,
+      name: "Beep",
+      blocks: [beep],
+      otherwise: menu.questions[0].otherwise,
+    })
+
+    menu.questions[0].otherwise = id
+  }
+
+  for heard in 70 + 2 * beeps..85 {
+    expect flags(menu, [(:one, heard)]) == [if heard < 80 { some(:too_soon) } else { none }]
+  }
+}
+
 // "Crop to plant" starts at 20, and here its first choice plays it again.
 test "a press that was made too soon is still suspicious if a repeat takes it" {
   var menu = line.menu

@@ -82,6 +82,8 @@ type Model {
   route: List<(Question, Int)> = [],
   now: Int = 0,
   turn: Int = 0,
+  // The id of the last question with choices, and when it ended.
+  last_asked: (Int, Int)? = none,
   soon_until: Int = 0,
   verdict: Verdict = :nothing,
   passed_over: List<Int> = [],
@@ -162,9 +164,7 @@ table wording(reason: Reason) -> Str {
 }
 
 fn Model.ask(edit self, question: Question) -> Choice? {
-  is_change =
-    @route.last() is some((before, _)) and before.id != question.id and before.choices.size > 0
-  @soon_until = if is_change { @now + 10 } else { 0 }
+  @soon_until = if @last_asked is some((id, end)) and id != question.id { end + 10 } else { 0 }
   while question.starts_fresh and @queue.pop() is some(i) {
     @fates[i] = :ignored(@turn, :forgotten)
   }
@@ -178,6 +178,7 @@ fn Model.ask(edit self, question: Question) -> Choice? {
   }
 
   @route.push((question, @now))
+  if question.choices.size > 0 { @last_asked = (question.id, @now) }
   @turn += 1
   answer
 }
