@@ -82,9 +82,10 @@ These are **proved,** whatever the menu, the presses and the delay.
   and one that can't be interrupted is never cut partway.
 - **A press that's made during one question and applied to another is flagged** as crossed. One
   that's made during the question that it answers never is.
-- **A press is "Suspiciously soon" exactly when** it's made in the first second of the question that
-  takes it, and that came straight after another question with choices. An ignored press has no
-  flag, and a caller's count of flags includes both kinds.
+- **A press is "Suspiciously soon" exactly when** it's made during the question that takes it, less
+  than a second after the last question with choices ended, and isn't made during a repeat of that
+  one. Any number of messages can come between. An ignored press has no flag, and a caller's count of
+  flags includes both kinds.
 - **No caller gets Right advice or Wrong advice from a playing that was cut too short to count.** One
   with a goal gets Wrong advice exactly when a playing of other advice counts before any of what they
   want. The other three verdicts follow the rule above too, and so does the list of playings that
@@ -131,9 +132,10 @@ These are **only tested.**
   a second are taken in the order that they were added.
 - The delay applies each way, and a press is "made during" the question that the caller is
   *hearing*. A press that's taken by a repeat of the same question hasn't crossed.
-- Nor has a press that's made in the first second of the question that takes it. But it was probably
-  meant for the question before, so it's flagged as "Suspiciously soon", even if it's remembered and
-  taken later. It isn't flagged after a message, which is a question with no choices.
+- Nor has a press that's made during the question that takes it, within a second of the end of
+  another. But it was probably meant for that other, so it's flagged as "Suspiciously soon", even if
+  it's remembered and taken later. A message, which is a question with no choices, neither starts
+  that second nor ends it.
 - The strip's sentence is about the right advice, so it passes over a change between Wrong advice
   and No advice. If two changes are equally near, it names the sooner.
 - Presses are timed from the first sound that the caller hears. They move with the delay, but not

@@ -8,7 +8,7 @@ import ./turn { Turn, is_played_properly }
 pub const reaction_time = 10
 
 // A crossed press was made during one question and applied to another. One that's too soon was made
-// as its question began, so it was probably meant for the one before.
+// just after another question with choices ended, so it was probably meant for that.
 pub type Flag = crossed | too_soon
 
 // The place of the turn that the caller was hearing as they made a press that was used. On a line
@@ -28,9 +28,8 @@ pub fn flag_of(call: Call, outcome: Outcome) -> Flag? {
   turn = call.turns[made_in]
   if turn.question.id != call.turns[used_in].question.id { return :crossed }
 
-  before = try call.turns.get(made_in - 1)
-  follows_another = before.question.id != turn.question.id and not before.question.is_message()
-  if follows_another and outcome.press.heard - turn.start < reaction_time {
+  asked = try call.turns[..made_in].last_where(earlier => not earlier.question.is_message())
+  if asked.question.id != turn.question.id and asked.end > outcome.press.heard - reaction_time {
     :too_soon
   } else {
     none

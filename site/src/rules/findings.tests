@@ -24,7 +24,7 @@ test "a press in the first second of the next question is suspicious" {
   expect flags(line.menu, [(:one, 80)], delay: 1) == [none]
 }
 
-test "an early press isn't suspicious in the first question, or after a message" {
+test "an early press isn't suspicious in the first question, or after only a greeting" {
   var menu = line.menu
   menu.start_at(3)
   expect flags(menu, [(:one, 2)]) == [none]

@@ -7,7 +7,7 @@ table meaning(mark: Mark) -> Str {
   :used     => "It answered the question that the caller was hearing."
   :ignored  => "It answered nothing. Its row says why."
   :crossed  => "It was made during one question, and applied to another."
-  :too_soon => "It was made in a question’s first second, so it may be meant for the one before."
+  :too_soon => "It was made less than a second after the last question with choices ended, so it may be meant for that one. Messages in between don’t hide it, and a repeat isn’t flagged."
 }
 
 pub view Help(on.close) {
