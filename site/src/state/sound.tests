@@ -38,6 +38,22 @@ test "the playhead waits for a slow voice to finish a warning, but not forever"
   expect tab.has_text(css(".caption"), "armyworm")
 }
 
+// Its 15 characters are put at 3.0 s, so the voice gets 8.0 s more.
+test "the playhead waits as long for a warning in Chinese"
+    with test_tabs, Speaker = FakeSpeaker { is_quick: false } {
+  set_time_limit(120s)
+  tab = open_tab("/")
+  tab.set_frame_rate(10)
+  tab.click(css(".played .clip.kind-warning"))
+  tab.type("Words", "喷洒农药时请务必戴上手套和口罩")
+  tab.type("Playhead", "110")
+  tab.click("Play")
+  wait(8s)
+  expect tab.texts(css(".clock")) == ["11.7 s"]
+  wait(3s)
+  expect tab.has_text(css(".caption"), "armyworm")
+}
+
 // With Amina's first press gone, the crops start to be read out at 8.4 s.
 test "a warning is spoken when a key is dialed just as the clip before it starts"
     with test_tabs, Speaker = FakeSpeaker { is_quick: true } {

@@ -62,6 +62,20 @@ test "blocks are added after the open one, fitted to their words, moved and remo
   expect tab.texts(css(".length")) == ["1.6 s", "3.4 s", "2.0 s"]
 }
 
+test "a clip is fitted to its words whether or not they're written with spaces" {
+  tab = open_tab("/")
+  tab.click(css("#block-1 .summary"))
+  for (words, length) in [
+    ("喷洒农药时请务必戴上手套和口罩", "3.0 s"),
+    ("สวมถุงมือ", "0.9 s"),
+    ("Always wear gloves and a mask to spray.", "3.2 s"),
+  ] {
+    tab.type("Words", words)
+    tab.click("Fit to words ({length})")
+    expect tab.texts(css("#block-1 .length")) == [length]
+  }
+}
+
 test "a burst of typing is one step to undo" {
   tab = open_tab("/")
   tab.click(css("#block-1 .summary"))
