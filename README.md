@@ -117,7 +117,7 @@ These are **only tested.**
   test fails unless its menus meet both flags, and every reason in both a question and a message.
 - That the advice switch never changes what is played, what becomes of a press, a flag or the call
   time. Generated menus are replayed with their switches set and with them all off.
-- The notes on a menu's mistakes.
+- The notes on a menu's mistakes, and the estimate of how long words take to say.
 - All that the page draws and says, including the flags, reasons, verdicts and the strip, and its
   editing, dragging, undo, saving and files, including how older work opens.
 - Playback, with a fake voice, which has to say what the phone shows as a call is dialed into or
@@ -145,8 +145,13 @@ These are **only tested.**
 - Times are in tenths of a second. A block lasts up to 5 minutes, the delay is up to 2 seconds, and
   presses fall in the first 30 minutes.
 - A clip is words and a length, and not a recording, so the word at which it's cut is an estimate.
-  If the browser's voice is slower than a clip that plays whole, playback waits for it, unless it
-  seems to be stuck.
+  It's made only at spaces, so a cut Chinese or Thai sentence is struck out whole.
+- **The time that words take to say is a rough estimate:** 0.2 s for each Chinese or Japanese
+  character, 0.1 s for each Thai, Lao, Khmer or Burmese one (marks included), and 0.4 s for each other
+  word. A word or a number among such characters counts as a word, and punctuation such as "。" as
+  nothing. "Fit to words" offers this time.
+- If the browser's voice is slower than a clip that plays whole, playback waits for it. After 2 s more
+  than twice that estimate, it takes the voice to be stuck.
 
 ## The code
 

@@ -1,5 +1,6 @@
 // A block is one piece of a question: a phrase clip, a silence or a listening window.
 import json { Json }
+import unicode
 
 pub table Kind | label: Str         | is_spoken: Bool {
   phrase       | "Phrase"           | true
@@ -67,6 +68,31 @@ pub fn Block.as_warning(self, is_warning: Bool) -> Block {
 }
 
 // A clear telephone voice says about 150 words a minute.
+const word_time = 4
+
+// This is rough. It goes by characters where a script is written without spaces, and else by words.
 pub fn speaking_time(words: Str) -> Length {
-  (words.words().list().size * 4).clamp(1, longest_block)
+  words.words().list().sum(time_between_spaces).clamp(1, longest_block)
+}
+
+fn time_between_spaces(run: Str) -> Int {
+  others = unicode.split_where(run, character => character_time(character) > 0)
+  if others.size == 1 { return word_time }
+
+  // Among the characters there may be a word or a number, or just punctuation, which isn't spoken.
+  words =
+    others.count(other => other.chars.any(it => unicode.is_letter(it) or unicode.is_digit(it)))
+  run.chars.list().sum(character_time) + words * word_time
+}
+
+// This is 0 in a script that's timed by its words.
+fn character_time(character: Char) -> Int {
+  // These are Japanese, though Unicode gives them no script.
+  if character is 'ー' | 'ｰ' | 'ﾞ' | 'ﾟ' | '〆' { return 2 }
+
+  match unicode.script(character) {
+    :han | :bopomofo | :hiragana | :katakana => 2
+    :thai | :lao | :khmer | :myanmar => 1
+    else => 0
+  }
 }

@@ -46,6 +46,11 @@ pub view Help(on.close) {
         "Silences, listening windows and safety warnings are no part of that second. "
         "One that’s cut too short is passed over, so a later one can decide."
       </p>
+      <h3>"Fit to words"</h3>
+      <p>
+        "It’s a rough estimate: 0.2 s for each Chinese or Japanese character, "
+        "0.1 s for each Thai, Lao, Khmer or Burmese one, and 0.4 s for each other word."
+      </p>
       <h3>"Keys"</h3>
       <p>
         "While a call plays, type digits to dial. "
