@@ -19,3 +19,16 @@ test "a field shows its time however that's changed, and a refusal then goes bac
   tab.type(label, "-1")
   expect tab.count(css("[aria-invalid=true]")) == 1 and other.value(label) == "1.8"
 }
+
+test "an arrow key on a slider moves a long time by a tenth" {
+  tab = open_tab("/")
+  tab.click(css("#block-3 .summary"))
+  for (label, typed, arrow, moved) in [
+    ("Length", "45", "left", "44.9"), ("Length", "45", "right", "45.1"),
+    ("Pressed at", "40", "left", "39.9"),
+  ] {
+    tab.type(label, typed)
+    tab.press_in("{label} slider", arrow)
+    expect tab.value(label) == moved
+  }
+}
