@@ -1,4 +1,4 @@
-import test_tabs { css, open_tab }
+import test_tabs { BrowserTab, css, open_tab }
 
 with test_tabs
 
@@ -31,4 +31,59 @@ test "an arrow key on a slider moves a long time by a tenth" {
     tab.press_in("{label} slider", arrow)
     expect tab.value(label) == moved
   }
+}
+
+fn expect_time(tab: BrowserTab, label: Str, tenths: Int) {
+  expect tab.value(label) == decimal(tenths) and tab.value("{label} slider") == "{tenths}"
+}
+
+// Amina's line takes 0.4 s, which moves the limits of her presses.
+test "every slider shows its time and steps it by a tenth, from one limit to the other" {
+  set_time_limit(120s)
+  (label, least, usual, most) =
+    each(("Length", 1, 100, 3000), ("Line delay", 0, 20, 20), ("Pressed at", 4, 300, 18_004))
+  tab = open_tab("/")
+  tab.click(css("#block-3 .summary"))
+  for start in [most - 1, least + 1, usual - 1, min(2 * usual, most), most / 2] {
+    tab.type(label, decimal(start))
+    expect_time(tab, label, start)
+    if start < usual { expect tab.attribute("{label} slider", "max") == "{usual}" }
+
+    var tenths = start
+    for step in [1, 1, -1, -1, -1, -1] {
+      tab.press_in("{label} slider", if step > 0 { "right" } else { "left" })
+      tenths = (tenths + step).clamp(least, most)
+      expect_time(tab, label, tenths)
+    }
+  }
+}
+
+test "a slider keeps its scale while it's held, and a short time then gets the fine one" {
+  set_time_limit(120s)
+  is_finger = each(false, true)
+  tab = open_tab("/")
+  tab.resize(1440, 900)
+  tab.click(css("#block-3 .summary"))
+  tab.type("Length", "45")
+  slider = "Length slider"
+  box = tab.bounding_box(slider)
+  (middle, y) = (box.width / 2.0, box.height / 2.0)
+  if is_finger {
+    tab.finger_down(slider, middle, y)
+  } else {
+    tab.point_at(slider, middle, y)
+    tab.pointer_down()
+  }
+
+  // Going to either end and back has to give the same time each time.
+  var times = List<Text>()
+  for x in [box.width + 20.0, middle, -20.0, middle, box.width + 20.0, -20.0] {
+    if is_finger { tab.finger_move(slider, x, y) } else { tab.point_at(slider, x, y) }
+    times.push(tab.value("Length"))
+  }
+
+  expect times[0] == times[4] and times[1] == times[3] and times[5] == "0.1"
+  expect (read_seconds(times[0]) else 0) >= 450
+  if is_finger { tab.finger_up() } else { tab.pointer_up() }
+  expect tab.value("Length") == "0.1" and tab.attribute(slider, "max") == "100"
 }
