@@ -25,6 +25,9 @@ mend it.
 - **Place presses.** Click the caller's track or use the keypad, then drag the press and set the
   line delay. A wire shows where each press lands. If the caller has a goal, a strip shows what
   they'd get if the selected press came up to 15 seconds sooner or later.
+- **Slide or type a time.** A slider's scale is 10 s for a length and 30 s for a press. For a time
+  that reaches its end, it grows by as much again, though never while it's held. An arrow key moves
+  the time by 0.1 s.
 - **Read the preview:** what the caller heard, what the system understood, and the call time.
 - **Play the call** in the browser's voice, or choose **Call it yourself** and dial as you listen.
 

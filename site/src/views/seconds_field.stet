@@ -1,7 +1,7 @@
 import ../rules/tenths { decimal, read_seconds }
 
-// A time to slide or to type. All the numbers are tenths. The slider only goes up to `usual_most`,
-// so that it stays fine enough to use.
+// A time to slide or to type. All the numbers are tenths. For a short time the slider only goes up
+// to `usual_most`, so that it stays fine enough to use.
 pub view SecondsField(
   label: Str,
   tenths: Int,
@@ -32,6 +32,12 @@ pub view SecondsField(
     on.set(time_for(text))
   }
 
+  // The slider ends past its time, so that there's always room for one more tenth.
+  live fitted_end = min((tenths / usual_most + 1) * usual_most, most)
+
+  // If the scale changed while the slider was held, the time would run away from the pointer.
+  var held_end: Int? = none
+
   <div class="seconds">
     <span class="name">{label}</span>
     <input
@@ -39,8 +45,12 @@ pub view SecondsField(
       aria-label="{label} slider"
       aria-valuetext="{decimal(tenths)} seconds"
       min={least}
-      max={usual_most}
+      max={max(@held_end else @fitted_end, tenths)}
       value={tenths}
+      on.pointerdown={@held_end = @fitted_end}
+      on.pointerup={@held_end = none}
+      on.pointercancel={@held_end = none}
+      on.keydown={@held_end = none}
       on.input={
         @typed = none
         on.set(value)
