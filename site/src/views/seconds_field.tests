@@ -87,3 +87,15 @@ test "a slider keeps its scale while it's held, and a short time then gets the f
   if is_finger { tab.finger_up() } else { tab.pointer_up() }
   expect tab.value("Length") == "0.1" and tab.attribute(slider, "max") == "100"
 }
+
+test "a delay that's refused on its second key costs neither Redo nor Undo" {
+  is_undone = each(true, false)
+  tab = open_tab("/")
+  tab.type("Line delay", "0.8")
+  if is_undone { tab.click("Undo") } else { tab.press("tab") }
+  tab.type("Line delay", "15")
+  tab.press("tab")
+  expect tab.value("Line delay") == if is_undone { "0.4" } else { "0.8" }
+  tab.click(if is_undone { "Redo" } else { "Undo" })
+  expect tab.value("Line delay") == if is_undone { "0.8" } else { "0.4" }
+}
