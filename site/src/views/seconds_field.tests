@@ -99,3 +99,71 @@ test "a delay that's refused on its second key costs neither Redo nor Undo" {
   tab.click(if is_undone { "Redo" } else { "Undo" })
   expect tab.value("Line delay") == if is_undone { "0.8" } else { "0.4" }
 }
+
+// The work that's saved at each step back, and then at each step forward.
+fn walk_history(tab: BrowserTab) -> List<Text?> {
+  var saved: List<Text?> = [tab.stored(:local, "project")]
+  for button in ["Undo", "Redo"] {
+    while tab.is_enabled(button) {
+      tab.click(button)
+      saved.push(tab.stored(:local, "project"))
+    }
+  }
+
+  saved
+}
+
+test "typing that ends in a refusal leaves every step of Undo and Redo as it was" {
+  set_time_limit(120s)
+  label = each("Length", "Line delay", "Pressed at")
+  tab = open_tab("/")
+  tab.click(css("#block-3 .summary"))
+  for tenths in ["12", "14"] {
+    tab.type("{label} slider", tenths)
+    tab.press("tab")
+  }
+
+  tab.click("Undo")
+  before = walk_history(tab)
+  expect before.size == 4
+  for keys in [["9", "9", "9", "9"], ["x"], ["backspace"], ["click", "x"], ["touch", "x"]] {
+    tab.click("Undo")
+    tab.type(label, "1")
+    for key in keys {
+      match key {
+        "click" => tab.click(label)
+        // A finger that scrolls the page leaves the focus where it is.
+        "touch" => {
+          tab.finger_down(css("h1"), 5, 5)
+          tab.cancel_touch()
+        }
+        else => tab.press(key)
+      }
+    }
+
+    expect tab.count(css("[aria-invalid=true]")) == 1
+    expect tab.is_enabled("Undo") and tab.is_enabled("Redo")
+    expect walk_history(tab) == before
+  }
+}
+
+test "typing that's accepted is one step and clears Redo, and each pull of the slider is another" {
+  tab = open_tab("/")
+  tab.type("Line delay", "0.8")
+  tab.click("Undo")
+  tab.type("Line delay", "15")
+  tab.type("Line delay", "1.5")
+  expect tab.is_enabled("Undo") and tab.is_disabled("Redo")
+  box = tab.bounding_box("Line delay slider")
+  for x in [box.width - 1.0, 1.0] {
+    tab.finger_down("Line delay slider", x, box.height / 2.0)
+    tab.finger_up()
+  }
+
+  for delay in ["0.0", "2.0", "1.5"] {
+    expect tab.value("Line delay") == delay
+    tab.click("Undo")
+  }
+
+  expect tab.value("Line delay") == "0.4" and tab.is_disabled("Undo")
+}
