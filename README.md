@@ -27,7 +27,8 @@ mend it.
   they'd get if the selected press came up to 15 seconds sooner or later.
 - **Slide or type a time.** A slider's scale is 10 s for a length and 30 s for a press. For a time
   that reaches its end, it grows by as much again, though never while it's held. An arrow key moves
-  the time by 0.1 s.
+  the time by 0.1 s. If what you type is refused, the time goes back to what it was when you began
+  typing there, and so do Undo and Redo. That typing lasts until you leave the field.
 - **Read the preview:** what the caller heard, what the system understood, and the call time.
 - **Play the call** in the browser's voice, or choose **Call it yourself** and dial as you listen.
 

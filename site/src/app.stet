@@ -22,7 +22,7 @@ view Page() {
     class="app"
     on.keydown={commands.hear(event)}
     on.focusout={work.end_step()}
-    on.pointerdown={work.end_step()}
+    on.pointerdown={work.end_step_unless_held()}
   >
     <header>
       <span class="logo"><Icon name={icons.phone_call}/></span>

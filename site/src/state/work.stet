@@ -20,12 +20,16 @@ var draft: Project? = none
 
 var history = undo.History<Project>.new(max_steps: 200)
 
-// The field that the latest step changed, while more typing or sliding there still joins that step.
-var open_step: Text? = none
+// More typing or sliding in `field` joins this step. It enters the history only as it ends, so one
+// that comes to nothing leaves Undo and Redo as they were.
+data Step { field: Text?, before: Project, is_held: Bool = false }
+
+var open_step: Step? = none
+live has_open_change = @open_step is some(step) and step.before != @kept
 
 pub live project = @draft else @kept
-pub live can_undo = @history.can_undo()
-pub live can_redo = @history.can_redo()
+pub live can_undo = @has_open_change or @history.can_undo()
+pub live can_redo = not @has_open_change and @history.can_redo()
 
 pub fn change(make_change: fn(edit Project), field: Str? = none) {
   drop_draft()
@@ -33,8 +37,11 @@ pub fn change(make_change: fn(edit Project), field: Str? = none) {
   make_change(edit changed)
   if changed == @kept { return }
 
-  if field is none or field != @open_step { @history.record(@kept) }
-  @open_step = field.map(name => Text(name))
+  if field is none or field != @open_step?.field {
+    end_step()
+    @open_step = Step { field: field.map(name => Text(name)), before: @kept }
+  }
+
   @saved.set(changed)
 }
 
@@ -51,7 +58,19 @@ pub fn keep_draft() {
 
 pub fn drop_draft() { @draft = none }
 
-pub fn end_step() { @open_step = none }
+pub fn end_step() {
+  step = @open_step.take() else return
+  if step.before != @kept { @history.record(step.before) }
+}
+
+// A typed time may yet be refused, so its step has to outlast a click in its field, or a scroll.
+pub fn hold_step() {
+  if edit @open_step is some(step) { step.is_held = true }
+}
+
+pub fn end_step_unless_held() {
+  if @open_step?.is_held != true { end_step() }
+}
 
 pub fn step_back() { travel(it => @history.undo(edit it)) }
 

@@ -1,4 +1,5 @@
 import ../rules/tenths { decimal, read_seconds }
+import ../state/work
 
 // A time to slide or to type. All the numbers are tenths. For a short time the slider only goes up
 // to `usual_most`, so that it stays fine enough to use.
@@ -30,6 +31,7 @@ pub view SecondsField(
     if @typing is none { @before_typing = tenths }
     @typed = text
     on.set(time_for(text))
+    work.hold_step()
   }
 
   // The slider ends past its time, so that there's always room for one more tenth.
@@ -47,7 +49,10 @@ pub view SecondsField(
       min={least}
       max={max(@held_end else @fitted_end, tenths)}
       value={tenths}
-      on.pointerdown={@held_end = @fitted_end}
+      on.pointerdown={
+        work.end_step()
+        @held_end = @fitted_end
+      }
       on.pointerup={@held_end = none}
       on.pointercancel={@held_end = none}
       on.keydown={@held_end = none}
