@@ -77,6 +77,12 @@ test "undoing your own call stops it, so that you don't dial for someone else" {
   expect tab.is_visible("Play") and tab.texts(css(".press")) == ["1", "2"]
 }
 
+test "redoing your own call brings its caller back, and doesn't play it" {
+  tab = open_tab("/")
+  for button in ["Call it yourself", "Undo", "Redo"] { tab.click(button) }
+  expect tab.value("Caller’s name") == "You" and tab.texts(css(".play")) == ["Play"]
+}
+
 test "the keypad stays still as it's used" {
   tab = open_tab("/")
   tab.resize(1280, 1000)
