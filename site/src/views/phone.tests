@@ -83,6 +83,30 @@ test "redoing your own call brings its caller back, and doesn't play it" {
   expect tab.value("Caller’s name") == "You" and tab.texts(css(".play")) == ["Play"]
 }
 
+// Each of these edits changes who is previewed, or whose id is whose.
+test "no step of Undo or Redo starts a call, wherever in the history one was playing" {
+  set_time_limit(120s)
+  steps_back = each(0..=3)
+  tab = open_tab("/")
+  tab.set_frame_rate(4)
+  for button in [
+    "Call it yourself", "Callers", "Delete this caller", "Callers", "Copy this caller",
+  ] {
+    tab.click(button)
+  }
+
+  for _ in 0..steps_back { tab.click("Undo") }
+  tab.click("Play")
+  expect tab.is_visible("Pause")
+  for button in ["Undo", "Redo", "Undo"] {
+    while tab.is_enabled(button) {
+      was_playing = tab.is_visible("Pause")
+      tab.click(button)
+      expect was_playing or tab.texts(css(".play")) == ["Play"]
+    }
+  }
+}
+
 test "the keypad stays still as it's used" {
   tab = open_tab("/")
   tab.resize(1280, 1000)
