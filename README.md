@@ -31,6 +31,7 @@ mend it.
   typing there, and so do Undo and Redo. That typing lasts until you leave the field.
 - **Read the preview:** what the caller heard, what the system understood, and the call time.
 - **Play the call** in the browser's voice, or choose **Call it yourself** and dial as you listen.
+  Undo and Redo never start a call playing.
 
 Your work is kept in the browser, and can be downloaded and opened as a file. The browser keeps one
 menu, and Undo lasts only until a reload or an edit in another tab. So **New** and **Open** ask

@@ -18,6 +18,13 @@ pub live now = @position.floor().to_int_clamped(0, @end)
 // How long the caller has been hearing the call. It's negative until the first sound reaches them.
 pub live heard = @now - trial.current.delay
 
+// Otherwise the call would start again if that caller came back.
+task forget_absent_caller {
+  run while @playing_id is not none and not @is_playing
+
+  @playing_id = none
+}
+
 task advance {
   run while @is_playing
 
