@@ -61,6 +61,13 @@ test "your own call is recorded as a new caller, from the keypad or the keyboard
   expect tab.texts(css(".press")) == ["2"] and tab.value("Caller’s name") == "You"
 }
 
+test "Alt with a digit doesn't dial" {
+  tab = open_tab("/")
+  tab.click("Play")
+  tab.press("alt+2")
+  expect tab.is_visible("Pause") and tab.texts(css(".press")) == ["1", "2"]
+}
+
 test "the timeline scrolls to keep the playhead in view" {
   tab = open_tab("/")
   tab.click(css("[role=tab]:nth-child(3)"))
