@@ -68,6 +68,24 @@ test "Alt with a digit doesn't dial" {
   expect tab.is_visible("Pause") and tab.texts(css(".press")) == ["1", "2"]
 }
 
+test "a keypad's key edits the call only if Ctrl, Alt and Meta are all up" {
+  set_time_limit(120s)
+  is_playing = each(true, false)
+  tab = open_tab("/")
+  tab.set_frame_rate(4)
+  if is_playing { tab.click("Play") }
+  for target in ["Sound", css("#press-2")] {
+    for held in ["ctrl", "alt", "meta", "ctrl+alt", "alt+shift", "alt+meta"] {
+      for symbol in ["0", "7", "*", "#"] { tab.press_in(target, "{held}+{symbol}") }
+      expect tab.texts(css(".press")) == ["1", "2"] and tab.is_disabled("Undo")
+    }
+  }
+
+  // Many keyboards need Shift for this one.
+  tab.press("shift+#")
+  expect tab.texts(css(".press")).join(" ") == if is_playing { "1 2 #" } else { "1 #" }
+}
+
 test "the timeline scrolls to keep the playhead in view" {
   tab = open_tab("/")
   tab.click(css("[role=tab]:nth-child(3)"))
