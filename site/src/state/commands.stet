@@ -25,9 +25,8 @@ pub fn hear(event: KeyEvent) {
 
 // While a call plays, the keyboard is its keypad.
 fn dial(event: KeyEvent) {
-  if not player.is_playing or event.in_text_field or event.repeat or event.ctrl or event.meta {
-    return
-  }
+  if not player.is_playing or event.in_text_field or event.repeat { return }
+  if event.ctrl or event.meta or event.alt { return }
 
   player.dial(PhoneKey.with_symbol(event.key) else return)
 }
