@@ -45,8 +45,8 @@ Whichever of these a call plays first decides its verdict:
 - any other question that is advice: **Wrong advice**
 
 **A playing counts only if at least 1.0 s of its phrases was played,** or all of them if they total
-less. Silences, listening windows and safety warnings are no part of that second, and a question with
-no phrases counts as soon as it starts. Each playing is judged alone. One that doesn't count is
+less. Silences, listening windows and safety warnings are no part of that second, and a question
+with no phrases counts as soon as it starts. Each playing is judged alone. One that doesn't count is
 passed over, so a later one can decide. Wherever that happens before the verdict is decided, "What
 the caller heard" says that it was cut too short to count.
 
@@ -89,12 +89,12 @@ These are **proved,** whatever the menu, the presses and the delay.
   that's made during the question that it answers never is.
 - **A press is "Suspiciously soon" exactly when** it's made during the question that takes it, less
   than a second after the last question with choices ended, and isn't made during a repeat of that
-  one. Any number of messages can come between. An ignored press has no flag, and a caller's count of
-  flags includes both kinds.
-- **No caller gets Right advice or Wrong advice from a playing that was cut too short to count.** One
-  with a goal gets Wrong advice exactly when a playing of other advice counts before any of what they
-  want. The other three verdicts follow the rule above too, and so does the list of playings that
-  were passed over.
+  one. Any number of messages can come between. An ignored press has no flag, and a caller's count
+  of flags includes both kinds.
+- **No caller gets Right advice or Wrong advice from a playing that was cut too short to count.**
+  One with a goal gets Wrong advice exactly when a playing of other advice counts before any of what
+  they want. The other three verdicts follow the rule above too, and so does the list of playings
+  that were passed over.
 - **The "If it moved" strip has no gap or overlap,** from 15 seconds sooner to 15 seconds later, or
   as far as a press can go. Each moment on it has the verdict of a call with the press made then.
 - **The strip's sentence names the nearest moment on it** at which the right advice is got or lost,
@@ -152,11 +152,11 @@ These are **only tested.**
 - A clip is words and a length, and not a recording, so the word at which it's cut is an estimate.
   It's made only at spaces, so a cut Chinese or Thai sentence is struck out whole.
 - **The time that words take to say is a rough estimate:** 0.2 s for each Chinese or Japanese
-  character, 0.1 s for each Thai, Lao, Khmer or Burmese one (marks included), and 0.4 s for each other
-  word. A word or a number among such characters counts as a word, and punctuation such as "。" as
-  nothing. "Fit to words" offers this time.
-- If the browser's voice is slower than a clip that plays whole, playback waits for it. After 2 s more
-  than twice that estimate, it takes the voice to be stuck.
+  character, 0.1 s for each Thai, Lao, Khmer or Burmese one (marks included), and 0.4 s for each
+  other word. A word or a number among such characters counts as a word, and punctuation such as "。"
+  as nothing. "Fit to words" offers this time.
+- If the browser's voice is slower than a clip that plays whole, playback waits for it. After 2 s
+  more than twice that estimate, it takes the voice to be stuck.
 
 ## The code
 
