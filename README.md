@@ -37,6 +37,35 @@ Your work is kept in the browser, and can be downloaded and opened as a file. Th
 menu, and Undo lasts only until a reload or an edit in another tab. So **New** and **Open** ask
 before they replace anything but the untouched sample or a blank menu.
 
+## Cues
+
+A press is timed from the start of the call, or from a **cue**: one clip in one question, the first,
+second or a later time that the caller hears it begin. A skipped clip isn't heard to begin. The
+press is made a **wait** of at least 0.1 s after its cue, so it follows that when the menu, the
+delay or another press changes.
+
+- **A new press** takes the last clip that the caller heard begin before it, leaving out any playing
+  of a question that they began to hear less than 1.0 s before. If no clip is left, it's timed from
+  the start. **Cue all presses** does the same for each of a caller's presses that's timed from the
+  start, and changes nothing in the call.
+- **The selected press** shows its cue and its wait, and the timeline shows where the wait begins.
+  You can type the wait, or choose the start or any clip that's heard to begin before the press.
+  Choosing never moves a press that's made.
+- **Moving a press** keeps its cue and changes its wait. If the finished move leaves under 0.1 s,
+  it's cued as a new press is. One that's timed from the start stays so. A move is one step of Undo:
+  a drag, a pull of the slider, or all your typing or arrow keys until you leave the field or the
+  press. So going past the cue and back again doesn't lose it.
+- **A press is "Not made"** if its cue is never heard, if its clip or question was deleted, or if it
+  would fall after the first 30 minutes. It changes nothing in the call, and has no flag or strip.
+  The caller's tab counts it, and "What the system understood" lists it with the reason. Select it
+  there to remove it, or to give it the start or any cue that's heard, which keeps its wait. Only
+  Undo brings back a deleted cue, and a new clip never takes its place.
+- **Along the "If it moved" strip,** the selected press is made at each moment, and the others
+  follow their cues.
+
+Older work opens with every press timed from the start. In the sample every press is cued but
+Wanjiru's, who dials from memory.
+
 ## Verdicts
 
 Whichever of these a call plays first decides its verdict:
@@ -143,8 +172,9 @@ These are **only tested.**
   that second nor ends it.
 - The strip's sentence is about the right advice, so it passes over a change between Wrong advice
   and No advice. If two changes are equally near, it names the sooner.
-- Presses are timed from the first sound that the caller hears. They move with the delay, but not
-  when you edit the menu. Trial callers never hang up.
+- The start of the call, for a press's wait and for the first 30 minutes, is the first sound that the
+  caller hears. So a press that's timed from it moves with the delay, but not when you edit the
+  menu. Trial callers never hang up.
 - The call time runs until the system hangs up, which the caller hears one delay later. The system
   gives up rather than play a question a fourth time since the last answer.
 - Times are in tenths of a second. A block lasts up to 5 minutes, the delay is up to 2 seconds, and
