@@ -22,7 +22,7 @@ pub fn open_menu(
   goal: Int? = none,
 ) -> BrowserTab {
   presses =
-    List.filled_by(keys.size, i => Press { id: i + 1, phone_key: keys[i].0, heard: keys[i].1 })
+    List.filled_by(keys.size, i => Press { id: i + 1, phone_key: keys[i].0, wait: keys[i].1 })
   caller = Caller { id: 1, name: "Farmer", presses, goal }
   tab = open_tab("/")
   tab.store(:local, "project", json.encode(Project { menu: Menu { questions }, callers: [caller] }))

@@ -113,6 +113,9 @@ fn phrase(id: Int, rule: PressRule, length: Length, words: Str) -> Block {
 
 fn trial(id: Int, name: Str, delay: Delay, goal: Int, keys: [(PhoneKey, HeardTime)]) -> Caller {
   var caller = Caller { id, name, delay, goal }
-  for i, (phone_key, heard) in keys { caller.presses.push(Press { id: i + 1, phone_key, heard }) }
+  for i, (phone_key, heard) in keys {
+    caller.presses.push(Press { id: i + 1, phone_key, wait: heard })
+  }
+
   caller
 }

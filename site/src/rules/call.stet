@@ -1,9 +1,11 @@
 // A call is one caller's way through a menu. Everything that the preview shows is read from it.
 import ./block { Block, Kind, PressRule }
-import ./caller { Caller, Delay }
+import ./caller { Caller, Delay, MadePress }
+import ./cue { Hearings }
 import ./menu { Menu, Question }
 import ./reasons { after_a_turn, has_true_fate }
 import ./receiver { Answer, Outcome, are_in_order, are_taken_in_order, is_given_by }
+import ./schedule
 import ./turn { Clip, Turn, is_cut_only_by_answer, is_played_properly, play_turn }
 
 part call_ends
@@ -16,6 +18,7 @@ pub type Call {
   pub readonly delay: Delay,
   pub readonly turns: List<Turn>,
   pub readonly outcomes: List<Outcome>,
+  pub readonly hearings: Hearings,
   pub readonly length: Int,
   pub readonly gave_up: Bool,
 }
@@ -48,7 +51,6 @@ spec fn are_paired(turns: [Turn], outcomes: [Outcome], delay: Delay) -> Bool {
 }
 
 pub fn replay(menu: Menu, caller: Caller) -> Call {
-  claim is_permutation(result.outcomes.map(outcome => outcome.press), caller.presses)
   claim result.delay == caller.delay
   claim every turn in result.turns { menu.questions.has(turn.question) }
 
@@ -67,8 +69,10 @@ pub fn replay(menu: Menu, caller: Caller) -> Call {
   // The exception is the clock's overflow, which would take a call of millions of years.
   claim never panics except [Block.end_from]
 
-  presses = caller.presses.sorted_by(press => press.heard)
-  var outcomes = presses.map(press => Outcome { press })
+  presses = caller.presses
+  var outcomes = List<Outcome>(), hearings = Hearings()
+  schedule.make_presses(edit outcomes, presses, :start, 0)
+
   var turns = List<Turn>(), length = 0
   var next = menu.questions.first()?.id
   var unanswered = List<Int>(), gave_up = false
@@ -88,7 +92,8 @@ pub fn replay(menu: Menu, caller: Caller) -> Call {
 
     spec before = outcomes
     proof a_miss_costs_a_try(menu, unanswered, question)
-    turn = play_turn(edit outcomes, caller.delay, turns.size, question, length)
+    turn =
+      play_turn(edit outcomes, edit hearings, presses, caller.delay, turns.size, question, length)
     if turn.answer is none { unanswered.push(question.id) } else { unanswered.clear() }
     prove unused_presses(outcomes)
       == unused_presses(before) - if turn.answer is none { 0 } else { 1 }
@@ -103,7 +108,7 @@ pub fn replay(menu: Menu, caller: Caller) -> Call {
     turns.push(turn)
   }
 
-  Call { delay: caller.delay, turns, outcomes, length, gave_up }
+  Call { delay: caller.delay, turns, outcomes, hearings, length, gave_up }
 }
 
 // The question that the menu says comes after these turns, or none to hang up.
@@ -147,6 +152,11 @@ pub fn Call.stretches(self) -> List<Stretch> {
 
 pub fn Call.time_in(self, kind: Kind) -> Int {
   @clips().filter(clip => clip.block.kind == kind).sum(clip => clip.played())
+}
+
+// This is none if the press isn't made.
+pub fn Call.made(self, press_id: Int?) -> MadePress? {
+  @outcomes.first_where(outcome => outcome.press.id == press_id)?.press
 }
 
 pub fn Call.answer_from(self, outcome: Outcome) -> Answer? {

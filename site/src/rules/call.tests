@@ -25,13 +25,13 @@ test "the system hangs up after three tries with no answer" {
 test "a caller may ask to hear something again more than three times" {
   var menu = sample.advice_line().menu
   menu.questions[0].choices.push(Choice { phone_key: :star, meaning: "Again", next: 1 })
-  presses = List.filled_by(5, i => Press { id: i, phone_key: :star, heard: 20 * (i + 1) })
+  presses = List.filled_by(5, i => Press { id: i, phone_key: :star, wait: 20 * (i + 1) })
   call = replay(menu, Caller { id: 1, name: "", presses })
   expect call.turns.count(turn => turn.question.name == "Topic") == 6
 }
 
 test "an empty menu, or an empty question that leads to itself, ends at once" {
-  caller = Caller { id: 1, name: "", presses: [Press { id: 1, phone_key: :one, heard: 0 }] }
+  caller = Caller { id: 1, name: "", presses: [Press { id: 1, phone_key: :one, wait: 0 }] }
   looping: List<Question> = [Question { id: 1, name: "", otherwise: 1 }]
   call = replay(Menu { questions: each([], looping) }, caller)
   expect call.length == 0 and call.outcomes[0].fate == :on_the_line
@@ -47,7 +47,7 @@ test "a ring of forty questions is played three times over, and again after each
   })
 
   // Each press comes in the last question before the system would give up.
-  presses = List.filled_by(20, id => Press { id, phone_key: :one, heard: 119 * (id + 1) })
+  presses = List.filled_by(20, id => Press { id, phone_key: :one, wait: 119 * (id + 1) })
   call = replay(Menu { questions }, Caller { id: 1, name: "", presses })
   expect call.turns.size == 3 * 40 * 21 and call.gave_up
 }
@@ -63,12 +63,12 @@ test "a press changes nothing before it arrives" (
     id: 1,
     name: "",
     delay,
-    presses: keys.map(((phone_key, heard)) => Press { id: 0, phone_key, heard }),
+    presses: keys.map(((phone_key, heard)) => Press { id: 0, phone_key, wait: heard }),
   }
 
   before = replay(menu, caller)
-  press = Press { id: 1, phone_key: last.0, heard: last.1 }
+  press = Press { id: 1, phone_key: last.0, wait: last.1 }
   caller.presses.push(press)
-  over = before.turns.count(turn => turn.end < press.arrives_at(delay))
+  over = before.turns.count(turn => turn.end < press.wait + 2 * delay)
   expect route(replay(menu, caller))[..over] == route(before)[..over]
 }

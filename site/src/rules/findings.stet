@@ -1,6 +1,6 @@
 // What the designer should be told about a call: its flagged presses, and how it turned out.
 import ./call { Call }
-import ./caller { Press }
+import ./caller { MadePress }
 import ./receiver { Outcome }
 import ./turn { Turn, is_played_properly }
 
@@ -14,7 +14,7 @@ pub type Flag = crossed | too_soon
 // The place of the turn that the caller was hearing as they made a press that was used. On a line
 // with no delay, a press ends its turn at the instant that it's made, and still belongs to that
 // turn.
-pub fn turn_heard(call: Call, press: Press, used_in: Int) -> Int {
+pub fn turn_heard(call: Call, press: MadePress, used_in: Int) -> Int {
   call.turns[..used_in].find_where(turn => press.heard < turn.end) else used_in
 }
 

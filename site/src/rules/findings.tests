@@ -7,7 +7,7 @@ import ./menu { Menu, PhoneKey, Question }
 const line = sample.advice_line()
 
 fn flags(menu: Menu, keys: [(PhoneKey, Int)], delay: Delay = 0) -> List<Flag?> {
-  presses = keys.map(((phone_key, heard)) => Press { id: 0, phone_key, heard })
+  presses = keys.map(((phone_key, heard)) => Press { id: 0, phone_key, wait: heard })
   call = replay(menu, Caller { id: 1, name: "", delay, presses })
   call.outcomes.map(outcome => flag_of(call, outcome))
 }

@@ -1,7 +1,7 @@
 // How much hastier or more hesitant could a caller be? This replays their call with one press moved
-// to every moment near its own.
+// to every moment near its own, while the others follow their cues.
 import ./call { replay }
-import ./caller { Caller, HeardTime, Press, latest_press }
+import ./caller { Caller, HeardTime, MadePress, Press, latest_press }
 import ./findings { Verdict, verdict_of }
 import ./menu { Menu }
 import ./tenths { seconds }
@@ -12,7 +12,7 @@ const reach = 150
 // A press at any heard time from `first` to `last` gives this verdict.
 pub data Zone { first: HeardTime, last: HeardTime, verdict: Verdict } where first <= last
 
-pub fn zones(menu: Menu, caller: Caller, press: Press) -> List<Zone> {
+pub fn zones(menu: Menu, caller: Caller, press: MadePress) -> List<Zone> {
   claim terminates
 
   // They run from 15 seconds sooner to 15 seconds later, as far as a press can go.
@@ -33,7 +33,7 @@ pub fn zones(menu: Menu, caller: Caller, press: Press) -> List<Zone> {
       heard == earliest and identical(moved, caller)
     }
 
-    moved.change_press(press.id, it => it.heard = heard)
+    moved.change_press(press.id, it => it = it.timed_from_start(heard))
     verdict = verdict_of(replay(menu, moved), caller.goal)
     if found.last()?.verdict == verdict {
       found[found.size - 1].last = heard
@@ -66,7 +66,7 @@ spec fn have_true_verdicts(found: [Zone], menu: Menu, caller: Caller, press_id: 
 spec fn with_press_at(caller: Caller, press_id: Int, heard: HeardTime) -> Caller {
   place = caller.presses.find_where(press => press.id == press_id) else return caller
   var moved = caller
-  moved.presses[place].heard = heard
+  moved.presses[place] = Press { ..moved.presses[place], cue: :start, wait: heard }
   moved
 }
 

@@ -2,8 +2,11 @@ import ../sample
 
 const line = sample.advice_line()
 
-fn zones_of(caller: Int, press: Int) -> List<Zone> {
-  zones(line.menu, line.callers[caller], line.callers[caller].presses[press])
+fn zones_of(caller: Int, press: Int) -> List<Zone> { zones_for(line.callers[caller], press) }
+
+fn zones_for(caller: Caller, press: Int) -> List<Zone> {
+  made = replay(line.menu, caller).made(caller.presses[press].id) else panic("it's made")
+  zones(line.menu, caller, made)
 }
 
 // Her presses arrive 0.8 s after she hears. The first has to arrive before the topic ends at 7.0 s,
@@ -18,9 +21,8 @@ test "the hesitant caller's first press has one stretch in which it works" {
 
 test "the strip stops at the latest time that a press can have" {
   var caller = line.callers[3]
-  caller.presses[1].heard = 17_990
-  expect zones(line.menu, caller, caller.presses[1])
-    == [Zone { first: 17_840, last: 18_000, verdict: :nothing }]
+  caller.presses[1] = caller.presses[1].timed_from_start(17_990)
+  expect zones_for(caller, 1) == [Zone { first: 17_840, last: 18_000, verdict: :nothing }]
 }
 
 test "the sentence passes over a change from one failure to another, and a tie goes to sooner" {

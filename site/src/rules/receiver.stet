@@ -1,6 +1,6 @@
 // The receiver is the part of the system that hears key tones, and decides what becomes of each.
 import ./block { Block, Kind }
-import ./caller { Delay, Press }
+import ./caller { Delay, MadePress }
 import ./menu { Choice, Question }
 import ./reasons { arrival_of, offers }
 
@@ -10,7 +10,7 @@ pub type Reason = during_phrase | during_warning | during_silence | not_a_choice
 // on the line or remembered when the call ends was ignored, for that reason.
 pub type Fate = on_the_line | remembered | used(turn: Int) | ignored(turn: Int, reason: Reason)
 
-pub data Outcome { press: Press, fate: Fate = :on_the_line }
+pub data Outcome { press: MadePress, fate: Fate = :on_the_line }
 
 // `outcome` is the position of the press that gave this answer, and `at` is when it was taken.
 pub data Answer { outcome: Int, choice: Choice, at: Int }
@@ -90,6 +90,22 @@ pub fn receive(
   }
 
   none
+}
+
+// Whether the block is answered at its very first instant, and so is skipped.
+pub fn is_answered_at_once(
+  outcomes: [Outcome],
+  delay: Delay,
+  question: Question,
+  block: Block,
+  start: Int,
+) -> Bool {
+  block.rule == :counted
+    and outcomes.any(
+      outcome => outcome.fate is :on_the_line | :remembered
+        and outcome.press.arrives_at(delay) <= start
+        and question.choice_for(outcome.press.phone_key) is not none
+    )
 }
 
 pub fn forget(edit outcomes: List<Outcome>, turn: Int) {

@@ -3,7 +3,8 @@
 import random
 import ./block { PressRule, allows }
 import ./call { Call, replay }
-import ./caller { Caller }
+import ./caller { Caller, Press }
+import ./cue { ClipCue, Cue }
 import ./findings { Flag, Verdict, count_flags, flag_of, mark_of, passed_over, verdict_of }
 import ./leeway
 import ./menu { Menu, PhoneKey }
@@ -61,7 +62,7 @@ fn caller_from(keys: [(Few, Early)], delay: Few, goal: Int? = none) -> Caller {
   presses = List.filled_by(keys.size, id => Press {
     id,
     phone_key: PhoneKey.all[keys[id].0],
-    heard: keys[id].1,
+    wait: keys[id].1,
   })
 
   Caller { id: 1, name: "", delay, presses, goal }
@@ -73,6 +74,10 @@ data Tenth { question: Question, block: Block, since_start: Int, is_soon: Bool }
 
 type Model {
   caller: Caller,
+  // When each press is made, once that's known.
+  moments: List<Int?>,
+  // The ids of the question and the block for each clip that has begun.
+  begun: List<(Int, Int)> = [],
   fates: List<Fate>,
   flags: List<Flag?>,
   // The sentence for each press that has been used.
@@ -95,9 +100,7 @@ fn Model.tick(edit self, question: Question, block: Block) -> Choice? {
   tenth = Tenth { question, block, since_start, is_soon: @now < @soon_until }
   for i in 0..@fates.size {
     if block.rule == :counted and @take_queued(tenth) is some(choice) { return choice }
-    if @fates[i] != :on_the_line or @caller.presses[i].heard + 2 * @caller.delay != @now {
-      continue
-    }
+    if @fates[i] != :on_the_line or @moments[i] != @now - 2 * @caller.delay { continue }
 
     @fates[i] = match (block.rule, block.kind) {
       (:ignored, :phrase) => :ignored(@turn, :during_phrase)
@@ -115,6 +118,20 @@ fn Model.tick(edit self, question: Question, block: Block) -> Choice? {
   none
 }
 
+// The first tenth of a block has just been played.
+fn Model.hear_begin(edit self, question_id: Int, block_id: Int) {
+  @begun.push((question_id, block_id))
+  nth = @begun.count(ids => ids == (question_id, block_id))
+  for i, press in @caller.presses {
+    moment = @now - 1 + press.wait
+    if press.cue == :clip(ClipCue { question_id, block_id, nth }) and moment <= 18_000 {
+      @moments[i] = moment
+    }
+  }
+}
+
+fn Model.moment_of(self, i: Int) -> Int { @moments[i] else panic("it has been made") }
+
 fn Model.take_queued(edit self, playing: Tenth) -> Choice? {
   while not @queue.is_empty() {
     i = @queue.remove(0)
@@ -122,7 +139,7 @@ fn Model.take_queued(edit self, playing: Tenth) -> Choice? {
     @fates[i] = if choice is none { :ignored(@turn, :not_a_choice) } else { :used(@turn) }
     chosen = choice else continue
 
-    heard = @tape.get(@caller.presses[i].heard) else playing
+    heard = @tape.get(@moment_of(i)) else playing
     if heard.is_soon { @flags[i] = :too_soon }
     if heard.question.id != playing.question.id { @flags[i] = :crossed }
     @accounts[i] = @account_of(i, chosen, heard, playing)
@@ -136,7 +153,7 @@ fn in_seconds(tenths: Int) -> Text { "{(F64(tenths) / 10.0).to_fixed(1)} s" }
 
 fn Model.account_of(self, i: Int, choice: Choice, heard: Tenth, playing: Tenth) -> Text {
   var taken = "taken as {choice.meaning} in “{playing.question.name}”"
-  wait = @now - 2 * @caller.delay - @caller.presses[i].heard
+  wait = @now - 2 * @caller.delay - @moment_of(i)
   if wait != 0 { taken = "remembered for {in_seconds(wait)} and {taken}" }
   match @flags[i] {
     some(:crossed) => "It was made during “{heard.question.name}”, but {taken}."
@@ -171,9 +188,13 @@ fn Model.ask(edit self, question: Question) -> Choice? {
 
   var answer: Choice? = none
   for block in question.blocks {
-    for _ in 0..block.length {
+    for tenth in 0..block.length {
       if answer is not none and block.kind != :warning { break }
-      if @tick(question, block) is some(choice) { answer = choice }
+      if @tick(question, block) is some(choice) {
+        answer = choice
+      } else if tenth == 0 {
+        @hear_begin(question.id, block.id)
+      }
     }
   }
 
@@ -201,6 +222,11 @@ fn Model.judge(edit self, question: Question, start: Int) {
 fn run_model(menu: Menu, caller: Caller) -> Model {
   var model = Model {
     caller,
+    moments: caller.presses.map(press => if press.cue == :start {
+      some(Int(press.wait))
+    } else {
+      none
+    }),
     fates: List.filled(caller.presses.size, Fate.on_the_line),
     flags: List<Flag?>.filled(caller.presses.size, none),
   }
@@ -220,15 +246,18 @@ fn run_model(menu: Menu, caller: Caller) -> Model {
 }
 
 fn expect_match(call: Call, model: Model) {
-  outcomes = call.outcomes.sorted_by(outcome => outcome.press.id)
+  expect call.outcomes.size == model.moments.count(moment => moment is not none)
   expect call.turns.map(turn => (turn.question, turn.end)) == model.route
   expect call.length == model.now and call.gave_up == model.gave_up
-  expect outcomes.map(outcome => outcome.fate) == model.fates
-  expect outcomes.map(outcome => flag_of(call, outcome)) == model.flags
   expect count_flags(call) == model.flags.count(flag => flag is not none)
   expect verdict_of(call, model.caller.goal) == model.verdict
   expect passed_over(call, model.caller.goal) == model.passed_over
-  for i, outcome in outcomes { expect story.explain(call, outcome) == model.sentence_for(i) }
+  for i, moment in model.moments {
+    expect call.made(i)?.heard == moment
+    outcome = call.outcomes.first_where(other => other.press.id == i) else continue
+    expect outcome.fate == model.fates[i] and flag_of(call, outcome) == model.flags[i]
+    expect story.explain(call, outcome) == model.sentence_for(i)
+  }
 }
 
 test "a replay matches the slow model" (
@@ -264,6 +293,19 @@ fn even_block(edit rng: random.Rng) -> (Kind, PressRule, Brief) {
   (Kind.all[rng.below(4)], PressRule.all[rng.below(3)], 1 + rng.below(6))
 }
 
+// Most of these presses have a cue, and a wait that's short enough to meet other presses.
+fn cued_trial(seed: u32) -> (Menu, Caller) {
+  var (menu, caller) = even_trial(seed)
+  var rng = random.new(seed +% 1)
+  for id in 0..caller.presses.size {
+    if rng.below(4) == 0 { continue }
+    cue = ClipCue { question_id: rng.below(3), block_id: rng.below(3), nth: 1 + rng.below(2) }
+    caller.presses[id] = Press { ..caller.presses[id], cue: :clip(cue), wait: 1 + rng.below(8) }
+  }
+
+  (menu, caller)
+}
+
 // The cases in a call that a comparison could pass without ever meeting.
 fn cases_in(call: Call) -> List<Text> {
   call.outcomes.map(outcome => match outcome.fate {
@@ -286,6 +328,48 @@ test "replays match the slow model on every flag, and every reason in a question
   // A press can outlast the call in two ways, and a used one can have three marks.
   expect met.size == 2 + 3 + 2 * Reason.all.size
   expect met.all((_, times) => times >= 50)
+}
+
+test "cued calls match the slow model, and are the same with their presses timed from the start" {
+  set_time_limit(120s)
+  var met = Map<Text, Int>()
+  for seed in 0..8000 {
+    (menu, caller) = cued_trial(u32(seed))
+    call = replay(menu, caller)
+    expect_match(call, run_model(menu, caller))
+
+    presses =
+      caller.presses.filter_map(press => press.timed_from_start((try call.made(press.id)).heard))
+    timed = replay(menu, Caller { ..caller, presses })
+    expect timed.turns == call.turns and timed.gave_up == call.gave_up
+    expect fates_in(timed) == fates_in(call)
+    for name in cue_cases_in(call, caller) { met.get_or_insert(name, 0) += 1 }
+  }
+
+  expect met.size == 5 and met.all((_, times) => times >= 50)
+}
+
+fn fates_in(call: Call) -> List<(Int, Fate)> {
+  call.outcomes.map(outcome => (outcome.press.id, outcome.fate))
+}
+
+fn cue_cases_in(call: Call, caller: Caller) -> List<Text> {
+  var cases = List<Text>()
+  for press in caller.presses {
+    :clip(cue) = press.cue else continue
+    if call.made(press.id) is some(made) {
+      cases.push("made after hearing {cue.nth}")
+      if call.outcomes.count(other => other.press.heard == made.heard) > 1 { cases.push("tied") }
+    } else {
+      is_skipped = call.turns.any(
+        turn => turn.question.id == cue.question_id
+          and turn.clips.any(clip => clip.block.id == cue.block_id and clip.played() == 0)
+      )
+      cases.push(if is_skipped { "skipped" } else { "never reached" })
+    }
+  }
+
+  cases
 }
 
 // The other trials' phrases seldom last a second. These are four times as long.
@@ -334,25 +418,25 @@ test "the timeline's lanes and the parts of the call time match the slow model" 
 
 test "the strip and its sentence match the slow model" (seed: u32) {
   set_time_limit(120s)
-  (menu, caller) = even_trial(seed)
-  press = caller.presses[Int(seed) % caller.presses.size]
+  (menu, caller) = if each(false, true) { cued_trial(seed) } else { even_trial(seed) }
+  press = replay(menu, caller).made(Int(seed) % caller.presses.size) else return
 
-  // These presses are all in the first 15 seconds, so the strip starts at 0.
+  earliest = max(0, press.heard - 150)
   var moved = copy caller, verdicts = List<Verdict>()
-  for heard in 0..=press.heard + 150 {
-    moved.presses[press.id].heard = heard
+  for heard in earliest..=press.heard + 150 {
+    moved.presses[press.id] = Press { id: press.id, phone_key: press.phone_key, wait: heard }
     verdicts.push(run_model(menu, moved).verdict)
   }
 
   zones = leeway.zones(menu, caller, press)
   var drawn = List<Verdict>()
   for zone in zones {
-    expect zone.first == drawn.size
+    expect zone.first == earliest + drawn.size
     drawn.grow_by(zone.last + 1 - zone.first, zone.verdict)
   }
 
   expect drawn == verdicts
-  expect leeway.describe(zones, press.heard) == search_outward(verdicts, press.heard)
+  expect leeway.describe(zones, press.heard) == search_outward(verdicts, press.heard - earliest)
 }
 
 fn search_outward(verdicts: [Verdict], heard: Int) -> Text {

@@ -5,7 +5,7 @@ import ./caller { Caller, Press }
 import ./menu { Menu, PhoneKey }
 
 fn tell(menu: Menu, keys: [(PhoneKey, Int)]) -> List<Text> {
-  presses = keys.map(((phone_key, heard)) => Press { id: 0, phone_key, heard })
+  presses = keys.map(((phone_key, heard)) => Press { id: 0, phone_key, wait: heard })
   call = replay(menu, Caller { id: 1, name: "", presses })
   call.outcomes.map(outcome => explain(call, outcome))
 }

@@ -1,9 +1,11 @@
 // A turn is one playing of a question, from its first block until it's answered or runs out.
 import ./block { Block }
-import ./caller { Delay }
+import ./caller { Delay, Press }
+import ./cue { Hearings }
 import ./menu { Question }
 import ./reasons { after_a_clip, arrival_of, is_one_clip_on, is_settled_in, outlasts_turn }
 import ./receiver { Answer, Fate, Outcome, are_in_order, has_same_use, is_given_by }
+import ./schedule
 
 // A block as it was played. One that was skipped ends where it starts.
 pub data Clip { block: Block, start: Int, end: Int }
@@ -89,6 +91,8 @@ pub spec fn is_accounted_for(
 // `number` is this turn's place in the call.
 pub fn play_turn(
   edit outcomes: List<Outcome>,
+  edit hearings: Hearings,
+  presses: [Press],
   delay: Delay,
   number: Int,
   question: Question,
@@ -134,7 +138,16 @@ pub fn play_turn(
     var clip = Clip { block, start: turn.end, end: block.end_from(turn.end) }
 
     // An answer skips the rest of the question, except for its safety warnings.
-    if turn.answer is not none and block.kind != :warning {
+    is_passed = turn.answer is not none and block.kind != :warning
+
+    // A press that waits for this clip may arrive during it, so it has to be on the line first.
+    if not is_passed
+        and not receiver.is_answered_at_once(outcomes, delay, question, block, clip.start) {
+      cue = hearings.add(question.id, block.id, clip.start, start)
+      schedule.make_presses(edit outcomes, presses, :clip(cue), clip.start)
+    }
+
+    if is_passed {
       clip.end = clip.start
     } else if receiver.receive(edit outcomes, delay, number, question, block, clip.start)
         is some(answer) {

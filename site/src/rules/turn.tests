@@ -1,4 +1,4 @@
-import ./caller { Press }
+import ./caller { MadePress }
 import ./menu { Choice, PhoneKey }
 import ./receiver { Fate }
 
@@ -22,9 +22,12 @@ const crop = Question {
 }
 
 fn play(presses: [(PhoneKey, Int)], delay: Delay = 0) -> (Turn, List<Fate>) {
-  var outcomes =
-    presses.map(((phone_key, heard)) => Outcome { press: Press { id: 0, phone_key, heard } })
-  turn = play_turn(edit outcomes, delay, 0, crop, 0)
+  var outcomes = presses.map(((phone_key, heard)) => Outcome {
+    press: MadePress { id: 0, phone_key, heard, place: 0 },
+  })
+
+  var hearings = Hearings()
+  turn = play_turn(edit outcomes, edit hearings, [], delay, 0, crop, 0)
   (turn, outcomes.map(outcome => outcome.fate))
 }
 
@@ -64,8 +67,10 @@ test "line delay makes a press miss a window that the caller was still hearing" 
 
 test "a question that starts fresh drops what was remembered" {
   var outcomes: List<Outcome> = [
-    Outcome { press: Press { id: 0, phone_key: :one, heard: 0 }, fate: :remembered },
+    Outcome { press: MadePress { id: 0, phone_key: :one, heard: 0, place: 0 }, fate: :remembered },
   ]
-  turn = play_turn(edit outcomes, 0, 3, Question { ..crop, starts_fresh: true }, 10)
+  var hearings = Hearings()
+  turn =
+    play_turn(edit outcomes, edit hearings, [], 0, 3, Question { ..crop, starts_fresh: true }, 10)
   expect turn.answer is none and outcomes[0].fate == :ignored(3, :forgotten)
 }

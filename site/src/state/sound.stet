@@ -42,8 +42,8 @@ task sound_presses {
   run while @is_audible
   restart on player.heard
 
-  for press in trial.caller.presses {
-    if press.heard == player.heard { beep(press.phone_key) }
+  for outcome in trial.current.outcomes {
+    if outcome.press.heard == player.heard { beep(outcome.press.phone_key) }
   }
 }
 

@@ -1,6 +1,6 @@
 // The caller who's being previewed, and their call.
 import ../rules/call { replay }
-import ../rules/caller { Caller, Press, latest_press }
+import ../rules/caller { Caller, MadePress, Press, latest_press }
 import ../rules/ids { unused_id }
 import ../rules/leeway { Zone }
 import ../rules/menu { PhoneKey }
@@ -15,8 +15,9 @@ pub live caller =
 
 pub live current = replay(work.project.menu, @caller)
 pub live press: Press? = @caller.presses.first_where(other => other.id == @press_id)
+pub live made: MadePress? = @current.made(@press_id)
 
-pub live zones: List<Zone> = if @press is some(press) and @caller.goal is not none {
+pub live zones: List<Zone> = if @made is some(press) and @caller.goal is not none {
   leeway.zones(work.project.menu, @caller, press)
 } else {
   []
@@ -50,7 +51,7 @@ pub fn select_press(id: Int?) { @press_id = id }
 
 pub fn add_press(phone_key: PhoneKey, heard: Int) -> Int {
   id = unused_id(@caller.presses.map(other => other.id))
-  change(it => it.presses.push(Press { id, phone_key, heard: heard.clamp(0, latest_press) }))
+  change(it => it.presses.push(Press { id, phone_key, wait: heard.clamp(0, latest_press) }))
   id
 }
 

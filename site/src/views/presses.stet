@@ -1,7 +1,7 @@
 // The track that holds a caller's presses, and the fields for the one that's selected.
 import icons { Icon }
 import ../rules/call { Call }
-import ../rules/caller { Delay, Press, latest_press }
+import ../rules/caller { Delay, MadePress, latest_press }
 import ../rules/findings { flag_of, mark_of }
 import ../rules/menu { PhoneKey }
 import ../rules/receiver { Outcome }
@@ -67,7 +67,7 @@ fn edit_by_key(event: KeyEvent) {
   event.stop_propagation()
 }
 
-pub view PressFields(press: Press, delay: Delay) {
+pub view PressFields(press: MadePress, delay: Delay) {
   <div class="fields">
     <label>
       "Key"
@@ -88,7 +88,7 @@ pub view PressFields(press: Press, delay: Delay) {
         least={delay}
         most={latest_press + delay}
         usual_most={300}
-        on.set={trial.change_press(it => it.heard = value - delay, field: "time")}
+        on.set={trial.change_press(it => it.wait = value - delay, field: "time")}
       />
     </div>
     <button class="small ghost" on.click={trial.remove_press()}>

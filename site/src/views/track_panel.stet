@@ -17,7 +17,7 @@ pub view TrackPanel() {
     <Timeline call={trial.current} zones={trial.zones} scale={scales[@zoom]}/>
     <footer>
       <div class="selected">
-        if trial.press is some(press) {
+        if trial.made is some(press) {
           <PressFields key={press.id} press={press} delay={trial.caller.delay}/>
           <p>{leeway.describe(trial.zones, press.heard)}</p>
         } else {
