@@ -25,7 +25,7 @@ html, body { background: var(--paper) }
 .kind-window, .rule-counted, .mark-used, .verdict-right { --tone: var(--green) }
 .kind-silence, .rule-ignored, .mark-ignored, .verdict-unjudged { --tone: var(--gray) }
 .mark-crossed, .verdict-wrong { --tone: var(--red) }
-.rule-remembered { --tone: var(--violet) }
+.rule-remembered, .mark-not_made { --tone: var(--violet) }
 
 [class*="kind-"], [class*="rule-"], [class*="mark-"], [class*="verdict-"] {
   --tint: color-mix(in srgb, var(--tone) 13%, var(--panel));

@@ -41,7 +41,7 @@ view Page() {
         <div class="report">
           <div class="handset"><Phone/><CallTime call={trial.current}/></div>
           <div class="caller-side"><Transcript call={trial.current} goal={trial.caller.goal}/></div>
-          <div class="system-side"><Ledger call={trial.current}/></div>
+          <div class="system-side"><Ledger call={trial.current} unmade={trial.unmade}/></div>
         </div>
       </tabs.Panel>
     </main>

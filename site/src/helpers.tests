@@ -1,9 +1,10 @@
 // Small menus for page tests to open.
 import json
-import test_tabs { BrowserTab, open_tab }
+import test_tabs { BrowserTab, css, open_tab }
 import ./rules/block { Block, Kind, Length, PressRule }
 import ./rules/caller { Caller, HeardTime, Press }
-import ./rules/menu { Menu, PhoneKey, Question }
+import ./rules/cue { ClipCue }
+import ./rules/menu { Choice, Menu, PhoneKey, Question }
 import ./rules/project { Project }
 
 pub fn blocks_of(parts: [(Kind, PressRule, Length)]) -> List<Block> {
@@ -24,8 +25,71 @@ pub fn open_menu(
   presses =
     List.filled_by(keys.size, i => Press { id: i + 1, phone_key: keys[i].0, wait: keys[i].1 })
   caller = Caller { id: 1, name: "Farmer", presses, goal }
+  open_project(Project { menu: Menu { questions }, callers: [caller] })
+}
+
+pub fn open_project(project: Project) -> BrowserTab {
   tab = open_tab("/")
-  tab.store(:local, "project", json.encode(Project { menu: Menu { questions }, callers: [caller] }))
+  tab.store(:local, "project", json.encode(project))
   tab.reload()
   tab
 }
+
+pub const crop = 1
+pub const problem = 2
+const weed_advice = 3
+pub const phrase = 1
+pub const window = 2
+
+// "Crop" and "Problem" each have a 4.0 s phrase and a 3.0 s window. Keys 1 and 2 get the advice.
+pub fn weed_line(presses: List<Press>) -> Project {
+  blocks = blocks_of([(:phrase, :counted, 40), (:window, :counted, 30)])
+  questions: List<Question> = [
+    Question {
+      id: crop,
+      name: "Crop",
+      blocks,
+      choices: [Choice { phone_key: :one, meaning: "Maize", next: problem }],
+      otherwise: crop,
+    },
+    Question {
+      id: problem,
+      name: "Problem",
+      blocks,
+      choices: [Choice { phone_key: :two, meaning: "Weeds", next: weed_advice }],
+    },
+    Question {
+      id: weed_advice,
+      name: "Weed advice",
+      blocks: blocks_of([(:phrase, :ignored, 50)]),
+      is_advice: true,
+    },
+  ]
+
+  Project {
+    menu: Menu { questions },
+    callers: [Caller { id: 1, name: "Farmer", presses, goal: weed_advice }],
+  }
+}
+
+pub fn cued(
+  id: Int,
+  phone_key: PhoneKey,
+  question_id: Int,
+  block_id: Int,
+  wait: HeardTime,
+) -> Press {
+  Press { id, phone_key, cue: :clip(ClipCue { question_id, block_id, nth: 1 }), wait }
+}
+
+// These are made at 5.0 s and 10.0 s.
+pub fn timely_presses() -> List<Press> {
+  [cued(1, :one, crop, window, 10), cued(2, :two, problem, window, 10)]
+}
+
+// The shown caller's call time, verdict and counts.
+pub fn summary(tab: BrowserTab) -> List<Text> {
+  tab.texts(css("[role=tab][aria-selected=true] :is(.call-time, .tag)"))
+}
+
+pub fn pressed_at(tab: BrowserTab) -> List<Text> { tab.texts(css(".ledger td:nth-child(2)")) }

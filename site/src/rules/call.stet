@@ -1,6 +1,6 @@
 // A call is one caller's way through a menu. Everything that the preview shows is read from it.
 import ./block { Block, Kind, PressRule }
-import ./caller { Caller, Delay, MadePress }
+import ./caller { Caller, Delay, MadePress, Press, latest_press }
 import ./cue { Hearings }
 import ./menu { Menu, Question }
 import ./reasons { after_a_turn, has_true_fate }
@@ -157,6 +157,24 @@ pub fn Call.time_in(self, kind: Kind) -> Int {
 // This is none if the press isn't made.
 pub fn Call.made(self, press_id: Int?) -> MadePress? {
   @outcomes.first_where(outcome => outcome.press.id == press_id)?.press
+}
+
+// Why a press isn't made.
+pub type Lapse = never_heard | clip_deleted | question_deleted | too_late
+
+pub data Unmade { press: Press, lapse: Lapse }
+
+pub fn Call.unmade(self, caller: Caller) -> List<Unmade> {
+  caller.presses.filter_map(press => Unmade { press, lapse: try @lapse_of(press) })
+}
+
+// This is none if the press is made.
+pub fn Call.lapse_of(self, press: Press) -> Lapse? {
+  if press.cue == :deleted_clip { return :clip_deleted }
+  if press.cue == :deleted_question { return :question_deleted }
+
+  start = @hearings.start_of(press.cue) else return :never_heard
+  if start > latest_press - press.wait { :too_late } else { none }
 }
 
 pub fn Call.answer_from(self, outcome: Outcome) -> Answer? {

@@ -5,9 +5,17 @@ import json { Json }
 pub data ClipCue { question_id: Int, block_id: Int, nth: Int } where nth >= 1
 ClipCue is Json
 
-// What a press is timed from.
-pub type Cue = start | clip(ClipCue)
+// What a press is timed from. A deleted cue keeps no ids, since a new clip may be given them.
+pub type Cue = start | clip(ClipCue) | deleted_clip | deleted_question
 Cue is Json
+
+pub fn Cue.is_in(self, question_id: Int) -> Bool {
+  self is :clip(clip) and clip.question_id == question_id
+}
+
+pub fn Cue.is_on(self, question_id: Int, block_id: Int) -> Bool {
+  self is :clip(clip) and clip.question_id == question_id and clip.block_id == block_id
+}
 
 // The caller hears a clip begin. The times count from the first sound that reaches them.
 pub data Hearing { cue: ClipCue, start: Int, question_start: Int }

@@ -255,11 +255,13 @@ pub table Mark | label: Str {
   ignored      | "Ignored"
   crossed      | "Crossed questions"
   too_soon     | "Suspiciously soon"
+  not_made     | "Not made"
 }
 
 pub fn mark_of(call: Call, outcome: Outcome) -> Mark {
   require if outcome.fate is :used(number) { 0 <= number < call.turns.size }
   claim never panics
+  claim result != :not_made
   claim (result == :ignored) == (outcome.fate is not :used(_))
   claim (result == :crossed) == (flag_of(call, outcome) is some(:crossed))
   claim (result == :too_soon) == (flag_of(call, outcome) is some(:too_soon))

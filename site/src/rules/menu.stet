@@ -59,6 +59,8 @@ pub fn Question.title(self) -> Text {
   if @name.is_blank() { "Untitled" } else { @name }
 }
 
+pub fn Question.block(self, id: Int) -> read Block? { @blocks.first_where(block => block.id == id) }
+
 pub fn Question.next_block_id(self) -> Int { unused_id(@blocks.map(block => block.id)) }
 
 // The block goes after the one whose id is `after`, or else at the end.

@@ -1,6 +1,7 @@
 // Reads a project from a file or from the browser's storage, where anything may have been written.
 import json
-import ./menu { Question }
+import ./cue { Cue }
+import ./menu { Menu, Question }
 import ./project { Project }
 
 pub fn parse(text: Str) -> Project? {
@@ -19,7 +20,13 @@ fn is_sound(project: Project) -> Bool {
     and are_distinct(callers.map(caller => caller.id))
     and questions.all(has_distinct_parts)
     and callers.all(caller => are_distinct(caller.presses.map(press => press.id)))
+    and callers.all(caller => caller.presses.all(press => is_in_menu(press.cue, project.menu)))
     and links.all(link => link is none or project.menu.question(link) is not none)
+}
+
+fn is_in_menu(cue: Cue, menu: Menu) -> Bool {
+  :clip(clip) = cue else return true
+  menu.question(clip.question_id)?.block(clip.block_id) is not none
 }
 
 fn has_distinct_parts(question: Question) -> Bool {

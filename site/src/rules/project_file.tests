@@ -1,3 +1,4 @@
+import ../helpers { timely_presses, weed_line }
 import ../sample
 
 // The sample, byte for byte as the page kept and downloaded it before questions had the switch.
@@ -20,6 +21,26 @@ test "a file that breaks a rule is refused" {
     (`"two","meaning"`, `"one","meaning"`),
   )
   expect parse(json.encode(sample.advice_line()).replace(sound, broken)) is none
+}
+
+test "cues read back, even deleted ones" {
+  var project = weed_line(timely_presses())
+  expect parse(json.encode(project)) == project
+  project.remove_block(1, 2)
+  project.remove_question(2)
+  expect project.callers[0].presses.map(press => press.cue) == [:deleted_clip, :deleted_question]
+  expect parse(json.encode(project)) == project
+}
+
+test "a file is refused if a cue isn't in its menu, or has no wait" {
+  (sound, broken) = each(
+    (`"question_id":2`, `"question_id":9`),
+    (`"question_id":2`, `"question_id":3`),
+    (`"nth":1`, `"nth":0`),
+    (`"wait":10`, `"wait":0`),
+    (`"wait":10`, `"wait":18001`),
+  )
+  expect parse(json.encode(weed_line(timely_presses())).replace(sound, broken)) is none
 }
 
 fn advice_in(text: Str) -> List<Text> {

@@ -2,7 +2,7 @@
 // has a real queue and goes forward a tenth at a time.
 import random
 import ./block { PressRule, allows }
-import ./call { Call, replay }
+import ./call { Call, Lapse, replay }
 import ./caller { Caller, Press }
 import ./cue { ClipCue, Cue }
 import ./findings { Flag, Verdict, count_flags, flag_of, mark_of, passed_over, verdict_of }
@@ -254,6 +254,8 @@ fn expect_match(call: Call, model: Model) {
   expect passed_over(call, model.caller.goal) == model.passed_over
   for i, moment in model.moments {
     expect call.made(i)?.heard == moment
+    lapse = call.lapse_of(model.caller.presses[i])
+    expect lapse == if moment is none { some(Lapse.never_heard) } else { none }
     outcome = call.outcomes.first_where(other => other.press.id == i) else continue
     expect outcome.fate == model.fates[i] and flag_of(call, outcome) == model.flags[i]
     expect story.explain(call, outcome) == model.sentence_for(i)

@@ -1,5 +1,5 @@
 // A call in words: what the caller heard, and what the system made of each press.
-import ./call { Call, most_tries }
+import ./call { Call, Lapse, most_tries }
 import ./findings { Mark, mark_of, turn_heard }
 import ./receiver { Outcome, Reason }
 import ./tenths { seconds }
@@ -30,6 +30,13 @@ pub fn explain(call: Call, outcome: Outcome) -> Text {
   }
 }
 
+pub table explain_lapse(lapse: Lapse) -> Str {
+  :never_heard      => "Its cue was never heard."
+  :clip_deleted     => "Its clip was deleted."
+  :question_deleted => "Its question was deleted."
+  :too_late         => "It would fall after the first 30 minutes."
+}
+
 fn explain_ignored(turn: Turn, reason: Reason) -> Text {
   question = quoted(turn)
   match reason {
@@ -53,7 +60,7 @@ fn explain_used(call: Call, outcome: Outcome, number: Int) -> Text {
   match mark_of(call, outcome) {
     :crossed => "It was made during {quoted(made_in)}, but {taken}."
     :too_soon => "It was {taken}, when the caller had heard just {heard_for} of that."
-    :used | :ignored => "It was {taken}."
+    :used | :ignored | :not_made => "It was {taken}."
   }
 }
 

@@ -34,6 +34,11 @@ pub fn add_block(kind: Kind) {
   @block_id = id
 }
 
+pub fn remove_block(id: Int) {
+  open_id = @question_id else return
+  work.change(project => project.remove_block(open_id, id))
+}
+
 pub fn add_question() {
   id = unused_id(work.project.menu.questions.map(other => other.id))
   work.change(project => project.menu.questions.push(Question { id, name: "" }))

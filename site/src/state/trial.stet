@@ -1,5 +1,5 @@
 // The caller who's being previewed, and their call.
-import ../rules/call { replay }
+import ../rules/call { Unmade, replay }
 import ../rules/caller { Caller, MadePress, Press, latest_press }
 import ../rules/ids { unused_id }
 import ../rules/leeway { Zone }
@@ -14,6 +14,7 @@ pub live caller =
   work.project.callers.first_where(other => other.id == @chosen_id) else work.project.callers[0]
 
 pub live current = replay(work.project.menu, @caller)
+pub live unmade: List<Unmade> = @current.unmade(@caller)
 pub live press: Press? = @caller.presses.first_where(other => other.id == @press_id)
 pub live made: MadePress? = @current.made(@press_id)
 

@@ -90,10 +90,7 @@ view BlockForm(block: Block) {
           "Fit to words ({seconds(fitted)})"
         </button>
       }
-      <button
-        class="small ghost end"
-        on.click={editor.change_question(it => it.blocks.retain(other => other.id != block.id))}
-      >
+      <button class="small ghost end" on.click={editor.remove_block(block.id)}>
         <Icon name={icons.trash_2}/>"Remove block"
       </button>
     </div>

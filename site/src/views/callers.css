@@ -6,6 +6,9 @@
 .tags { display: flex; gap: 0.25rem; margin-top: 0.3rem }
 .tags .tag { padding-inline: 0.45em }
 
+/* Where there's no room for its words, a count has just its icon. */
+.tags:has(.mark-crossed):has(.mark-not_made) .noun { font-size: 0 }
+
 @media (max-width: 30rem) {
-  .flagged { font-size: 0 }
+  .noun { font-size: 0 }
 }

@@ -28,6 +28,7 @@ view Summary(caller: Caller) {
   live call = replay(work.project.menu, caller)
   live verdict = verdict_of(@call, caller.goal)
   live flags = count_flags(@call)
+  live unmade = @call.unmade(caller).size
 
   <span class="heading">
     <strong>{caller.title()}</strong><span class="call-time">{seconds(@call.length)}</span>
@@ -36,7 +37,12 @@ view Summary(caller: Caller) {
     <span class="tag verdict-{@verdict.name}">{@verdict.label}</span>
     if @flags > 0 {
       <span class="tag mark-crossed">
-        <Icon name={icons.flag}/><span>"{@flags}"<span class="flagged">" flagged"</span></span>
+        <Icon name={icons.flag}/><span>"{@flags}"<span class="noun">" flagged"</span></span>
+      </span>
+    }
+    if @unmade > 0 {
+      <span class="tag mark-not_made">
+        <Icon name={icons.circle_off}/><span>"{@unmade}"<span class="noun">" not made"</span></span>
       </span>
     }
   </span>

@@ -8,6 +8,7 @@ table meaning(mark: Mark) -> Str {
   :ignored  => "It answered nothing. Its row says why."
   :crossed  => "It was made during one question, and applied to another."
   :too_soon => "It was made less than a second after the last question with choices ended, so it may be meant for that one. Messages in between don’t hide it, and a repeat isn’t flagged."
+  :not_made => "Its cue was never heard or was deleted, or it would fall after the first 30 minutes. Select it in its row to give it another cue."
 }
 
 pub view Help(on.close) {

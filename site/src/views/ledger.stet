@@ -2,13 +2,14 @@
 import fields
 import icons { Icon }
 import extra/data_table
-import ../rules/call { Call }
+import ../rules/call { Call, Unmade }
 import ../rules/findings { Mark, mark_of }
 import ../rules/receiver { Outcome }
 import ../rules/story
 import ../rules/tenths { seconds }
+import ../state/trial
 
-data Row { id: Int, symbol: Text, made: Int, arrived: Int, mark: Mark, explanation: Text }
+data Row { id: Int, symbol: Text, made: Int?, arrived: Int?, mark: Mark, explanation: Text }
 Row is fields.Fields
 
 fn row_for(call: Call, outcome: Outcome) -> Row {
@@ -22,7 +23,20 @@ fn row_for(call: Call, outcome: Outcome) -> Row {
   }
 }
 
-pub view Ledger(call: Call) {
+fn row_for_unmade(unmade: Unmade) -> Row {
+  Row {
+    id: unmade.press.id,
+    symbol: unmade.press.phone_key.symbol,
+    made: none,
+    arrived: none,
+    mark: :not_made,
+    explanation: story.explain_lapse(unmade.lapse),
+  }
+}
+
+fn time_or_dash(tenths: Int?) -> Text { tenths.map(time => seconds(time)) else "–" }
+
+pub view Ledger(call: Call, unmade: List<Unmade>) {
   <section class="panel stack ledger">
     <h2>"What the system understood"</h2>
     <ol class="route">
@@ -32,34 +46,50 @@ pub view Ledger(call: Call) {
         </li>
       }
     </ol>
-    <Presses call={call}/>
+    <Presses call={call} unmade={unmade}/>
   </section>
 }
 
-view Presses(call: Call) {
+view Presses(call: Call, unmade: List<Unmade>) {
   live columns = [
     data_table.column("symbol", "Key", sortable: false, width: 48),
     data_table.column("made", "Pressed", sortable: false, width: 68, numeric: true),
     data_table.column("arrived", "Arrived", sortable: false, width: 68, numeric: true),
     data_table.column("explanation", "Result", sortable: false),
   ]
-  live rows = call.outcomes.map(outcome => row_for(call, outcome))
+  live rows = call.outcomes.map(outcome => row_for(call, outcome)) + unmade.map(row_for_unmade)
   live table = data_table.table(@rows, row => "{row.id}", @columns, is_paged: false)
 
   <data_table.Table table={@table} label="Key presses" empty="This caller presses nothing.">
     view cell(row, field) {
       match field {
         "symbol" => <span class="symbol mark-{row.mark.name}">{row.symbol}</span>
-        "made" => "{seconds(row.made)}"
-        "arrived" => "{seconds(row.arrived)}"
+        "made" => "{time_or_dash(row.made)}"
+        "arrived" => "{time_or_dash(row.arrived)}"
         else => <p class="result">
           <span class="tag mark-{row.mark.name}">
             if row.mark is :crossed | :too_soon { <Icon name={icons.flag}/> }
             {row.mark.label}
           </span>
           " {row.explanation}"
+          if row.mark == :not_made { " " <SelectButton row={row}/> }
         </p>
       }
     }
   </data_table.Table>
+}
+
+// A press that isn't made has no place on the timeline, so it's selected here.
+view SelectButton(row: Row) {
+  <button
+    class="small"
+    aria-label="Select the {row.symbol} that isn’t made"
+    aria-pressed={trial.press?.id == row.id}
+    on.click={
+      trial.select_press(row.id)
+      Window.focus("press-key")
+    }
+  >
+    "Select"
+  </button>
 }

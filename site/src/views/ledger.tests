@@ -1,5 +1,8 @@
 import test_tabs { css, open_tab }
-import ../helpers { blocks_of, open_menu }
+import ../helpers {
+  blocks_of, crop, cued, open_menu, open_project, phrase, pressed_at, problem, summary,
+  timely_presses, weed_line, window,
+}
 import ../rules/menu { Choice, Question }
 
 with test_tabs
@@ -65,4 +68,67 @@ test "a beep between two questions doesn't hide a press that just missed the fir
 test "a press isn't suspicious if the beep leads back to the question that it missed" {
   tab = open_menu(beep_menu(1), [(:two, 74)])
   expect tab.texts(css(".result")) == ["Used It was taken as Beans in “Crop”."]
+}
+
+test "a press whose cue is skipped isn't made, until the cue is heard again" {
+  tab = open_project(weed_line(timely_presses() + [cued(3, :two, problem, phrase, 10)]))
+  expect pressed_at(tab) == ["5.0 s", "6.0 s", "–"] and tab.count(css(".press")) == 2
+  expect tab.texts(css(".result"))[2] == "Not made Its cue was never heard. Select"
+  expect summary(tab) == ["11.0 s", "Right advice", "1 not made"]
+  tab.click(css("#press-3"))
+  tab.click("Remove press")
+  expect pressed_at(tab) == ["5.0 s", "10.0 s"] and summary(tab) == ["15.0 s", "Right advice"]
+}
+
+test "a press whose clip is deleted isn't made, and doesn't take to a new clip" {
+  tab = open_project(weed_line(timely_presses()))
+  tab.click("Edit Problem")
+  tab.click(css("#block-2 .summary"))
+  for button in ["Remove block", "Add a listening window"] {
+    tab.click(button)
+    expect tab.texts(css(".result"))[1] == "Not made Its clip was deleted. Select"
+    expect summary(tab)
+      == [if button == "Remove block" { "9.0 s" } else { "12.0 s" }, "No advice", "1 not made"]
+  }
+
+  for _ in 0..2 { tab.click("Undo") }
+  expect pressed_at(tab) == ["5.0 s", "10.0 s"]
+}
+
+test "a press whose question is deleted isn't made, and doesn't take to a new question" {
+  tab = open_project(weed_line(timely_presses()))
+  for button in [
+    "Edit Problem",
+    "Delete question",
+    "Add a question",
+    "Add a phrase",
+    "Add a listening window",
+    "Start calls here",
+  ] {
+    tab.click(button)
+  }
+
+  tab.reload()
+  expect tab.texts(css(".result"))
+    == ["Not made Its cue was never heard. Select", "Not made Its question was deleted. Select"]
+  expect summary(tab) == ["5.0 s", "No advice", "2 not made"]
+}
+
+test "a press is made up to the end of the first 30 minutes, and no later" {
+  tab = open_project(weed_line([
+    cued(1, :one, crop, window, 17_960),
+    cued(2, :two, crop, window, 17_961),
+  ]))
+  expect pressed_at(tab) == ["1800.0 s", "–"]
+  expect tab.texts(css(".result"))[1] == "Not made It would fall after the first 30 minutes. Select"
+}
+
+test "a press that isn't made is selected from its row, has no strip, and can be removed" {
+  tab = open_project(weed_line(timely_presses() + [cued(3, :two, problem, phrase, 10)]))
+  expect tab.count(css(".zone")) > 0 and tab.is_visible("Pressed at")
+  tab.click("Select the 2 that isn’t made")
+  expect tab.count(css(".zone")) == 0 and not tab.is_visible("Pressed at")
+  expect tab.texts(css(".selected p")) == ["Not made Its cue was never heard."]
+  tab.click("Remove press")
+  expect pressed_at(tab) == ["5.0 s", "6.0 s"] and summary(tab) == ["11.0 s", "Right advice"]
 }

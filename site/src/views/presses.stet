@@ -1,7 +1,7 @@
 // The track that holds a caller's presses, and the fields for the one that's selected.
 import icons { Icon }
 import ../rules/call { Call }
-import ../rules/caller { Delay, MadePress, latest_press }
+import ../rules/caller { Delay, MadePress, Press, latest_press }
 import ../rules/findings { flag_of, mark_of }
 import ../rules/menu { PhoneKey }
 import ../rules/receiver { Outcome }
@@ -67,12 +67,13 @@ fn edit_by_key(event: KeyEvent) {
   event.stop_propagation()
 }
 
-pub view PressFields(press: MadePress, delay: Delay) {
+pub view PressFields(press: Press, made: MadePress?, delay: Delay) {
   <div class="fields">
     <label>
       "Key"
       <select
         aria-label="Key pressed"
+        id="press-key"
         value={press.phone_key}
         on.change={trial.change_press(it => it.phone_key = value)}
       >
@@ -81,16 +82,18 @@ pub view PressFields(press: MadePress, delay: Delay) {
         }
       </select>
     </label>
-    <div class="time">
-      <SecondsField
-        label="Pressed at"
-        tenths={press.made_at(delay)}
-        least={delay}
-        most={latest_press + delay}
-        usual_most={300}
-        on.set={trial.change_press(it => it.wait = value - delay, field: "time")}
-      />
-    </div>
+    if made is some(moment) {
+      <div class="time">
+        <SecondsField
+          label="Pressed at"
+          tenths={moment.made_at(delay)}
+          least={delay}
+          most={latest_press + delay}
+          usual_most={300}
+          on.set={trial.change_press(it => it.wait = value - delay, field: "time")}
+        />
+      </div>
+    }
     <button class="small ghost" on.click={trial.remove_press()}>
       <Icon name={icons.trash_2}/>"Remove press"
     </button>

@@ -1,6 +1,7 @@
 // The timeline, with the caller's settings above it and its own controls below.
 import icons { Icon }
 import ../rules/leeway
+import ../rules/story
 import ../state/trial
 import ./caller_settings { CallerSettings }
 import ./presses { PressFields }
@@ -17,9 +18,13 @@ pub view TrackPanel() {
     <Timeline call={trial.current} zones={trial.zones} scale={scales[@zoom]}/>
     <footer>
       <div class="selected">
-        if trial.made is some(press) {
-          <PressFields key={press.id} press={press} delay={trial.caller.delay}/>
-          <p>{leeway.describe(trial.zones, press.heard)}</p>
+        if trial.press is some(press) {
+          <PressFields key={press.id} press={press} made={trial.made} delay={trial.caller.delay}/>
+          if trial.made is some(made) {
+            <p>{leeway.describe(trial.zones, made.heard)}</p>
+          } else if trial.current.lapse_of(press) is some(lapse) {
+            <p><span class="tag mark-not_made">"Not made"</span> " {story.explain_lapse(lapse)}"</p>
+          }
         } else {
           <p class="muted">"Click the caller’s track to add a press."</p>
         }
