@@ -46,7 +46,9 @@ pub fn MadePress.made_at(self, delay: Delay) -> Int { @heard + delay }
 // The prompt traveled out and the tone travels back, so the delay counts twice.
 pub fn MadePress.arrives_at(self, delay: Delay) -> Int { @heard + 2 * delay }
 
-pub fn Press.move_by(edit self, tenths: Int) { @wait = (@wait + tenths).clamp(0, latest_press) }
+pub fn MadePress.moved_by(self, tenths: Int) -> HeardTime {
+  (@heard + tenths).clamp(0, latest_press)
+}
 
 pub data Caller {
   key id: Int,

@@ -11,6 +11,13 @@ pub fn Project.change_caller(edit self, id: Int, make_change: fn(edit Caller)) {
   if edit @callers.first_where(other => other.id == id) is some(caller) { make_change(edit caller) }
 }
 
+// This is for a change that depends on what the caller hears.
+pub fn Project.change_call(edit self, caller_id: Int, make_change: fn(edit Caller, Menu)) {
+  if edit @callers.first_where(other => other.id == caller_id) is some(caller) {
+    make_change(edit caller, @menu)
+  }
+}
+
 // Whatever led to the question now hangs up, whoever wanted it has no goal, and presses lose their
 // cues in it. Otherwise they would all attach themselves to the next question that's given its id.
 pub fn Project.remove_question(edit self, id: Int) {

@@ -5,6 +5,7 @@ import ./block { PressRule, allows }
 import ./call { Call, Lapse, replay }
 import ./caller { Caller, Press }
 import ./cue { ClipCue, Cue }
+import ./cueing
 import ./findings { Flag, Verdict, count_flags, flag_of, mark_of, passed_over, verdict_of }
 import ./leeway
 import ./menu { Menu, PhoneKey }
@@ -70,7 +71,13 @@ fn caller_from(keys: [(Few, Early)], delay: Few, goal: Int? = none) -> Caller {
 
 // What the system plays for a tenth of a second. It's `is_soon` if a press that's made on hearing
 // it may be meant for the question before.
-data Tenth { question: Question, block: Block, since_start: Int, is_soon: Bool }
+data Tenth {
+  question: Question,
+  block: Block,
+  since_start: Int,
+  is_soon: Bool,
+  begins: ClipCue? = none,
+}
 
 type Model {
   caller: Caller,
@@ -122,11 +129,11 @@ fn Model.tick(edit self, question: Question, block: Block) -> Choice? {
 fn Model.hear_begin(edit self, question_id: Int, block_id: Int) {
   @begun.push((question_id, block_id))
   nth = @begun.count(ids => ids == (question_id, block_id))
+  cue = ClipCue { question_id, block_id, nth }
+  @tape[@now - 1].begins = cue
   for i, press in @caller.presses {
     moment = @now - 1 + press.wait
-    if press.cue == :clip(ClipCue { question_id, block_id, nth }) and moment <= 18_000 {
-      @moments[i] = moment
-    }
+    if press.cue == :clip(cue) and moment <= 18_000 { @moments[i] = moment }
   }
 }
 
@@ -349,6 +356,50 @@ test "cued calls match the slow model, and are the same with their presses timed
   }
 
   expect met.size == 5 and met.all((_, times) => times >= 50)
+}
+
+// The model's tape has what was heard at each tenth. This goes back along it from a press.
+fn Model.usual_cue(self, heard: Int) -> (Cue, Int) {
+  for time in reverse 0..min(heard, @tape.size) {
+    tenth = @tape[time]
+    cue = tenth.begins else continue
+    if heard - (time - tenth.since_start) >= 10 { return (:clip(cue), heard - time) }
+  }
+
+  (:start, heard)
+}
+
+test "a new press is made when it's placed, with the slow model's cue" (seed: u32, heard: Early) {
+  var (menu, caller) = cued_trial(seed)
+  id = caller.presses.size
+  cueing.add_press(edit caller, menu, id, :one, heard)
+  model = run_model(menu, caller)
+  expect model.moments[id] == heard
+  expect (caller.presses[id].cue, Int(caller.presses[id].wait)) == model.usual_cue(heard)
+}
+
+test "a moved press is made where it's put, and keeps its cue if that leaves it a wait" {
+  set_time_limit(120s)
+  var kept = 0, lost = 0
+  for seed in 0..3000 {
+    var (menu, caller) = cued_trial(u32(seed))
+    (id, heard) = (seed % caller.presses.size, seed % 41)
+    before = caller.presses[id]
+    cue_start = (run_model(menu, caller).moments[id] else continue) - before.wait
+    cueing.move_press(edit caller, menu, id, heard)
+
+    (model, after) = (run_model(menu, caller), caller.presses[id])
+    expect model.moments[id] == heard
+    if before.cue == :start or heard > cue_start {
+      expect after.cue == before.cue
+      kept += 1
+    } else {
+      expect (after.cue, Int(after.wait)) == model.usual_cue(heard)
+      lost += 1
+    }
+  }
+
+  expect kept >= 50 and lost >= 50
 }
 
 fn fates_in(call: Call) -> List<(Int, Fate)> {

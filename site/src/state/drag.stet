@@ -1,6 +1,8 @@
 // Dragging a press, or the end of a clip, along the timeline. Until the drop it's only a draft.
 import page
 import extra/sortable/dragging
+import ../rules/call { replay }
+import ../rules/cueing
 import ../rules/project { Project }
 import ./work
 
@@ -54,10 +56,10 @@ fn follow() {
 
 fn shift(edit project: Project, grip: Grip, tenths: Int) {
   match grip {
-    :press(caller_id, press_id) => project.change_caller(
-      caller_id,
-      caller => caller.change_press(press_id, press => press.move_by(tenths)),
-    )
+    :press(caller_id, press_id) => project.change_call(caller_id, (caller, menu) => {
+      made = replay(menu, caller).made(press_id) else return
+      cueing.move_press(edit caller, menu, press_id, made.moved_by(tenths))
+    })
     :clip_end(question_id, block_id) => project.menu.change_question(
       question_id,
       question => question.change_block(block_id, block => block.lengthen(tenths)),

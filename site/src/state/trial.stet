@@ -1,6 +1,7 @@
 // The caller who's being previewed, and their call.
 import ../rules/call { Unmade, replay }
-import ../rules/caller { Caller, MadePress, Press, latest_press }
+import ../rules/caller { Caller, HeardTime, MadePress, Press, latest_press }
+import ../rules/cueing
 import ../rules/ids { unused_id }
 import ../rules/leeway { Zone }
 import ../rules/menu { PhoneKey }
@@ -52,8 +53,31 @@ pub fn select_press(id: Int?) { @press_id = id }
 
 pub fn add_press(phone_key: PhoneKey, heard: Int) -> Int {
   id = unused_id(@caller.presses.map(other => other.id))
-  change(it => it.presses.push(Press { id, phone_key, wait: heard.clamp(0, latest_press) }))
+  (caller_id, moment) = (@caller.id, heard.clamp(0, latest_press))
+  work.change(
+    project => project.change_call(
+      caller_id,
+      (it, menu) => cueing.add_press(edit it, menu, id, phone_key, moment),
+    )
+  )
+
   id
+}
+
+// Only the finished move decides the cue, so the 1 that's typed on the way to 11 mustn't cost it.
+pub fn move_press(heard: HeardTime) {
+  (caller_id, id) = (@caller.id, @press_id else return)
+  work.revise(
+    project => project.change_call(
+      caller_id,
+      (it, menu) => cueing.move_press(edit it, menu, id, heard),
+    ),
+    "time of {caller_id}'s press {id}",
+  )
+}
+
+pub fn nudge_press(tenths: Int) {
+  if @made is some(made) { move_press(made.moved_by(tenths)) }
 }
 
 pub fn change_press(make_change: fn(edit Press), field: Str? = none) {

@@ -45,6 +45,18 @@ pub fn change(make_change: fn(edit Project), field: Str? = none) {
   @saved.set(changed)
 }
 
+// Makes the change in place of all that this step in `field` has done so far.
+pub fn revise(make_change: fn(edit Project), field: Str) {
+  var changed = if @open_step is some(step) and step.field == field {
+    copy step.before
+  } else {
+    copy @kept
+  }
+
+  make_change(edit changed)
+  change(it => it = copy changed, field: field)
+}
+
 pub fn try_change(make_change: fn(edit Project)) {
   var changed = copy @kept
   make_change(edit changed)

@@ -52,8 +52,8 @@ fn edit_by_key(event: KeyEvent) {
 
   step = if event.shift { 10 } else { 1 }
   match event.key {
-    "ArrowLeft" => trial.change_press(it => it.move_by(-step), field: "time")
-    "ArrowRight" => trial.change_press(it => it.move_by(step), field: "time")
+    "ArrowLeft" => trial.nudge_press(-step)
+    "ArrowRight" => trial.nudge_press(step)
     "Delete" | "Backspace" => trial.remove_press()
     else => {
       // While a call plays, a digit dials a new press instead.
@@ -90,7 +90,7 @@ pub view PressFields(press: Press, made: MadePress?, delay: Delay) {
           least={delay}
           most={latest_press + delay}
           usual_most={300}
-          on.set={trial.change_press(it => it.wait = value - delay, field: "time")}
+          on.set={trial.move_press(value - delay)}
         />
       </div>
     }
