@@ -52,9 +52,9 @@ delay or another press changes.
   You can type the wait, or choose the start or any clip that's heard to begin before the press.
   Choosing never moves a press that's made.
 - **Moving a press** keeps its cue and changes its wait. If the finished move leaves under 0.1 s,
-  it's cued as a new press is. One that's timed from the start stays so. A move is one step of Undo:
-  a drag, a pull of the slider, or all your typing or arrow keys until you leave the field or the
-  press. So going past the cue and back again doesn't lose it.
+  it's cued as a new press is. One that's timed from the start stays so. Each arrow key on a press is a
+  finished move. A drag finishes as you let go, and a change to "Pressed at" as you leave it or pull
+  its slider again, so there you can go past the cue and back without losing it.
 - **A press is "Not made"** if its cue is never heard, if its clip or question was deleted, or if it
   would fall after the first 30 minutes. It changes nothing in the call, and has no flag or strip.
   The caller's tab counts it, and "What the system understood" lists it with the reason. Select it

@@ -93,3 +93,9 @@ pub fn summary(tab: BrowserTab) -> List<Text> {
 }
 
 pub fn pressed_at(tab: BrowserTab) -> List<Text> { tab.texts(css(".ledger td:nth-child(2)")) }
+
+// Selects a press on the timeline, and reads its fields.
+pub fn cue_and_wait(tab: BrowserTab, press_id: Int) -> (Text, Text) {
+  tab.click(css("#press-{press_id}"))
+  (tab.texts(css("#press-cue option:checked")).join(" "), tab.value("Wait"))
+}

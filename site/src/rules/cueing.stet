@@ -1,6 +1,7 @@
 // How a press gets its cue, and keeps it, as the designer places and moves it.
 import ./call { Call, replay }
 import ./caller { Caller, HeardTime, Press }
+import ./cue { Cue }
 import ./findings { reaction_time }
 import ./menu { Menu, PhoneKey }
 
@@ -32,4 +33,33 @@ pub fn move_press(edit caller: Caller, menu: Menu, id: Int, heard: HeardTime) {
   }
 
   caller.change_press(id, it => it = moved)
+}
+
+pub fn cue_all(edit caller: Caller, menu: Menu) {
+  call = replay(menu, caller)
+  for edit press in caller.presses {
+    if press.cue == :start { press = with_usual_cue(call, press, press.wait) }
+  }
+}
+
+// The cues that she can choose for a press, each with when it's heard.
+pub fn offered(call: Call, press: Press) -> List<(Cue, Int)> {
+  made = call.made(press.id)
+  var cues: List<(Cue, Int)> = [(:start, 0)]
+  for hearing in call.hearings.all {
+    if made is some(moment) and hearing.start >= moment.heard { break }
+    cues.push((:clip(hearing.cue), hearing.start))
+  }
+
+  cues
+}
+
+// A press that's made stays where it is, and one that isn't keeps its wait.
+pub fn choose_cue(edit caller: Caller, menu: Menu, id: Int, cue: Cue) {
+  call = replay(menu, caller)
+  caller.change_press(id, press => {
+    (_, start) = offered(call, press).first_where(other => other.0 == cue) else return
+    wait = if call.made(id) is some(made) { made.heard - start } else { press.wait }
+    press = Press { ..press, cue, wait }
+  })
 }

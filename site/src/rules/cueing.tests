@@ -1,5 +1,5 @@
 import ../helpers { crop, phrase, weed_line, window }
-import ./cue { ClipCue, Cue }
+import ./cue { ClipCue }
 
 fn clip(question_id: Int, block_id: Int, nth: Int) -> Cue {
   :clip(ClipCue { question_id, block_id, nth })

@@ -402,6 +402,46 @@ test "a moved press is made where it's put, and keeps its cue if that leaves it 
   expect kept >= 50 and lost >= 50
 }
 
+test "choosing a cue never moves a press that's made, and one that isn't keeps its wait" (
+  seed: u32,
+) {
+  (menu, caller) = cued_trial(seed)
+  (call, model) = (replay(menu, caller), run_model(menu, caller))
+  for press in caller.presses {
+    moment = model.moments[press.id]
+    before = model.tape[..min(moment else model.tape.size, model.tape.size)]
+    offered = cueing.offered(call, press)
+    expect offered.map(it => it.0)[1..] == before.filter_map(tenth => Cue.clip(try tenth.begins))
+    for (cue, start) in offered {
+      var changed = copy caller
+      cueing.choose_cue(edit changed, menu, press.id, cue)
+      moments = run_model(menu, changed).moments
+      expect changed.presses[press.id].cue == cue
+      expect if moment is none {
+        moments[press.id] == start + press.wait
+      } else {
+        moments == model.moments
+      }
+    }
+  }
+}
+
+test "cueing all the presses changes nothing in the call, and no cue that was there" (seed: u32) {
+  (menu, caller) = cued_trial(seed)
+  var changed = copy caller
+  cueing.cue_all(edit changed, menu)
+  model = run_model(menu, caller)
+  expect_match(replay(menu, changed), model)
+  for i, press in caller.presses {
+    expect (changed.presses[i].cue, Int(changed.presses[i].wait))
+      == if press.cue == :start {
+        model.usual_cue(press.wait)
+      } else {
+        (press.cue, Int(press.wait))
+      }
+  }
+}
+
 fn fates_in(call: Call) -> List<(Int, Fate)> {
   call.outcomes.map(outcome => (outcome.press.id, outcome.fate))
 }

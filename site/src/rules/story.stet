@@ -1,6 +1,8 @@
 // A call in words: what the caller heard, and what the system made of each press.
 import ./call { Call, Lapse, most_tries }
+import ./cue { Cue }
 import ./findings { Mark, mark_of, turn_heard }
+import ./menu { Menu }
 import ./receiver { Outcome, Reason }
 import ./tenths { seconds }
 import ./turn { Clip, Turn }
@@ -62,6 +64,36 @@ fn explain_used(call: Call, outcome: Outcome, number: Int) -> Text {
     :too_soon => "It was {taken}, when the caller had heard just {heard_for} of that."
     :used | :ignored | :not_made => "It was {taken}."
   }
+}
+
+pub fn cue_title(menu: Menu, cue: Cue) -> Text {
+  match cue {
+    :start => "The start of the call"
+    :deleted_clip => "A deleted clip"
+    :deleted_question => "A clip in a deleted question"
+    :clip(clip) => {
+      question = menu.question(clip.question_id) else panic("a deleted cue is marked")
+      block = question.block(clip.block_id) else panic("a deleted cue is marked")
+      "{question.title()}: {first_words(block.title())}, {ordinal(clip.nth)} time"
+    }
+  }
+}
+
+// A clip may be minutes of words, and a list of cues has a line for each.
+fn first_words(title: Str) -> Text {
+  if title.size <= 40 { title } else { "{title.first_bytes(36).trim()}…" }
+}
+
+fn ordinal(number: Int) -> Text {
+  suffix = match (number % 100, number % 10) {
+    (11..=13, _) => "th"
+    (_, 1) => "st"
+    (_, 2) => "nd"
+    (_, 3) => "rd"
+    else => "th"
+  }
+
+  "{number}{suffix}"
 }
 
 // What the system made of a question, or none for a message.

@@ -34,3 +34,8 @@ test "every way of being ignored has its own reason" {
   expect tell(menu, [(:one, 81), (:two, 82)])[1]
     == "It was remembered, but “Maize pests” forgets earlier presses."
 }
+
+expect [1, 2, 3, 4, 11, 13, 21, 112].map(ordinal).join(" ")
+  == "1st 2nd 3rd 4th 11th 13th 21st 112th"
+
+expect first_words("喷洒农药时请务必戴上手套和口罩") == "喷洒农药时请务必戴上手套…"

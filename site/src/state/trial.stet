@@ -1,10 +1,11 @@
 // The caller who's being previewed, and their call.
 import ../rules/call { Unmade, replay }
 import ../rules/caller { Caller, HeardTime, MadePress, Press, latest_press }
+import ../rules/cue { Cue }
 import ../rules/cueing
 import ../rules/ids { unused_id }
 import ../rules/leeway { Zone }
-import ../rules/menu { PhoneKey }
+import ../rules/menu { Menu, PhoneKey }
 import ./player
 import ./work
 
@@ -51,16 +52,15 @@ pub fn remove_caller() {
 
 pub fn select_press(id: Int?) { @press_id = id }
 
+fn change_call(make_change: fn(edit Caller, Menu), field: Str? = none) {
+  id = @caller.id
+  work.change(project => project.change_call(id, make_change), field: field)
+}
+
 pub fn add_press(phone_key: PhoneKey, heard: Int) -> Int {
   id = unused_id(@caller.presses.map(other => other.id))
-  (caller_id, moment) = (@caller.id, heard.clamp(0, latest_press))
-  work.change(
-    project => project.change_call(
-      caller_id,
-      (it, menu) => cueing.add_press(edit it, menu, id, phone_key, moment),
-    )
-  )
-
+  moment = heard.clamp(0, latest_press)
+  change_call((it, menu) => cueing.add_press(edit it, menu, id, phone_key, moment))
   id
 }
 
@@ -76,9 +76,18 @@ pub fn move_press(heard: HeardTime) {
   )
 }
 
+// Each nudge is a finished move, though a run of them is one step of Undo.
 pub fn nudge_press(tenths: Int) {
-  if @made is some(made) { move_press(made.moved_by(tenths)) }
+  (id, heard) = (@press_id else return, @made?.moved_by(tenths) else return)
+  change_call((it, menu) => cueing.move_press(edit it, menu, id, heard), field: "nudge")
 }
+
+pub fn choose_cue(cue: Cue) {
+  id = @press_id else return
+  change_call((it, menu) => cueing.choose_cue(edit it, menu, id, cue))
+}
+
+pub fn cue_all() { change_call((it, menu) => cueing.cue_all(edit it, menu)) }
 
 pub fn change_press(make_change: fn(edit Press), field: Str? = none) {
   id = @press_id else return

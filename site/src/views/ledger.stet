@@ -87,7 +87,7 @@ view SelectButton(row: Row) {
     aria-pressed={trial.press?.id == row.id}
     on.click={
       trial.select_press(row.id)
-      Window.focus("press-key")
+      Window.focus("press-cue")
     }
   >
     "Select"

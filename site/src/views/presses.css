@@ -11,6 +11,29 @@
 
 .ground:hover { border-color: var(--gray) }
 
+/* This hangs from where the caller hears the selected press's cue, and runs along to its key. */
+.wait {
+  position: absolute;
+  z-index: 1;
+  top: -30px;
+  height: 59px;
+  border: solid var(--foreground);
+  border-width: 0 0 2px 2px;
+  border-bottom-left-radius: 6px;
+  pointer-events: none;
+}
+
+.wait::before {
+  content: "";
+  position: absolute;
+  top: -4px;
+  left: -5px;
+  width: 8px;
+  height: 8px;
+  border-radius: 50%;
+  background: var(--foreground);
+}
+
 .track .press {
   position: absolute;
   z-index: 2;

@@ -19,6 +19,13 @@ pub view PressLane(call: Call, scale: Int) {
 
   <div class="track" tabindex="-1">
     <div class="ground" role="presentation" on.click={place_press(event)}></div>
+    if trial.press is some(press) and trial.made is some(made) {
+      <div
+        class="wait"
+        style.left="{(made.made_at(call.delay) - press.wait) * scale}px"
+        style.width="{press.wait * scale}px"
+      ></div>
+    }
     // Keeping them in order of id lets a press pass another without losing the focus.
     for outcome in call.outcomes.sorted_by(other => other.press.id) key outcome.press.id {
       <PressKey call={call} outcome={outcome} scale={scale}/>
@@ -73,7 +80,6 @@ pub view PressFields(press: Press, made: MadePress?, delay: Delay) {
       "Key"
       <select
         aria-label="Key pressed"
-        id="press-key"
         value={press.phone_key}
         on.change={trial.change_press(it => it.phone_key = value)}
       >

@@ -4,6 +4,7 @@ import ../rules/leeway
 import ../rules/story
 import ../state/trial
 import ./caller_settings { CallerSettings }
+import ./cue_fields { CueFields }
 import ./presses { PressFields }
 import ./timeline { Timeline }
 
@@ -48,5 +49,18 @@ pub view TrackPanel() {
         <Icon name={icons.zoom_in}/>
       </button>
     </footer>
+    <div class="cueing">
+      if trial.press is some(press) {
+        <CueFields key={press.id} call={trial.current} press={press}/>
+      }
+      <button
+        class="small"
+        data-tip="Gives a cue to each press that’s timed from the start"
+        disabled={trial.caller.presses.all(press => press.cue != :start)}
+        on.click={trial.cue_all()}
+      >
+        "Cue all presses"
+      </button>
+    </div>
   </section>
 }
