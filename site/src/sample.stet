@@ -1,6 +1,7 @@
 // The advice line that the page opens with. It has faults on purpose, for its callers to fall into.
 import ./rules/block { Block, Length, PressRule }
 import ./rules/caller { Caller, Delay, HeardTime, Press }
+import ./rules/cue { ClipCue, Cue }
 import ./rules/menu { Choice, Menu, PhoneKey, Question }
 import ./rules/project { Project }
 
@@ -12,14 +13,31 @@ const bean_pests = 5
 const planting_maize = 6
 const planting_beans = 7
 
+// These are the ids of the blocks in each question that has choices.
+const opening = 1
+const options = 2
+const window = 3
+
+// Amina and Joseph press for beans on being asked for their crop. The warning is the last clip that
+// they hear before that, but mending the menu puts it after their answer.
 pub fn advice_line() -> Project {
   Project {
     menu: Menu { questions: questions() },
     callers: [
-      trial(1, "Hesitant Amina", 4, bean_pests, [(:one, 66), (:two, 120)]),
-      trial(2, "Hasty Joseph", 3, bean_pests, [(:one, 30), (:one, 34), (:two, 76)]),
-      trial(3, "Regular Wanjiru", 1, planting_beans, [(:two, 6), (:two, 22)]),
-      trial(4, "Steady Grace", 2, planting_maize, [(:two, 55), (:one, 108)]),
+      trial(1, "Hesitant Amina", 4, bean_pests, [
+        (:one, after(topic, window), 16),
+        (:two, after(pest_crop, opening), 50),
+      ]),
+      trial(2, "Hasty Joseph", 3, bean_pests, [
+        (:one, after(topic, options), 14),
+        (:one, after(topic, options), 18),
+        (:two, after(pest_crop, opening), 40),
+      ]),
+      trial(3, "Regular Wanjiru", 1, planting_beans, [(:two, :start, 6), (:two, :start, 22)]),
+      trial(4, "Steady Grace", 2, planting_maize, [
+        (:two, after(topic, window), 5),
+        (:one, after(planting_crop, window), 3),
+      ]),
     ],
   }
 }
@@ -73,9 +91,9 @@ fn topic_question() -> Question {
     id: topic,
     name: "Topic",
     blocks: [
-      phrase(1, :ignored, 16, "Farm advice line."),
-      phrase(2, :counted, 34, "For pests, press 1. For planting, press 2."),
-      Block { id: 3, kind: :window, rule: :counted, length: 20 },
+      phrase(opening, :ignored, 16, "Farm advice line."),
+      phrase(options, :counted, 34, "For pests, press 1. For planting, press 2."),
+      Block { id: window, kind: :window, rule: :counted, length: 20 },
     ],
     choices: [
       Choice { phone_key: :one, meaning: "Pests", next: pest_crop },
@@ -90,9 +108,9 @@ fn crop_question(id: Int, name: Str, maize: Int, beans: Int) -> Question {
     id,
     name,
     blocks: [
-      phrase(1, :remembered, 14, "Which crop is it?"),
-      phrase(2, :counted, 32, "For maize, press 1. For beans, press 2."),
-      Block { id: 3, kind: :window, rule: :counted, length: 30 },
+      phrase(opening, :remembered, 14, "Which crop is it?"),
+      phrase(options, :counted, 32, "For maize, press 1. For beans, press 2."),
+      Block { id: window, kind: :window, rule: :counted, length: 30 },
     ],
     choices: [
       Choice { phone_key: :one, meaning: "Maize", next: maize },
@@ -111,10 +129,20 @@ fn phrase(id: Int, rule: PressRule, length: Length, words: Str) -> Block {
   Block { id, kind: :phrase, rule, length, words }
 }
 
-fn trial(id: Int, name: Str, delay: Delay, goal: Int, keys: [(PhoneKey, HeardTime)]) -> Caller {
+fn after(question_id: Int, block_id: Int) -> Cue {
+  :clip(ClipCue { question_id, block_id, nth: 1 })
+}
+
+fn trial(
+  id: Int,
+  name: Str,
+  delay: Delay,
+  goal: Int,
+  keys: [(PhoneKey, Cue, HeardTime)],
+) -> Caller {
   var caller = Caller { id, name, delay, goal }
-  for i, (phone_key, heard) in keys {
-    caller.presses.push(Press { id: i + 1, phone_key, wait: heard })
+  for i, (phone_key, cue, wait) in keys {
+    caller.presses.push(Press { id: i + 1, phone_key, cue, wait })
   }
 
   caller

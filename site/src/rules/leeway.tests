@@ -11,12 +11,23 @@ fn zones_for(caller: Caller, press: Int) -> List<Zone> {
 
 // Her presses arrive 0.8 s after she hears. The first has to arrive before the topic ends at 7.0 s,
 // and after 5.2 s, or the crop's 7.6 s will have run out when the second arrives at 12.8 s.
-test "the hesitant caller's first press has one stretch in which it works" {
-  found = zones_of(0, 0)
+test "the hesitant caller's first press has one stretch in which it works, if her second is timed" {
+  var caller = line.callers[0]
+  caller.presses[1] = caller.presses[1].timed_from_start(120)
+  found = zones_for(caller, 0)
   expect found.has(Zone { first: 45, last: 61, verdict: :right })
   expect found[0].first == 0 and found.last()?.last == 216
   expect describe(found, 66) == "Made 0.5 s sooner, this press would get the right advice."
   expect describe(found, 60) == "Made 0.2 s later, this press would lose the right advice."
+}
+
+// Her second press now comes 5.0 s into the crop, however soon that starts.
+test "a cued press follows the one that's moved" {
+  expect zones_of(0, 0) == [
+    Zone { first: 0, last: 61, verdict: :right },
+    Zone { first: 62, last: 120, verdict: :wrong },
+    Zone { first: 121, last: 216, verdict: :right },
+  ]
 }
 
 test "the strip stops at the latest time that a press can have" {

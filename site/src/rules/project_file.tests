@@ -1,5 +1,7 @@
 import ../helpers { timely_presses, weed_line }
 import ../sample
+import ./call { replay }
+import ./caller { Press }
 
 // The sample, byte for byte as the page kept and downloaded it before questions had the switch.
 const older_sample: Str = embed "../sample_v1.json"
@@ -48,10 +50,21 @@ fn advice_in(text: Str) -> List<Text> {
   project.menu.questions.filter(question => question.is_advice).map(question => question.name)
 }
 
-test "the older sample opens as today's, with its four pieces of advice" {
+test "the older sample opens as today's without its cues, with its four pieces of advice" {
   expect advice_in(older_sample)
     == ["Maize pests", "Bean pests", "Planting maize", "Planting beans"]
-  expect parse(older_sample) == sample.advice_line()
+  var line = sample.advice_line()
+  for edit caller in line.callers {
+    expect caller.presses.all(press => (press.cue == :start) == caller.name.ends_with("Wanjiru"))
+    call = replay(line.menu, caller)
+    caller.presses = call.outcomes.map(outcome => Press {
+      id: outcome.press.id,
+      phone_key: outcome.press.phone_key,
+      wait: outcome.press.heard,
+    })
+  }
+
+  expect parse(older_sample) == line
 }
 
 test "in older work, each question with no choices is advice, unless calls start there" {

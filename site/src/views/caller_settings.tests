@@ -6,7 +6,9 @@ test "on a quicker line the hesitant caller is in time, and nobody else changes"
   tab = open_tab("/")
   tab.type("Line delay", "0.1")
   expect tab.is_visible("1 at 6.7 s: Used")
-  expect tab.texts(css(".call-time")) == ["20.2 s", "13.0 s", "25.2 s", "16.2 s"]
+
+  // The crop starts at 6.8 s, and her second press arrives 5.2 s into it. The rest takes 8.0 s.
+  expect tab.texts(css(".call-time")) == ["20.0 s", "13.0 s", "25.2 s", "16.2 s"]
 }
 
 test "the result is judged by what the caller wants" {

@@ -33,6 +33,18 @@ pub view Help(on.close) {
           <b>"Wanjiru"</b>" knows the menu, and dials ahead. Have the greeting remember her press."
         </li>
       </ul>
+      <h3>"Cues"</h3>
+      <p>
+        "Real callers react to what they hear, so a press can wait for a cue: one clip, the first or a later time that the caller hears it begin. "
+        "It then follows that clip when you edit the menu. "
+        "In the sample, only Wanjiru dials from memory, so her presses are timed from the start of the call."
+      </p>
+      <p>
+        "A new press takes the last clip to begin, unless that question began less than a second ago. "
+        "Select a press to change its cue or its wait, which the timeline draws as a hook from the clip to the key. "
+        "Moving a press changes its wait, or gives it a new cue if no wait is left. "
+        "“Cue all presses” gives a cue to those that are timed from the start."
+      </p>
       <h3>"What becomes of a press"</h3>
       <dl class="marks">
         for mark in Mark.all {

@@ -6,6 +6,13 @@ with test_tabs
 test "the strip shows where the selected press would work, by the system's clock" {
   tab = open_tab("/")
   expect tab.is_visible("Made 0.5 s sooner, this press would get the right advice.")
+  expect tab.texts(css(".zone")) == ["Right advice", "Wrong advice", "Right advice"]
+
+  // If her second press doesn't wait for its cue, the first can also be too soon.
+  tab.click(css("#press-2"))
+  tab.type("Cue", "The start of the call, at 0.4 s")
+  tab.click(css("#press-1"))
+  expect tab.is_visible("Made 0.5 s sooner, this press would get the right advice.")
   expect tab.attribute(css(".zone:nth-child(3)"), "style") == "left: 245px; width: 85px;"
   expect tab.texts(css(".zone"))[..4]
     == ["Right advice", "No advice", "Right advice", "Wrong advice"]
