@@ -127,7 +127,7 @@ view RulePicker(block: Block) {
           disabled={not allows(block.kind, rule)}
           on.click={editor.change_block(it => it.rule = rule)}
         >
-          if rule == :counted { "Interrupts" } else { {rule.label} }
+          {rule.label}
         </button>
       }
     </div>

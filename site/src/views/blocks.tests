@@ -25,11 +25,20 @@ test "a phrase that's marked as a warning can't be interrupted any more" {
   tab.click(css("[role=tab]:nth-child(2)"))
   tab.click(css("#block-2 .summary"))
   tab.click("This is a safety warning")
-  expect tab.is_disabled("Interrupts")
+  expect tab.is_disabled("Counts")
   expect tab.texts(css(".transcript mark"))[0] == "For pests, press 1. For planting, press 2."
   tab.click("This is a safety warning")
-  tab.click("Interrupts")
+  tab.click("Counts")
   expect tab.texts(css(".transcript del"))[0] == "planting, press 2."
+}
+
+test "each rule for a press has the same name in a clip's editor, its row and the timeline" {
+  rule = each("Counts", "Remembered", "Ignored")
+  tab = open_tab("/")
+  tab.click(css("#block-1 .summary"))
+  tab.click(rule)
+  expect tab.texts(css("#block-1 :is(.block-rule, [aria-pressed=true])")) == [rule, rule]
+  expect tab.texts(css(".rule"))[0] == rule
 }
 
 test "a length that can't be used is refused, and leaves the block as it was" {
