@@ -72,7 +72,7 @@ h2 { font-size: 1rem }
   display: block;
   height: auto;
   margin: 0;
-  padding: 0.55rem 0.75rem;
+  padding: 0.3rem 0.6rem 0.35rem;
   border: 1px solid var(--border);
   border-radius: 12px;
   color: var(--foreground);

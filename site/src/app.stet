@@ -39,8 +39,11 @@ view Page() {
       <tabs.Panel id="callers" class="preview">
         <TrackPanel/>
         <div class="report">
-          <div class="handset"><Phone/><CallTime call={trial.current}/></div>
-          <div class="caller-side"><Transcript call={trial.current} goal={trial.caller.goal}/></div>
+          <div class="handset"><Phone/></div>
+          <div class="caller-side">
+            <CallTime call={trial.current}/>
+            <Transcript call={trial.current} goal={trial.caller.goal}/>
+          </div>
           <div class="system-side"><Ledger call={trial.current} unmade={trial.unmade}/></div>
         </div>
       </tabs.Panel>

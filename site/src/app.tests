@@ -49,6 +49,18 @@ test "a longer greeting spoils only the caller who dials from memory" {
   expect pressed_at(tab) == ["0.7 s", "2.3 s"]
 }
 
+test "at 1440 by 900, each sample caller's call time breakdown is in sight" {
+  tab = open_tab("/")
+  tab.resize(1440, 900)
+  for place in 1..=4 {
+    tab.click(css("[role=tab]:nth-child({place})"))
+    for target in [css(".parts"), "Call it yourself"] {
+      box = tab.bounding_box(target)
+      expect box.y + box.height <= 900.0
+    }
+  }
+}
+
 test "the page fits a phone" {
   set_time_limit(120s)
   tab = open_tab("/")

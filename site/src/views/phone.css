@@ -10,7 +10,7 @@
 }
 
 .screen {
-  height: 5.75rem;
+  height: 4.75rem;
   overflow-y: auto;
   padding: 0.3rem 0.55rem;
   border-radius: 10px;
