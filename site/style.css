@@ -63,7 +63,13 @@ h2 { font-size: 1rem }
   display: grid;
   grid-template-columns: repeat(auto-fill, minmax(min(12.5rem, 45%), 1fr));
   gap: 0.5rem;
-  overflow: visible;
+  grid-auto-rows: max-content;
+  /* Part of the third row shows that there are more. */
+  max-height: 150px;
+  overflow: hidden auto;
+  margin: -2px;
+  padding: 2px;
+  scrollbar-width: thin;
   border: 0;
   box-shadow: none;
 }

@@ -16,7 +16,7 @@ header p { color: var(--muted-foreground) }
 .logo { display: grid; place-items: center; width: 2rem; height: 2rem; border-radius: 9px; background: #1f6f54; color: #fff }
 
 main, .preview { display: grid; grid-template-columns: minmax(0, 1fr); align-content: start; gap: 0.75rem }
-main { position: relative; grid-area: main; padding: 0.75rem 1rem 1rem }
+main { position: relative; grid-area: main; grid-auto-rows: max-content; padding: 0.75rem 1rem 1rem }
 .preview { margin: 0; padding: 0 }
 
 .report { display: flex; flex-wrap: wrap; align-items: start; gap: 0.75rem }

@@ -4,7 +4,8 @@
 
 /* These never wrap, or the timeline would jump whenever a dragged press got a flag. */
 .tags { display: flex; gap: 0.25rem; margin-top: 0.3rem }
-.tags .tag { padding-inline: 0.45em }
+.tags .tag { flex: none; padding-inline: 0.45em }
+.tags .tag:first-child { display: block; flex: 0 1 auto; overflow: hidden; text-overflow: ellipsis }
 
 /* Where there's no room for its words, a count has just its icon. */
 .tags:has(.mark-crossed):has(.mark-not_made) .noun { font-size: 0 }

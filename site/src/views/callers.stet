@@ -1,4 +1,5 @@
 import icons { Icon }
+import page
 import widgets/tabs
 import ../rules/call { replay }
 import ../rules/caller { Caller }
@@ -8,6 +9,21 @@ import ../state/trial
 import ../state/work
 
 pub view CallerTabs() {
+  // Only the tabs are scrolled. Scrolling the page would move the keypad as "Call it yourself" adds
+  // a caller.
+  task show_chosen {
+    restart on trial.caller.id
+
+    await next_draw()
+    frame = page.rect(".caller-tabs") else return
+    first = page.rect(".caller-tabs [role=tab]") else return
+    chosen = page.rect(".caller-tabs [aria-selected=true]") else return
+    if frame.y <= chosen.y and chosen.y + chosen.height <= frame.y + frame.height { return }
+
+    top = chosen.y - first.y - (frame.height - chosen.height) / 2.0
+    Window.scroll("callers", 0, top.to_int() else return)
+  }
+
   <tabs.Tabs
     id="callers"
     class="caller-tabs"

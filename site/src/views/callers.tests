@@ -1,8 +1,9 @@
 import test_tabs { BrowserTab, css, open_tab }
-import ../helpers { blocks_of, open_menu }
+import ../helpers { blocks_of, open_menu, open_project }
 import ../rules/block { Block }
-import ../rules/caller { HeardTime }
+import ../rules/caller { Caller, HeardTime }
 import ../rules/menu { Choice, PhoneKey, Question }
+import ../sample
 
 with test_tabs
 
@@ -197,4 +198,19 @@ test "each playing is judged alone, and only one before the verdict is said to b
   expect tab.texts(css(".passed-over")) == [maize_was_cut, maize_was_cut]
   tab.type("Wants", "Nothing in particular")
   expect tab.count(css(".passed-over")) == 0
+}
+
+test "twenty callers' tabs take 150 px, and scroll to the one that's chosen" {
+  set_time_limit(120s)
+  width = each(1440, 360)
+  var line = sample.advice_line()
+  line.callers = List.filled_by(20, i => Caller { ..line.callers[i % 4], id: i + 1 })
+  tab = open_project(line)
+  tab.resize(width, 900)
+  tab.click("Callers")
+  tab.click("Add a caller")
+  frame = tab.bounding_box(css(".caller-tabs"))
+  chosen = tab.bounding_box(css("[role=tab][aria-selected=true]"))
+  expect frame.height == 150.0
+  expect frame.y <= chosen.y and chosen.y + chosen.height <= frame.y + frame.height
 }

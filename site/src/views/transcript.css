@@ -13,6 +13,6 @@ mark { padding: 0.1em 0.3em; border-radius: 4px; background: var(--tint); color:
 .total, .parts div { display: flex; justify-content: space-between }
 .shares { display: flex; height: 0.6rem; overflow: hidden; border-radius: 1rem; background: var(--border) }
 .shares span, dt::before { background: var(--tone) }
-.parts { display: grid; grid-template-columns: repeat(auto-fit, minmax(9.5rem, 1fr)); gap: 0.1rem 1rem; margin: 0; font-size: 0.8125rem }
+.parts { display: grid; grid-template-columns: 1fr; gap: 0.1rem; margin: 0; font-size: 0.8125rem }
 dt::before { content: ""; display: inline-block; width: 0.6em; height: 0.6em; margin-right: 0.5em; border-radius: 50% }
 dd { margin: 0; font-variant-numeric: tabular-nums }
