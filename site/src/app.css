@@ -45,3 +45,10 @@ aside {
   aside, main { overflow-y: auto; scrollbar-width: thin }
   aside { padding-right: 0.75rem; border-right: 1px solid var(--border) }
 }
+
+/* On a phone the header is kept short, so that the first screen reaches the caller's presses. */
+@media (max-width: 30rem) {
+  header { padding-inline: 0.5rem }
+  header p { display: none }
+  header :global(button.primary) { padding-inline: 0.5rem }
+}

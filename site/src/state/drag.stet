@@ -20,6 +20,7 @@ live gesture = dragging.drag<Grab>(
   on.cancel: work.drop_draft(),
 )
 
+pub live is_pressed = @gesture.is_pressed
 pub live is_under_way = @gesture.is_lifted
 
 pub fn begin(grip: Grip, scale: Int, event: PointerEvent) {

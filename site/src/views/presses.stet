@@ -1,5 +1,6 @@
 // The track that holds a caller's presses, and the fields for the one that's selected.
 import icons { Icon }
+import page
 import ../rules/call { Call }
 import ../rules/caller { Delay, MadePress, Press, latest_press }
 import ../rules/findings { flag_of, mark_of }
@@ -17,6 +18,22 @@ pub view PressLane(call: Call, scale: Int) {
     Window.focus("press-{trial.add_press(:one, made_at - call.delay)}")
   }
 
+  // A phone shows only a few seconds. Its keyboard and its bars change just the window's height.
+  task show_selected {
+    restart on trial.made?.id
+
+    var width = 0
+    loop {
+      if Window.size().0 != width {
+        width = Window.size().0
+        await next_draw()
+        scroll_to_selected()
+      }
+
+      await Window.wait_for(["resize"])
+    }
+  }
+
   <div class="track" tabindex="-1">
     <div class="ground" role="presentation" on.click={place_press(event)}></div>
     if trial.press is some(press) and trial.made is some(made) {
@@ -31,6 +48,15 @@ pub view PressLane(call: Call, scale: Int) {
       <PressKey call={call} outcome={outcome} scale={scale}/>
     }
   </div>
+}
+
+fn scroll_to_selected() {
+  key = page.rect(".press[aria-pressed=true]") else return
+  (some(frame), some(lanes)) = (page.rect("#scroller"), page.rect("#lanes")) else return
+  is_in_sight = frame.x <= key.x and key.x + key.width <= frame.x + frame.width
+  if is_in_sight or drag.is_pressed or player.is_playing { return }
+
+  Window.scroll("scroller", (key.x - lanes.x - frame.width / 2.0).to_int() else return, 0)
 }
 
 view PressKey(call: Call, outcome: Outcome, scale: Int) {

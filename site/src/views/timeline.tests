@@ -1,4 +1,4 @@
-import test_tabs { css, open_tab }
+import test_tabs { BrowserTab, css, open_blank_tab, open_tab }
 
 with test_tabs
 
@@ -35,4 +35,29 @@ test "zooming rescales the drawing and its ruler together" {
   expect tab.attribute(css(".rule.rule-counted"), "style") == "left: 16px; width: 54px;"
   expect tab.attribute(css(".turn:nth-child(2)"), "style") == "left: 70px; width: 44px;"
   expect tab.attribute(css("polygon.odd"), "points") == "70,0 114,0 118,52 74,52"
+}
+
+fn expect_press_in_sight(tab: BrowserTab) {
+  (frame, key) = (tab.bounding_box(css("#scroller")), tab.bounding_box(css("#press-1")))
+  expect frame.x <= key.x and key.x + key.width <= frame.x + frame.width
+  expect 0.0 <= key.y and key.y + key.height <= 740.0
+}
+
+test "on a phone, the timeline opens with the selected press in sight, however late that is" {
+  set_time_limit(120s)
+  tab = open_blank_tab()
+  tab.add_touch_screen()
+  tab.resize(each(360, 500), 740)
+  tab.visit("/")
+  expect_press_in_sight(tab)
+  tab.type("Pressed at", "60")
+  tab.reload()
+  tab.scroll_by(css("header"), 0, -2000)
+  expect_press_in_sight(tab)
+}
+
+test "the selected press stays in sight as the window is narrowed" {
+  tab = open_tab("/")
+  tab.resize(360, 740)
+  expect_press_in_sight(tab)
 }
