@@ -9,6 +9,7 @@ import ../rules/receiver { Outcome }
 import ../rules/tenths { seconds }
 import ../state/drag
 import ../state/player
+import ../state/screen
 import ../state/trial
 import ./seconds_field { SecondsField }
 
@@ -18,20 +19,12 @@ pub view PressLane(call: Call, scale: Int) {
     Window.focus("press-{trial.add_press(:one, made_at - call.delay)}")
   }
 
-  // A phone shows only a few seconds. Its keyboard and its bars change just the window's height.
+  // A phone shows only a few seconds at a time.
   task show_selected {
-    restart on trial.made?.id
+    restart on trial.made?.id, screen.width
 
-    var width = 0
-    loop {
-      if Window.size().0 != width {
-        width = Window.size().0
-        await next_draw()
-        scroll_to_selected()
-      }
-
-      await Window.wait_for(["resize"])
-    }
+    await next_draw()
+    scroll_to_selected()
   }
 
   <div class="track" tabindex="-1">

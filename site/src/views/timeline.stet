@@ -9,6 +9,7 @@ import ../rules/turn { Clip }
 import ../state/drag
 import ../state/editor
 import ../state/player
+import ../state/screen
 import ./leeway_strip { LeewayStrip }
 import ./playhead { Playhead }
 import ./presses { PressLane }
@@ -16,6 +17,15 @@ import ./wires { Wires }
 
 // There's always room to put a press a little after the call's end.
 const spare_time = 10
+
+// Moving a press shifts the whole rest of a call whose presses have cues. So the lanes are drawn
+// only within about this many pixels of what's in view.
+const margin = 300
+
+// The part of the call that's drawn, in tenths.
+pub data Sight { start: Int, end: Int }
+
+pub fn Sight.meets(self, start: Int, end: Int) -> Bool { start <= @end and @start <= end }
 
 // `scale` is in pixels for each tenth of a second.
 pub view Timeline(call: Call, zones: List<Zone>, scale: Int) {
@@ -25,6 +35,13 @@ pub view Timeline(call: Call, zones: List<Zone>, scale: Int) {
   // If the lanes shrank during a drag, they would scroll away under the pointer.
   var span_when_grabbed = 0
   live span = if drag.is_under_way { max(@needed, @span_when_grabbed) } else { @needed }
+
+  // This counts whole margins, so that most scrolling draws nothing.
+  var scrolled = 0
+  live sight = Sight {
+    start: (@scrolled - 1) * margin / scale,
+    end: ((@scrolled + 2) * margin + screen.width) / scale,
+  }
 
   <div class="timeline">
     <div class="lanes names" aria-hidden="true">
@@ -39,14 +56,19 @@ pub view Timeline(call: Call, zones: List<Zone>, scale: Int) {
         if not zones.is_empty() { "If it moved" }
       </span>
     </div>
-    <div id="scroller" class="scroller" on.pointerdown={@span_when_grabbed = @needed}>
+    <div
+      id="scroller"
+      class="scroller"
+      on.pointerdown={@span_when_grabbed = @needed}
+      on.scroll={@scrolled = (event.left / F64(margin)).floor().to_int() else return}
+    >
       <div id="lanes" class="lanes" style.width="{@span * scale}px" style.--second="{10 * scale}px">
         <Ruler span={@span} scale={scale}/>
-        <TurnLane call={call} scale={scale}/>
-        <PlayedLane call={call} scale={scale}/>
-        <RuleLane call={call} scale={scale}/>
-        <div class="lane"><Wires call={call} scale={scale}/></div>
-        <HeardLane call={call} scale={scale}/>
+        <TurnLane call={call} sight={@sight} scale={scale}/>
+        <PlayedLane call={call} sight={@sight} scale={scale}/>
+        <RuleLane call={call} sight={@sight} scale={scale}/>
+        <div class="lane"><Wires call={call} sight={@sight} scale={scale}/></div>
+        <HeardLane call={call} sight={@sight} scale={scale}/>
         <PressLane call={call} scale={scale}/>
         <LeewayStrip zones={zones} delay={call.delay} scale={scale}/>
         <Playhead scale={scale}/>
@@ -70,9 +92,10 @@ view Ruler(span: Int, scale: Int) {
   </div>
 }
 
-view TurnLane(call: Call, scale: Int) {
+view TurnLane(call: Call, sight: Sight, scale: Int) {
   <div class="lane">
     for i, turn in call.turns key i {
+      if not sight.meets(turn.start, turn.end) { continue }
       <Bar class="turn" start={turn.start} end={turn.end} scale={scale}>
         {turn.question.title()}
         if turn.answer is some(answer) { <b>" → {answer.choice.title()}"</b> }
@@ -81,9 +104,10 @@ view TurnLane(call: Call, scale: Int) {
   </div>
 }
 
-view PlayedLane(call: Call, scale: Int) {
+view PlayedLane(call: Call, sight: Sight, scale: Int) {
   <div class="lane played">
     for number, turn in call.turns key number {
+      if not sight.meets(turn.start, turn.end) { continue }
       for clip in turn.clips key clip.block.id {
         if clip.played() > 0 {
           <EditableClip question_id={turn.question.id} clip={clip} scale={scale}/>
@@ -120,9 +144,10 @@ view EditableClip(question_id: Int, clip: Clip, scale: Int) {
   }
 }
 
-view RuleLane(call: Call, scale: Int) {
+view RuleLane(call: Call, sight: Sight, scale: Int) {
   <div class="lane">
     for i, stretch in call.stretches() key i {
+      if not sight.meets(stretch.start, stretch.end) { continue }
       <Bar
         class="rule rule-{stretch.rule.name}"
         start={stretch.start}
@@ -135,9 +160,10 @@ view RuleLane(call: Call, scale: Int) {
   </div>
 }
 
-view HeardLane(call: Call, scale: Int) {
+view HeardLane(call: Call, sight: Sight, scale: Int) {
   <div class="lane heard" aria-hidden="true">
     for i, clip in call.clips() key i {
+      if not sight.meets(clip.start, clip.end) { continue }
       <ClipBar clip={clip} delay={call.delay} scale={scale}/>
     }
   </div>

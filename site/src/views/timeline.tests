@@ -1,4 +1,5 @@
 import test_tabs { BrowserTab, css, open_blank_tab, open_tab }
+import ../helpers { crop, cued, open_project, weed_line, window }
 
 with test_tabs
 
@@ -60,4 +61,22 @@ test "the selected press stays in sight as the window is narrowed" {
   tab = open_tab("/")
   tab.resize(360, 740)
   expect_press_in_sight(tab)
+}
+
+// Crop lasts 304 s, or 15,200 px. It's answered 100 s into the window of its second playing.
+test "a long call is drawn wherever it's scrolled to, and not far from there" {
+  var line = weed_line([cued(1, :star, crop, window, 10), cued(2, :one, crop, window, 4000)])
+  line.menu.questions[0].blocks[1].length = 3000
+  tab = open_project(line)
+  tab.resize(1440, 900)
+  expect tab.texts(css(".turn")) == ["Crop"] and tab.count(css(".wire")) == 1
+  tab.scroll_by(css("#scroller"), 20_000, 0)
+  expect tab.texts(css(".turn")) == ["Crop → Maize", "Problem"]
+  for lane in [".played .clip", ".heard .clip"] {
+    expect tab.texts(css(lane)).last() == "Listening window"
+    expect tab.count(css("{lane}[style*='left: 20200px']")) == 1
+  }
+
+  expect tab.attribute(css(".wire circle"), "cx") == "20200" and tab.count(css("polygon")) == 2
+  expect tab.texts(css(".rule")) == ["Counts"] and tab.count(css(".press")) == 2
 }

@@ -1,8 +1,10 @@
 section { --gap: 0.6rem }
 
-.transcript { display: grid; gap: 0.2rem; margin: 0; padding: 0; list-style: none }
+/* As a grid, a long list would take twice as long to lay out whenever its times change. */
+.transcript { margin: 0; padding: 0; list-style: none }
 li { display: grid; grid-template-columns: 3.1rem minmax(0, 1fr); align-items: baseline; margin: 0 }
-li + .first { margin-top: 0.2rem; padding-top: 0.4rem; border-top: 1px solid var(--border) }
+li + li { margin-top: 0.2rem }
+li + .first { margin-top: 0.4rem; padding-top: 0.4rem; border-top: 1px solid var(--border) }
 p { overflow-wrap: anywhere }
 time, i, del, dt { color: var(--muted-foreground) }
 time, small { font-size: 0.75rem; font-variant-numeric: tabular-nums }

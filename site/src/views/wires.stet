@@ -3,15 +3,17 @@
 import ../rules/call { Call }
 import ../rules/findings { mark_of }
 import ../rules/receiver { Outcome }
+import ./timeline { Sight }
 
 // These heights are in pixels below the top of the line's lane. See timeline.css.
 const system_side = -2
 const caller_side = 52
 const key_top = 94
 
-pub view Wires(call: Call, scale: Int) {
+pub view Wires(call: Call, sight: Sight, scale: Int) {
   <svg aria-hidden="true">
     for i, turn in call.turns key i {
+      if not sight.meets(turn.start, turn.end) { continue }
       (left, right, lean) = (turn.start * scale, turn.end * scale, call.delay * scale)
       <polygon
         class.odd={i % 2 == 1}
@@ -19,6 +21,8 @@ pub view Wires(call: Call, scale: Int) {
       />
     }
     for outcome in call.outcomes key outcome.press.id {
+      last = call.answer_from(outcome)?.at else outcome.press.arrives_at(call.delay)
+      if not sight.meets(outcome.press.heard, last) { continue }
       <Wire call={call} outcome={outcome} scale={scale}/>
     }
   </svg>
