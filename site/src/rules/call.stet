@@ -1,12 +1,15 @@
 // A call is one caller's way through a menu. Everything that the preview shows is read from it.
 import ./block { Block, Kind, PressRule }
 import ./caller { Caller, Delay, MadePress, Press, latest_press }
-import ./cue { Hearings }
+import ./cue { Hearings, start_in }
 import ./menu { Menu, Question }
 import ./reasons { after_a_turn, has_true_fate }
-import ./receiver { Answer, Outcome, are_in_order, are_taken_in_order, is_given_by }
-import ./schedule
-import ./turn { Clip, Turn, is_cut_only_by_answer, is_played_properly, play_turn }
+import ./receiver { Answer, Outcome, are_in_order, are_taken_in_order, is_given_by, used_presses }
+import ./schedule { are_on_cue, moment_of }
+import ./turn {
+  Clip, Turn, fate_at, have_arrived, is_cut_only_by_answer, is_played_properly, onsets_in,
+  play_turn,
+}
 
 part call_ends
 
@@ -24,6 +27,7 @@ pub type Call {
 }
   claim every turn in @turns { is_played_properly(turn) and is_cut_only_by_answer(turn) }
   claim follow_one_another(@turns, @length)
+  claim @hearings.onsets() == @turns.flat_map(onsets_in)
   claim are_paired(@turns, @outcomes, @delay)
   claim are_in_order(@outcomes) and are_taken_in_order(@outcomes)
   claim every outcome in @outcomes { has_true_fate(outcome, @delay, @turns, @length) }
@@ -51,6 +55,7 @@ spec fn are_paired(turns: [Turn], outcomes: [Outcome], delay: Delay) -> Bool {
 }
 
 pub fn replay(menu: Menu, caller: Caller) -> Call {
+  claim are_on_cue(result.outcomes, caller.presses, result.hearings.all)
   claim result.delay == caller.delay
   claim every turn in result.turns { menu.questions.has(turn.question) }
 
@@ -70,22 +75,23 @@ pub fn replay(menu: Menu, caller: Caller) -> Call {
   claim never panics except [Block.end_from]
 
   presses = caller.presses
-  var outcomes = List<Outcome>(), hearings = Hearings()
-  schedule.make_presses(edit outcomes, presses, :start, 0)
-
+  var outcomes = schedule.start_call(presses), hearings = Hearings()
   var turns = List<Turn>(), length = 0
   var next = menu.questions.first()?.id
   var unanswered = List<Int>(), gave_up = false
   while menu.question(next) is some(question) {
     invariant every outcome in outcomes { has_true_fate(outcome, caller.delay, turns, length) }
+    invariant are_in_order(outcomes) and are_on_cue(outcomes, presses, hearings.all)
+    invariant have_arrived(outcomes, caller.delay, length)
+    invariant hearings.onsets() == turns.flat_map(onsets_in)
     invariant menu.question(next) == due_after(menu, turns)
     invariant every id: Int {
       unanswered.count(other => other == id) == misses(turns, id) <= 3
     }
 
-    decreases (unused_presses(outcomes), tries_left(menu, unanswered))
+    decreases (presses.size - used_presses(outcomes), tries_left(menu, unanswered))
     invariant turns.size + tries_left(menu, unanswered)
-      <= most_tries * menu.questions.size * (presses.size - unused_presses(outcomes) + 1)
+      <= most_tries * menu.questions.size * (used_presses(outcomes) + 1)
 
     gave_up = unanswered.count(id => id == question.id) >= most_tries
     if gave_up { break }
@@ -95,12 +101,16 @@ pub fn replay(menu: Menu, caller: Caller) -> Call {
     turn =
       play_turn(edit outcomes, edit hearings, presses, caller.delay, turns.size, question, length)
     if turn.answer is none { unanswered.push(question.id) } else { unanswered.clear() }
-    prove unused_presses(outcomes)
-      == unused_presses(before) - if turn.answer is none { 0 } else { 1 }
     prove every i, outcome in outcomes {
       has_true_fate(outcome, caller.delay, turns + [turn], turn.end)
     } by {
-      after_a_turn(before[i], outcome, caller.delay, turns, turn)
+      after_a_turn(
+        Outcome { ..outcome, fate: fate_at(before, i) },
+        outcome,
+        caller.delay,
+        turns,
+        turn,
+      )
     }
 
     length = turn.end
@@ -165,11 +175,27 @@ pub type Lapse = never_heard | clip_deleted | question_deleted | too_late
 pub data Unmade { press: Press, lapse: Lapse }
 
 pub fn Call.unmade(self, caller: Caller) -> List<Unmade> {
+  claim result.size == caller.presses.count(press => moment_of(press, @hearings.all) is none)
+  claim every unmade in result {
+    caller.presses.has(unmade.press) and @lapse_of(unmade.press) == unmade.lapse
+  }
+
   caller.presses.filter_map(press => Unmade { press, lapse: try @lapse_of(press) })
 }
 
 // This is none if the press is made.
 pub fn Call.lapse_of(self, press: Press) -> Lapse? {
+  claim (result is none) == (moment_of(press, @hearings.all) is not none)
+  claim match result {
+    some(:never_heard) => press.cue is :clip(cue)
+      and every hearing in @hearings.all { hearing.cue != cue }
+    some(:clip_deleted) => press.cue == :deleted_clip
+    some(:question_deleted) => press.cue == :deleted_question
+    some(:too_late) =>
+      start_in(@hearings.all, press.cue) is some(start) and start + press.wait > 18_000
+    none => true
+  }
+
   if press.cue == :deleted_clip { return :clip_deleted }
   if press.cue == :deleted_question { return :question_deleted }
 
@@ -194,6 +220,47 @@ pub proof fn no_press_answers_twice(call: Call) {
   claim every i, first in call.turns {
     every j, second in call.turns {
       i == j or first.answer is none or first.answer?.outcome != second.answer?.outcome
+    }
+  }
+}
+
+// The harm: a press vanishes, or is shown both as made and as not made.
+pub proof fn each_press_is_made_once_or_listed(menu: Menu, caller: Caller) {
+  spec call = replay(menu, caller)
+  claim call.outcomes.size + call.unmade(caller).size == caller.presses.size
+  claim every place, press in caller.presses {
+    (call.lapse_of(press) is none) == any outcome in call.outcomes { outcome.press.place == place }
+  }
+
+  claim every i, first in call.outcomes {
+    every j, second in call.outcomes { i == j or first.press.place != second.press.place }
+  }
+}
+
+// The other harm: a caller reacts to a clip that was skipped, or before they could have heard it.
+pub proof fn cued_presses_follow_a_clip_that_was_played(menu: Menu, caller: Caller) {
+  spec call = replay(menu, caller)
+  claim every outcome in call.outcomes {
+    press = caller.presses[outcome.press.place]
+    if press.cue is :clip(cue) {
+      any turn in call.turns {
+        turn.question.id == cue.question_id and any clip in turn.clips {
+          clip.block.id == cue.block_id
+            and clip.start < clip.end
+            and clip.start < outcome.press.heard
+            and outcome.press.heard == clip.start + press.wait
+        }
+      }
+    }
+  } by {
+    if caller.presses[outcome.press.place].cue is :clip(cue) {
+      place = call.hearings.all.find_where(hearing => hearing.cue == cue) else never
+      onset = call.hearings.onsets()[place]
+      prove call.turns.flat_map(onsets_in).has(onset)
+      turn = call.turns.first_where(other => onsets_in(other).has(onset)) else never
+      played = turn.clips.filter(clip => clip.start < clip.end)
+      position = onsets_in(turn).find(onset) else never
+      prove turn.clips.has(played[position])
     }
   }
 }

@@ -1,10 +1,6 @@
 // Why a replay ends: each turn uses up either a press, or one of its question's tries.
 part of call
 
-spec fn unused_presses(outcomes: [Outcome]) -> Int {
-  outcomes.count(outcome => outcome.fate is not :used(_))
-}
-
 spec fn tries_left(menu: Menu, unanswered: [Int]) -> Int {
   opaque
 

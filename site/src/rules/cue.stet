@@ -9,14 +9,6 @@ ClipCue is Json
 pub type Cue = start | clip(ClipCue) | deleted_clip | deleted_question
 Cue is Json
 
-pub fn Cue.is_in(self, question_id: Int) -> Bool {
-  self is :clip(clip) and clip.question_id == question_id
-}
-
-pub fn Cue.is_on(self, question_id: Int, block_id: Int) -> Bool {
-  self is :clip(clip) and clip.question_id == question_id and clip.block_id == block_id
-}
-
 // The caller hears a clip begin. The times count from the first sound that reaches them.
 pub data Hearing { cue: ClipCue, start: Int, question_start: Int }
 
@@ -28,6 +20,12 @@ pub type Hearings {
 }
   claim every i, hearing in @all {
     hearing.cue.nth == 1 + times_heard(@all[..i], hearing.cue.question_id, hearing.cue.block_id)
+  }
+  claim every hearing in @all {
+    hearing.cue.nth <= times_heard(@all, hearing.cue.question_id, hearing.cue.block_id)
+  }
+  claim every later, hearing in @all {
+    every earlier in 0..later { @all[earlier].cue != hearing.cue }
   }
   claim every ids: (Int, Int) { (@counts.get(ids) else 0) == times_heard(@all, ids.0, ids.1) }
 
@@ -55,8 +53,23 @@ pub fn Hearings.add(
   cue
 }
 
+// The ids of each one's question and block, when it began, and when its question did.
+pub spec fn Hearings.onsets(self) -> [(Int, Int, Int, Int)] {
+  @all.map(it => (it.cue.question_id, it.cue.block_id, it.start, it.question_start))
+}
+
 // When the caller hears this cue, if they ever do.
+pub spec fn start_in(heard: [Hearing], cue: Cue) -> Int? {
+  match cue {
+    :start => 0
+    :clip(clip) => heard.first_where(hearing => hearing.cue == clip)?.start
+    :deleted_clip | :deleted_question => none
+  }
+}
+
 pub fn Hearings.start_of(self, cue: Cue) -> Int? {
+  claim result == start_in(@all, cue)
+
   if cue == :start { return 0 }
   @all.first_where(hearing => cue == :clip(hearing.cue))?.start
 }

@@ -1,17 +1,34 @@
 // How a press gets its cue, and keeps it, as the designer places and moves it.
 import ./call { Call, replay }
 import ./caller { Caller, HeardTime, Press }
-import ./cue { Cue }
+import ./cue { Cue, Hearing }
 import ./findings { reaction_time }
 import ./menu { Menu, PhoneKey }
+import ./schedule { moment_of }
 
 // Has a press that's made at `heard` wait for the last clip that the caller could be reacting to.
 fn with_usual_cue(call: Call, press: Press, heard: HeardTime) -> Press {
+  claim result.id == press.id and result.phone_key == press.phone_key
+  claim moment_of(result, call.hearings.all) == heard
+  claim (result.cue == :start)
+    == every hearing in call.hearings.all { not could_prompt(hearing, heard) }
+  claim result.cue == :start or any i, hearing in call.hearings.all {
+    result.cue == :clip(hearing.cue)
+      and could_prompt(hearing, heard)
+      and every later in i + 1..call.hearings.all.size {
+        not could_prompt(call.hearings.all[later], heard)
+      }
+  }
+
   hearing = call.hearings.all.last_where(
     it => it.start < heard and it.question_start <= heard - reaction_time
   ) else return press.timed_from_start(heard)
 
   Press { ..press, cue: :clip(hearing.cue), wait: heard - hearing.start }
+}
+
+spec fn could_prompt(hearing: Hearing, heard: Int) -> Bool {
+  hearing.start < heard and heard - hearing.question_start >= 10
 }
 
 pub fn add_press(edit caller: Caller, menu: Menu, id: Int, phone_key: PhoneKey, heard: HeardTime) {

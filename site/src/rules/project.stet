@@ -42,9 +42,7 @@ pub fn Project.remove_question(edit self, id: Int) {
   for edit question in @menu.questions { question.unlink(id) }
   for edit caller in @callers {
     if caller.goal == id { caller.goal = none }
-    for edit press in caller.presses {
-      if press.cue.is_in(id) { press.cue = :deleted_question }
-    }
+    lose_cues(edit caller.presses, id, none, :deleted_question)
   }
 }
 
@@ -58,8 +56,17 @@ pub fn Project.remove_block(edit self, question_id: Int, block_id: Int) {
 
   @menu.change_question(question_id, it => it.blocks.retain(block => block.id != block_id))
   for edit caller in @callers {
-    for edit press in caller.presses {
-      if press.cue.is_on(question_id, block_id) { press.cue = :deleted_clip }
+    lose_cues(edit caller.presses, question_id, block_id, :deleted_clip)
+  }
+}
+
+fn lose_cues(edit presses: List<Press>, question_id: Int, block_id: Int?, lost: Cue) {
+  claim have_lost_cues(presses, old presses, question_id, block_id, lost)
+
+  for edit press in presses {
+    :clip(cue) = press.cue else continue
+    if cue.question_id == question_id and cue.block_id == (block_id else cue.block_id) {
+      press.cue = lost
     }
   }
 }

@@ -34,9 +34,10 @@ pub fn receive(
   claim outcomes.size == old outcomes.size
   claim every i, outcome in outcomes { outcome.press == (old outcomes)[i].press }
   claim every i, outcome in outcomes {
-    result?.outcome == i or has_same_use(outcome, (old outcomes)[i])
+    result?.outcome == i or has_same_use(outcome.fate, (old outcomes)[i].fate)
   }
 
+  claim used_presses(outcomes) == used_presses(old outcomes) + if result is none { 0 } else { 1 }
   claim if result is some(answer) {
     block.rule == :counted
       and start <= answer.at < start + block.length
@@ -100,6 +101,13 @@ pub fn is_answered_at_once(
   block: Block,
   start: Int,
 ) -> Bool {
+  claim result
+    == (block.rule == :counted and any outcome in outcomes {
+      outcome.fate is :on_the_line | :remembered
+        and arrival_of(outcome, delay) <= start
+        and offers(question, outcome.press.phone_key)
+    })
+
   block.rule == :counted
     and outcomes.any(
       outcome => outcome.fate is :on_the_line | :remembered
@@ -111,7 +119,7 @@ pub fn is_answered_at_once(
 pub fn forget(edit outcomes: List<Outcome>, turn: Int) {
   claim outcomes.size == old outcomes.size
   claim every i, outcome in outcomes {
-    outcome.press == (old outcomes)[i].press and has_same_use(outcome, (old outcomes)[i])
+    outcome.press == (old outcomes)[i].press and has_same_use(outcome.fate, (old outcomes)[i].fate)
   }
 
   claim every i, outcome in outcomes {
@@ -152,10 +160,18 @@ spec fn is_received(
   }
 }
 
+// They're in order of time, and then in the order that they were added, so none is there twice.
 pub spec fn are_in_order(outcomes: [Outcome]) -> Bool {
   every later in 0..outcomes.size {
-    every earlier in 0..later { outcomes[earlier].press.heard <= outcomes[later].press.heard }
+    every earlier in 0..later {
+      (first, second) = (outcomes[earlier].press, outcomes[later].press)
+      first.heard < second.heard or (first.heard == second.heard and first.place < second.place)
+    }
   }
+}
+
+pub spec fn used_presses(outcomes: [Outcome]) -> Int {
+  outcomes.count(outcome => outcome.fate is :used(_))
 }
 
 // No press is used while an older one is still waiting.
@@ -184,6 +200,6 @@ pub spec fn is_given_by(answer: Answer, outcomes: [Outcome], delay: Delay, turn:
 }
 
 // Both were used in the same turn, or neither was used.
-pub spec fn has_same_use(a: Outcome, b: Outcome) -> Bool {
-  a.fate == b.fate or (a.fate is not :used(_) and b.fate is not :used(_))
+pub spec fn has_same_use(a: Fate, b: Fate) -> Bool {
+  a == b or (a is not :used(_) and b is not :used(_))
 }

@@ -4,8 +4,8 @@ import ./caller { Delay, Press }
 import ./cue { Hearings }
 import ./menu { Question }
 import ./reasons { after_a_clip, arrival_of, is_one_clip_on, is_settled_in, outlasts_turn }
-import ./receiver { Answer, Fate, Outcome, are_in_order, has_same_use, is_given_by }
-import ./schedule
+import ./receiver { Answer, Fate, Outcome, are_in_order, has_same_use, is_given_by, used_presses }
+import ./schedule { are_on_cue }
 
 // A block as it was played. One that was skipped ends where it starts.
 pub data Clip { block: Block, start: Int, end: Int }
@@ -88,6 +88,35 @@ pub spec fn is_accounted_for(
   }
 }
 
+// What Hearings.onsets has for the clips that weren't skipped.
+pub spec fn onsets_in(turn: Turn) -> [(Int, Int, Int, Int)] {
+  turn.clips
+    .filter(clip => clip.start < clip.end)
+    .map(clip => (turn.question.id, clip.block.id, clip.start, turn.start))
+}
+
+// A press that's made during a turn goes in among those that were still on the line as it started.
+// This is the fate, back then, of the press that's now at `position`.
+pub spec fn fate_at(outcomes: [Outcome], position: Int) -> Fate {
+  outcomes.get(position)?.fate else :on_the_line
+}
+
+// Each press that had arrived keeps its position, and no other arrives before `start`.
+pub spec fn keeps_arrivals(
+  outcomes: [Outcome],
+  before: [Outcome],
+  delay: Delay,
+  start: Int,
+) -> Bool {
+  outcomes.size >= before.size and every i, outcome in outcomes {
+    if fate_at(before, i) == :on_the_line {
+      arrival_of(outcome, delay) >= start
+    } else {
+      outcome.press == before[i].press
+    }
+  }
+}
+
 // `number` is this turn's place in the call.
 pub fn play_turn(
   edit outcomes: List<Outcome>,
@@ -98,29 +127,37 @@ pub fn play_turn(
   question: Question,
   start: Int,
 ) -> Turn {
-  proved require are_in_order(outcomes)
+  proved require start >= 0
+    and are_in_order(outcomes)
+    and are_on_cue(outcomes, presses, hearings.all)
   proved require every outcome in outcomes {
     outcome.fate != if arrival_of(outcome, delay) < start { :on_the_line } else { :remembered }
   }
 
+  proved require have_arrived(outcomes, delay, start)
+
   claim result.question == question and result.start == start and is_played_properly(result)
   claim is_cut_only_by_answer(result)
-  claim outcomes.size == old outcomes.size
-  claim every i, outcome in outcomes { outcome.press == (old outcomes)[i].press }
+  claim are_in_order(outcomes) and are_on_cue(outcomes, presses, hearings.all)
+  claim hearings.onsets() == old hearings.onsets() + onsets_in(result)
+  claim keeps_arrivals(outcomes, old outcomes, delay, start)
+    and have_arrived(outcomes, delay, result.end)
+  claim used_presses(outcomes)
+    == used_presses(old outcomes) + if result.answer is none { 0 } else { 1 }
   claim every i, outcome in outcomes {
-    result.answer?.outcome == i or has_same_use(outcome, (old outcomes)[i])
+    result.answer?.outcome == i or has_same_use(outcome.fate, fate_at(old outcomes, i))
   }
 
   claim if result.answer is some(answer) {
     is_given_by(answer, outcomes, delay, number)
-      and (old outcomes)[answer.outcome].fate is not :used(_)
+      and fate_at(old outcomes, answer.outcome) is not :used(_)
       and every earlier in 0..answer.outcome {
         outcomes[earlier].fate is not :on_the_line | :remembered
       }
   }
 
   claim every i, outcome in outcomes {
-    is_accounted_for((old outcomes)[i].fate, outcome, delay, number, result)
+    is_accounted_for(fate_at(old outcomes, i), outcome, delay, number, result)
   }
 
   if question.starts_fresh { receiver.forget(edit outcomes, number) }
@@ -128,23 +165,40 @@ pub fn play_turn(
   var turn = Turn { question, start, end: start }
   for block in question.blocks {
     invariant is_played_so_far(turn) and is_cut_only_by_answer(turn)
-    invariant every i, outcome in outcomes { outcome.press == (old outcomes)[i].press }
+    invariant are_in_order(outcomes) and are_on_cue(outcomes, presses, hearings.all)
+    invariant used_presses(outcomes)
+      == used_presses(old outcomes) + if turn.answer is none { 0 } else { 1 }
+    invariant hearings.onsets() == old hearings.onsets() + onsets_in(turn)
+    invariant keeps_arrivals(outcomes, old outcomes, delay, start)
+      and have_arrived(outcomes, delay, turn.end)
     invariant every i, outcome in outcomes {
-      is_accounted_for((old outcomes)[i].fate, outcome, delay, number, turn)
+      is_accounted_for(fate_at(old outcomes, i), outcome, delay, number, turn)
     }
 
     spec so_far = turn
-    spec before = outcomes
     var clip = Clip { block, start: turn.end, end: block.end_from(turn.end) }
 
     // An answer skips the rest of the question, except for its safety warnings.
     is_passed = turn.answer is not none and block.kind != :warning
+    is_heard = not is_passed
+      and not receiver.is_answered_at_once(outcomes, delay, question, block, clip.start)
 
     // A press that waits for this clip may arrive during it, so it has to be on the line first.
-    if not is_passed
-        and not receiver.is_answered_at_once(outcomes, delay, question, block, clip.start) {
-      cue = hearings.add(question.id, block.id, clip.start, start)
-      schedule.make_presses(edit outcomes, presses, :clip(cue), clip.start)
+    if is_heard {
+      schedule.hear_clip(
+        edit outcomes,
+        edit hearings,
+        presses,
+        question.id,
+        block.id,
+        clip.start,
+        start,
+      )
+    }
+
+    spec before = outcomes
+    prove every i, outcome in before {
+      is_accounted_for(fate_at(old outcomes, i), outcome, delay, number, so_far)
     }
 
     if is_passed {
@@ -155,14 +209,15 @@ pub fn play_turn(
       turn.answer = answer
     }
 
+    prove is_heard == (clip.start < clip.end)
     turn.end = clip.end
     turn.clips.push(clip)
     prove is_one_clip_on(so_far, turn)
     prove every i, outcome in outcomes {
-      is_accounted_for((old outcomes)[i].fate, outcome, delay, number, turn)
+      is_accounted_for(fate_at(old outcomes, i), outcome, delay, number, turn)
     } by {
       after_a_clip(outcome, delay, so_far, turn)
-      prove is_accounted_for((old outcomes)[i].fate, before[i], delay, number, so_far)
+      prove is_accounted_for(fate_at(old outcomes, i), before[i], delay, number, so_far)
       prove if before[i].fate is :on_the_line | :remembered {
         outlasts_turn(arrival_of(outcome, delay), so_far)
       } else {
@@ -172,4 +227,11 @@ pub fn play_turn(
   }
 
   turn
+}
+
+// Nothing has become of a press that has yet to arrive.
+pub spec fn have_arrived(outcomes: [Outcome], delay: Delay, now: Int) -> Bool {
+  every outcome in outcomes {
+    outcome.fate == :on_the_line or arrival_of(outcome, delay) <= now
+  }
 }
