@@ -3,8 +3,13 @@ import ./block { Block, Kind, PressRule }
 import ./caller { Caller, Delay, MadePress, Press, latest_press }
 import ./cue { Hearings, start_in }
 import ./menu { Menu, Question }
-import ./reasons { after_a_turn, has_true_fate }
-import ./receiver { Answer, Outcome, are_in_order, are_taken_in_order, is_given_by, used_presses }
+import ./reasons {
+  after_a_turn, arrival_of, has_true_fate, is_answered_in, is_settled_in, is_short,
+  is_taken_in_turn, outlasts_turn,
+}
+import ./receiver {
+  Answer, Outcome, are_in_order, are_taken_in_order, is_given_by, is_settled_by, used_presses,
+}
 import ./schedule { are_on_cue, moment_of }
 import ./turn {
   Clip, Turn, fate_at, have_arrived, is_cut_only_by_answer, is_played_properly, onsets_in,
@@ -12,6 +17,7 @@ import ./turn {
 }
 
 part call_ends
+part same_call
 
 // A menu may loop, so the system hangs up rather than play a question that has gone unanswered this
 // many times in a row. It only does so between turns, which is why it can't cut a warning short.
@@ -31,6 +37,7 @@ pub type Call {
   claim are_paired(@turns, @outcomes, @delay)
   claim are_in_order(@outcomes) and are_taken_in_order(@outcomes)
   claim every outcome in @outcomes { has_true_fate(outcome, @delay, @turns, @length) }
+  claim are_ties_settled(@turns, @outcomes, @delay)
 
 spec fn follow_one_another(turns: [Turn], length: Int) -> Bool {
   length == (turns.last()?.end else 0)
@@ -51,6 +58,14 @@ spec fn are_paired(turns: [Turn], outcomes: [Outcome], delay: Delay) -> Bool {
 
   answers_have_presses and every i, outcome in outcomes {
     if outcome.fate is :used(number) { turns.get(number)?.answer?.outcome == i }
+  }
+}
+
+spec fn are_ties_settled(turns: [Turn], outcomes: [Outcome], delay: Delay) -> Bool {
+  every i, outcome in outcomes {
+    if outcome.fate is :used(number) | :ignored(number, _) {
+      is_taken_in_turn(i, outcome, delay, turns[number])
+    }
   }
 }
 
@@ -82,6 +97,7 @@ pub fn replay(menu: Menu, caller: Caller) -> Call {
   while menu.question(next) is some(question) {
     invariant every outcome in outcomes { has_true_fate(outcome, caller.delay, turns, length) }
     invariant are_in_order(outcomes) and are_on_cue(outcomes, presses, hearings.all)
+    invariant are_ties_settled(turns, outcomes, caller.delay)
     invariant have_arrived(outcomes, caller.delay, length)
     invariant hearings.onsets() == turns.flat_map(onsets_in)
     invariant menu.question(next) == due_after(menu, turns)

@@ -42,6 +42,35 @@ pub spec fn is_settled_in(outcome: Outcome, delay: Delay, turn: Turn) -> Bool {
   }
 }
 
+// This settles the ties that the reasons leave open, for the press at `position`. Those before the
+// one that answers are dealt with before the answer, and no later one is listened to.
+pub spec fn is_taken_in_turn(position: Int, outcome: Outcome, delay: Delay, turn: Turn) -> Bool {
+  answer = turn.answer else return true
+  arrival = arrival_of(outcome, delay)
+  match outcome.fate {
+    :on_the_line | :remembered => true
+    :used(_) => turn.question.choice_for(outcome.press.phone_key) == answer.choice
+      and any place in 0..turn.clips.size { is_answered_in(place, arrival, turn) }
+    :ignored(_, :not_a_choice) => position < answer.outcome
+    :ignored(_, _) => position > answer.outcome or arrival < answer.at
+  }
+}
+
+// The clip at `place` is the first to be cut short, and that's as soon as the press is there for
+// it.
+pub spec fn is_answered_in(place: Int, arrival: Int, turn: Turn) -> Bool {
+  clip = turn.clips[place]
+  clip.block.rule == :counted
+    and is_short(clip)
+    and clip.end == max(clip.start, arrival)
+    and clip.end == turn.answer?.at
+    and every earlier in 0..place {
+      not is_short(turn.clips[earlier]) and outlasts_clip(arrival, turn.clips[earlier])
+    }
+}
+
+pub spec fn is_short(clip: Clip) -> Bool { clip.end < clip.start + clip.block.length }
+
 spec fn is_ignored_by(kind: Kind, arrival: Int, turn: Turn) -> Bool {
   any clip in turn.clips {
     clip.start <= arrival < clip.end and clip.block.kind == kind and clip.block.rule == :ignored

@@ -68,6 +68,7 @@ pub fn receive(
 
   claim if result is some(answer) {
     answer.at == max(start, arrival_of(outcomes[answer.outcome], delay))
+      and question.choice_for(outcomes[answer.outcome].press.phone_key) == answer.choice
   }
 
   end = block.end_from(start)

@@ -3,7 +3,9 @@ import ./block { Block }
 import ./caller { Delay, Press }
 import ./cue { Hearings }
 import ./menu { Question }
-import ./reasons { after_a_clip, arrival_of, is_one_clip_on, is_settled_in, outlasts_turn }
+import ./reasons {
+  after_a_clip, arrival_of, is_one_clip_on, is_settled_in, is_taken_in_turn, outlasts_turn,
+}
 import ./receiver { Answer, Fate, Outcome, are_in_order, has_same_use, is_given_by, used_presses }
 import ./schedule { are_on_cue }
 
@@ -151,14 +153,14 @@ pub fn play_turn(
   claim if result.answer is some(answer) {
     is_given_by(answer, outcomes, delay, number)
       and fate_at(old outcomes, answer.outcome) is not :used(_)
-      and every earlier in 0..answer.outcome {
-        outcomes[earlier].fate is not :on_the_line | :remembered
-      }
+      and are_settled(outcomes, answer.outcome)
   }
 
   claim every i, outcome in outcomes {
     is_accounted_for(fate_at(old outcomes, i), outcome, delay, number, result)
   }
+
+  claim are_taken_in_turn(outcomes, old outcomes, delay, result)
 
   if question.starts_fresh { receiver.forget(edit outcomes, number) }
 
@@ -174,6 +176,17 @@ pub fn play_turn(
     invariant every i, outcome in outcomes {
       is_accounted_for(fate_at(old outcomes, i), outcome, delay, number, turn)
     }
+
+    invariant are_taken_in_turn(outcomes, old outcomes, delay, turn)
+    invariant every i, outcome in outcomes {
+      if fate_at(old outcomes, i) is :on_the_line | :remembered
+          and outcome.fate is :ignored(_, reason) {
+        (turn.answer is not none or arrival_of(outcome, delay) < turn.end)
+          and (reason != :not_a_choice or are_settled(outcomes, i))
+      }
+    }
+
+    invariant if turn.answer is some(answer) { are_settled(outcomes, answer.outcome) }
 
     spec so_far = turn
     var clip = Clip { block, start: turn.end, end: block.end_from(turn.end) }
@@ -227,6 +240,24 @@ pub fn play_turn(
   }
 
   turn
+}
+
+spec fn are_taken_in_turn(
+  outcomes: [Outcome],
+  before: [Outcome],
+  delay: Delay,
+  turn: Turn,
+) -> Bool {
+  every i, outcome in outcomes {
+    if fate_at(before, i) is :on_the_line | :remembered {
+      is_taken_in_turn(i, outcome, delay, turn)
+    }
+  }
+}
+
+// None of the first `count` presses is still waiting.
+spec fn are_settled(outcomes: [Outcome], count: Int) -> Bool {
+  every earlier in 0..count { outcomes[earlier].fate is not :on_the_line | :remembered }
 }
 
 // Nothing has become of a press that has yet to arrive.
