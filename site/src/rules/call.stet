@@ -96,7 +96,6 @@ pub fn replay(menu: Menu, caller: Caller) -> Call {
   var unanswered = List<Int>(), gave_up = false
   while menu.question(next) is some(question) {
     invariant every outcome in outcomes { has_true_fate(outcome, caller.delay, turns, length) }
-    invariant are_in_order(outcomes) and are_on_cue(outcomes, presses, hearings.all)
     invariant are_ties_settled(turns, outcomes, caller.delay)
     invariant have_arrived(outcomes, caller.delay, length)
     invariant hearings.onsets() == turns.flat_map(onsets_in)

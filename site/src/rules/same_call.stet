@@ -20,7 +20,7 @@ pub proof fn cues_only_set_the_moments(menu: Menu, caller: Caller, timed: Caller
     plain.outcomes[i] == Outcome { ..outcome, press: MadePress { ..outcome.press, place: i } }
   }
 
-  prove every press in timed.presses { moment_of(press, plain.hearings.all) == press.wait }
+  // `timed` lists its presses in the order that they're taken, so each keeps its position.
   prove plain.outcomes.size == cued.outcomes.size
   prove every i in 0..plain.outcomes.size { plain.outcomes[i].press.place == i } by {
     places_rise(plain.outcomes, 0, i)
@@ -56,6 +56,7 @@ spec fn have_same_fates(a: Call, b: Call, count: Int) -> Bool {
   }
 }
 
+// By induction, the two calls agree on their first `count` turns.
 proof fn agree_so_far(menu: Menu, a: Call, b: Call, count: Int) {
   require have_same_presses(a, b) and 0 <= count <= min(a.turns.size, b.turns.size)
   require every i, turn in a.turns { due_after(menu, a.turns[..i]) == turn.question }
@@ -65,14 +66,13 @@ proof fn agree_so_far(menu: Menu, a: Call, b: Call, count: Int) {
   if count == 0 { return }
   number = count - 1
   agree_so_far(menu, a, b, number)
-  prove a.turns[number].question == b.turns[number].question
-  prove start_alike(a, b, number)
   same_turn(a, b, number)
   prove every i in 0..a.outcomes.size {
     if is_settled_by(a.outcomes[i].fate, number) or is_settled_by(b.outcomes[i].fate, number) {
       a.outcomes[i].fate == b.outcomes[i].fate
     }
   } by {
+    // Either call may be the one that's known to have settled the press.
     same_fate(a, b, number, i)
     same_fate(b, a, number, i)
   }
@@ -101,14 +101,12 @@ proof fn same_turn(a: Call, b: Call, number: Int) {
   prove first.answer == second.answer
 }
 
+// An answer is taken at the end of the first clip that's cut short.
 proof fn answered_in_a_clip(call: Call, number: Int) {
   require 0 <= number < call.turns.size
 
   spec turn = call.turns[number]
   claim turn.answer?.at == turn.clips.first_where(is_short)?.end
-
-  answer = turn.answer else return
-  prove is_taken_in_turn(answer.outcome, call.outcomes[answer.outcome], call.delay, turn)
 }
 
 proof fn same_clips(a: Call, b: Call, number: Int, count: Int) {
@@ -136,10 +134,7 @@ proof fn ends_no_later(a: Call, b: Call, number: Int, k: Int) {
   if clip.end == clip.start + clip.block.length { return }
 
   answer = first.answer else never
-  if any earlier in 0..k { is_short(first.clips[earlier]) } {
-    prove second.clips[k].end == clip.start
-    return
-  }
+  if any earlier in 0..k { is_short(first.clips[earlier]) } { return }
 
   arrival = arrival_of(a.outcomes[answer.outcome], a.delay)
   other = b.outcomes[answer.outcome]
@@ -148,6 +143,7 @@ proof fn ends_no_later(a: Call, b: Call, number: Int, k: Int) {
   prove outlasts_turn(arrival, second) or is_settled_in(other, b.delay, second)
 }
 
+// `b` can't pass over the press that answers in `a`.
 proof fn no_later_answer(a: Call, b: Call, number: Int) {
   require start_alike(a, b, number)
   require a.turns[number].clips == b.turns[number].clips

@@ -72,6 +72,8 @@ pub fn hear_clip(
 
   spec before = hearings.all
   cue = hearings.add(question_id, block_id, start, question_start)
+
+  // No cue is heard twice, so none of its presses has been made yet.
   prove start_in(before, :clip(cue)) is none
   prove every press in presses {
     start_in(hearings.all, press.cue)
@@ -95,8 +97,6 @@ fn make_presses(edit outcomes: List<Outcome>, presses: [Press], cue: Cue, start:
   claim have_been_made(outcomes, old outcomes, presses, presses.size, cue, start)
 
   for place, press in presses {
-    invariant are_in_order(outcomes) and used_presses(outcomes) == used_presses(old outcomes)
-    invariant cue == :start or adds_later_presses(outcomes, old outcomes, start)
     invariant have_been_made(outcomes, old outcomes, presses, place, cue, start)
 
     if press.cue != cue or start > latest_press - press.wait { continue }

@@ -168,9 +168,6 @@ pub fn play_turn(
   for block in question.blocks {
     invariant is_played_so_far(turn) and is_cut_only_by_answer(turn)
     invariant are_in_order(outcomes) and are_on_cue(outcomes, presses, hearings.all)
-    invariant used_presses(outcomes)
-      == used_presses(old outcomes) + if turn.answer is none { 0 } else { 1 }
-    invariant hearings.onsets() == old hearings.onsets() + onsets_in(turn)
     invariant keeps_arrivals(outcomes, old outcomes, delay, start)
       and have_arrived(outcomes, delay, turn.end)
     invariant every i, outcome in outcomes {
@@ -230,12 +227,6 @@ pub fn play_turn(
       is_accounted_for(fate_at(old outcomes, i), outcome, delay, number, turn)
     } by {
       after_a_clip(outcome, delay, so_far, turn)
-      prove is_accounted_for(fate_at(old outcomes, i), before[i], delay, number, so_far)
-      prove if before[i].fate is :on_the_line | :remembered {
-        outlasts_turn(arrival_of(outcome, delay), so_far)
-      } else {
-        outcome.fate == before[i].fate
-      }
     }
   }
 
