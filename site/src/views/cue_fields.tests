@@ -176,6 +176,21 @@ test "the list of cues follows the menu, even as the selected press's own clip i
   expect tab.texts(css("#press-cue option:checked")) == [crop_window]
 }
 
+test "the list goes on showing a press's own cue as other clips come and go before it" {
+  tab = open_project(weed_line(timely_presses()))
+  tab.click(css("#press-2"))
+  tab.click(css("#block-1 .summary"))
+  for (button, cue) in [
+    ("Add a silence", "Problem: Listening window, 1st time, at 9.5 s"),
+    ("Remove choice 1", "Problem: Listening window, 1st time"),
+    ("Undo", "Problem: Listening window, 1st time, at 9.5 s"),
+    ("Undo", problem_window),
+  ] {
+    tab.click(button)
+    expect tab.texts(css("#press-cue option:checked")) == [cue]
+  }
+}
+
 test "a typed wait moves the press, and is at least a tenth after a clip" {
   tab = open_project(weed_line(timely_presses()))
   tab.type("Wait", "0")
