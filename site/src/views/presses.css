@@ -3,7 +3,8 @@
 .ground {
   position: absolute;
   inset: 7px 0 3px;
-  border: 1px dashed var(--border);
+  /* Dashes would take a second to paint along a call of hours, each time its length changed. */
+  border: 1px solid var(--border);
   border-radius: 8px;
   background: light-dark(#00000006, #ffffff08);
   cursor: copy;

@@ -63,7 +63,7 @@ pub view Timeline(call: Call, zones: List<Zone>, scale: Int) {
       on.scroll={@scrolled = (event.left / F64(margin)).floor().to_int() else return}
     >
       <div id="lanes" class="lanes" style.width="{@span * scale}px" style.--second="{10 * scale}px">
-        <Ruler span={@span} scale={scale}/>
+        <Ruler span={@span} sight={@sight} scale={scale}/>
         <TurnLane call={call} sight={@sight} scale={scale}/>
         <PlayedLane call={call} sight={@sight} scale={scale}/>
         <RuleLane call={call} sight={@sight} scale={scale}/>
@@ -77,7 +77,7 @@ pub view Timeline(call: Call, zones: List<Zone>, scale: Int) {
   </div>
 }
 
-view Ruler(span: Int, scale: Int) {
+view Ruler(span: Int, sight: Sight, scale: Int) {
   live step = if scale >= 4 { 10 } else { 50 }
 
   <div
@@ -86,7 +86,7 @@ view Ruler(span: Int, scale: Int) {
     role="presentation"
     on.click={player.seek((event.x / F64(scale)).round().to_int_clamped(0, span))}
   >
-    for tick in 0..span.ceil_div(@step) {
+    for tick in max(0, sight.start / @step)..min(span, sight.end).ceil_div(@step) {
       <span style.left="{tick * @step * scale}px">"{tick * @step / 10}"</span>
     }
   </div>

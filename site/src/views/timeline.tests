@@ -77,6 +77,8 @@ test "a long call is drawn wherever it's scrolled to, and not far from there" {
     expect tab.count(css("{lane}[style*='left: 20200px']")) == 1
   }
 
+  ticks = tab.texts(css(".ruler span"))
+  expect ticks.has("400") and not ticks.has("0")
   expect tab.attribute(css(".wire circle"), "cx") == "20200" and tab.count(css("polygon")) == 2
   expect tab.texts(css(".rule")) == ["Counts"] and tab.count(css(".press")) == 2
 }
