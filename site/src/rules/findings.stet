@@ -150,6 +150,13 @@ fn could_decide(turn: Turn, goal: Int?) -> Bool {
   turn.question.id == goal or turn.question.is_advice
 }
 
+fn decides(turn: Turn, goal: Int?) -> Bool {
+  proved require is_played_properly(turn) and turn.start >= 0
+  claim result == (gives_goal(turn, goal) or gives_advice(turn))
+
+  could_decide(turn, goal) and not is_cut_too_short(turn)
+}
+
 // The place of the turn that decides the verdict.
 fn deciding_turn(call: Call, goal: Int?) -> Int? {
   claim if result is some(place) {
@@ -161,7 +168,7 @@ fn deciding_turn(call: Call, goal: Int?) -> Int? {
     not gives_goal(call.turns[earlier], goal) and not gives_advice(call.turns[earlier])
   }
 
-  call.turns.find_where(turn => could_decide(turn, goal) and not is_cut_too_short(turn))
+  call.turns.find_where(turn => decides(turn, goal))
 }
 
 // A playing counts if a second of its phrases was played, or if none of them lost anything.
