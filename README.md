@@ -23,12 +23,12 @@ mend it.
 - **Say which questions are advice,** with the switch "This is advice". Any question can be, with or
   without choices, and the list tags those that are. It's off in a new question.
 - **Place presses.** Click the caller's track or use the keypad, then drag the press and set the
-  line delay. A wire shows where each press lands. If the caller has a goal, a strip shows what
-  they'd get if the selected press came up to 15 seconds sooner or later.
-- **Slide or type a time.** A slider's scale is 10 s for a length and 30 s for a press. For a time
-  that reaches its end, it grows by as much again, though never while it's held. An arrow key moves
-  the time by 0.1 s. If what you type is refused, the time goes back to what it was when you began
-  typing there, and so do Undo and Redo. That typing lasts until you leave the field.
+  line delay. A press waits for its cue, and a wire shows where it lands. If the caller has a goal,
+  a strip shows what they'd get if the selected press came up to 15 seconds sooner or later.
+- **Slide or type a time.** A slider's scale is 10 s for a length or a wait, and 30 s for a press.
+  For a time that reaches its end, it grows by as much again, though never while it's held. An arrow
+  key moves the time by 0.1 s. If what you type is refused, the time goes back to what it was when
+  you began typing there, and so do Undo and Redo. That typing lasts until you leave the field.
 - **Read the preview:** what the caller heard, what the system understood, and the call time.
 - **Play the call** in the browser's voice, or choose **Call it yourself** and dial as you listen.
   Undo and Redo never start a call playing.
@@ -52,9 +52,9 @@ delay or another press changes.
   You can type the wait, or choose the start or any clip that's heard to begin before the press.
   Choosing never moves a press that's made.
 - **Moving a press** keeps its cue and changes its wait. If the finished move leaves under 0.1 s,
-  it's cued as a new press is. One that's timed from the start stays so. Each arrow key on a press is a
-  finished move. A drag finishes as you let go, and a change to "Pressed at" as you leave it or pull
-  its slider again, so there you can go past the cue and back without losing it.
+  it's cued as a new press is. One that's timed from the start stays so. Each arrow key on a press
+  is a finished move. A drag finishes as you let go, and a change to "Pressed at" as you leave it or
+  pull its slider again, so there you can go past the cue and back without losing it.
 - **A press is "Not made"** if its cue is never heard, if its clip or question was deleted, or if it
   would fall after the first 30 minutes. It changes nothing in the call, and has no flag or strip.
   The caller's tab counts it, and "What the system understood" lists it with the reason. Select it
@@ -64,7 +64,9 @@ delay or another press changes.
   follow their cues.
 
 Older work opens with every press timed from the start. In the sample every press is cued but
-Wanjiru's, who dials from memory.
+Wanjiru's, who dials from memory. Amina's and Joseph's presses for beans wait for "Which crop is
+it?", and not for the warning that a new press would take, since the mends put that after their
+answer.
 
 ## Verdicts
 
@@ -96,6 +98,13 @@ These are **proved,** whatever the menu, the presses and the delay.
 - **A call follows the menu.** It starts at the first question and takes each answer's link, or the
   link for no answer. It ends only where that leads to no question, or in place of playing one a
   fourth time since the last answer.
+- **A cued press is made exactly its wait after the caller hears its cue begin.** That's the first,
+  second or later playing of its clip that isn't skipped. Otherwise it's Not made, and the reason is
+  the true one: the call never plays that cue, the cue is marked as deleted, or the press would fall
+  after the first 30 minutes. No press is lost, made twice, or both made and Not made.
+- **Every call is exactly what it would be with its made presses timed from the start,** at the same
+  moments: the same clips, answers and call time, and the same outcome for each press. So a press
+  that's Not made changes nothing. The rules below are about the presses that are made.
 - **Each press is used once or is ignored.** Every press has exactly one outcome, and none answers
   twice. Each answer is one of its question's choices, and comes from a press of its key that had
   arrived by then. No press is used while an older one waits, and a clip that can be interrupted
@@ -125,30 +134,37 @@ These are **proved,** whatever the menu, the presses and the delay.
   they want. The other three verdicts follow the rule above too, and so does the list of playings
   that were passed over.
 - **The "If it moved" strip has no gap or overlap,** from 15 seconds sooner to 15 seconds later, or
-  as far as a press can go. Each moment on it has the verdict of a call with the press made then.
+  as far as a press can go. Each moment on it has the verdict of a call with the press made then,
+  and the others following their cues.
 - **The strip's sentence names the nearest moment on it** at which the right advice is got or lost,
   with the distance and the direction. It says that there's no such moment only if there's none.
 - The call time is the sum of what was played, with no gap or overlap.
-- Deleting a question leaves no link or goal that points to it, and changes nothing else.
+- Deleting a question leaves no link, goal or cue that points to it, and changes nothing else.
+  Deleting a question or a clip marks just the cues in it as deleted.
+- Given a call and a moment, the cue that's picked for a new press is the one that "Cues" describes.
+  Giving it the right call, as a press is added, moved or cued with the rest, is only tested.
 
 **The proofs stop at the plain functions in site/src/rules.** None says that the page gives them the
 right menu, caller and press, or draws what they return. Nor does any say that the browser's voice
 reads a warning out. The strip's sentence is proved word for word, but a press's sentence isn't: the
 proof covers which reason it has, and in which question. `stet prove` lists `replay` as assumed to
-return in the strip's claim, which is the exception for memory and the clock above. It lists
-`verdict_of` there too, whose own claims prove that it returns.
+return in the claims about the strip and cues, which is the exception for memory and the clock
+above. It lists `verdict_of` there too, whose own claims prove that it returns.
 
 These are **checked at run time,** wherever a block or a press is made, changed or read from a file.
 
 - A safety warning is never set to be interrupted, and a listening window always counts presses.
-- Lengths, delays and the times of presses are within their limits.
+- Lengths, delays and waits are within their limits, and a cued press waits at least 0.1 s.
 
 These are **only tested.**
 
 - The sentence for each press, what the "A press here" lane holds, and the parts of the call time.
   They're compared with a slow model, on generated menus of questions and messages. So are the
-  route, the reasons, the flags, the verdicts and the strip, as a second opinion on the proofs. One
-  test fails unless its menus meet both flags, and every reason in both a question and a message.
+  route, the cues, the reasons, the flags, the verdicts and the strip, as a second opinion on the
+  proofs. One test fails unless its menus meet both flags, and every reason in both a question and a
+  message.
+- That a new or moved press is made where it's put, that a move keeps its cue, and that choosing a
+  cue or "Cue all presses" moves nothing. These are compared with the slow model too.
 - That the advice switch never changes what is played, what becomes of a press, a flag or the call
   time. Generated menus are replayed with their switches set and with them all off.
 - The notes on a menu's mistakes, and the estimate of how long words take to say.
@@ -172,13 +188,15 @@ These are **only tested.**
   that second nor ends it.
 - The strip's sentence is about the right advice, so it passes over a change between Wrong advice
   and No advice. If two changes are equally near, it names the sooner.
-- The start of the call, for a press's wait and for the first 30 minutes, is the first sound that the
-  caller hears. So a press that's timed from it moves with the delay, but not when you edit the
+- The start of the call, for a press's wait and for the first 30 minutes, is the first sound that
+  the caller hears. So a press that's timed from it moves with the delay, but not when you edit the
   menu. Trial callers never hang up.
 - The call time runs until the system hangs up, which the caller hears one delay later. The system
   gives up rather than play a question a fourth time since the last answer.
 - Times are in tenths of a second. A block lasts up to 5 minutes, the delay is up to 2 seconds, and
   presses fall in the first 30 minutes.
+- The callers' tabs scroll once they need more than 150 px. The timeline scrolls to the selected
+  press as it opens, and when the selection or the window's width changes.
 - A clip is words and a length, and not a recording, so the word at which it's cut is an estimate.
   It's made only at spaces, so a cut Chinese or Thai sentence is struck out whole.
 - **The time that words take to say is a rough estimate:** 0.2 s for each Chinese or Japanese
@@ -192,10 +210,14 @@ These are **only tested.**
 
 In site/src, rules/ has plain functions and their claims, state/ has the vars, and views/ draws
 them. Begin with receiver.stet, turn.stet, call.stet and findings.stet, in rules/. There,
-reasons.stet says what makes a reason true, call_ends.stet says why a replay ends, and
-receiver.tests has the slow model.
+schedule.stet makes each press as its cue is heard, and cueing.stet gives presses their cues.
+reasons.stet says what makes a reason true, call_ends.stet why a replay ends, and same_call.stet why
+cues change nothing but the moments. receiver.tests has the slow model.
+
+Moving a cued press shifts all the rest of the call, so the timeline draws only what's near the
+view.
 
 It uses Stet's look, icons, data_table, sortable and its dragging, undo, uploads, tabs, menus,
-dialog, toasts, tooltips and shortcuts. It leaves out two parts that might fit. extra/zoomable scales
-a picture both ways, where the timeline stretches only time. extra/panes scrolls when its panes
-don't fit, where this page needs to become one column on a phone.
+dialog, toasts, tooltips and shortcuts. It leaves out two parts that might fit. extra/zoomable
+scales a picture both ways, where the timeline stretches only time. extra/panes scrolls when its
+panes don't fit, where this page needs to become one column on a phone.
