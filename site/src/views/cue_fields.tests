@@ -3,6 +3,7 @@ import ../helpers {
   crop, cue_and_wait, cued, open_project, phrase, pressed_at, problem, summary, timely_presses,
   weed_line, window,
 }
+import ../rules/menu { Question }
 
 with test_tabs
 
@@ -263,4 +264,16 @@ test "cueing all the presses is one step, and the cues are saved, downloaded and
   }
 
   expect tab.value("Caller’s name") == "Farmer (copy)"
+}
+
+test "in a menu of 60 questions, moving the first of 40 cued presses moves the last" {
+  set_time_limit(120s)
+  var line = weed_line(List.filled_by(40, i => cued(i + 1, :one, i + 1, window, 10)))
+  model = copy line.menu.questions[0]
+  line.menu.questions = List.filled_by(60, i => Question { ..model, id: i + 1, otherwise: none })
+  for i in 0..59 { line.menu.questions[i].choices[0].next = i + 2 }
+  tab = open_project(line)
+  expect pressed_at(tab).last() == "200.0 s"
+  tab.press_in(css("#press-1"), "shift+right")
+  expect pressed_at(tab).last() == "201.0 s" and summary(tab) == ["208.0 s", "Right advice"]
 }
