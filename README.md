@@ -68,6 +68,26 @@ Wanjiru's, who dials from memory. Amina's and Joseph's presses for beans wait fo
 it?", and not for the warning that a new press would take, since the mends put that after their
 answer.
 
+## The call limit
+
+Whoever pays for the airtime may limit a call's length. The menu's **Call limit** applies to every
+caller, and is off or from 1.0 s to 1800.0 s. It's off in the sample, in a new menu and in older
+work. Type or slide a time to set it, and empty the field or choose **Turn off** to have none.
+
+- **When the call time reaches the limit, the system hangs up,** even partway through a phrase that
+  ignores or remembers presses. The rest of that question is skipped, and no other begins. Until
+  then, the call is exactly what it would be with no limit.
+- **A safety warning still plays in full,** as it does after an answer. If the limit comes during
+  one, or before one in the same question, the system plays that and then hangs up. Only this can
+  take a call past its limit, and "What the caller heard" says when it does.
+- **No press is taken at the limit or after it.** Presses, cues, flags, verdicts, the strip, the
+  call time and playback follow their usual rules for the shortened call. So a press that arrives
+  during a warning that's past the limit is ignored or remembered as that warning says.
+- **A call that the limit ends is "Out of time",** which its tab says beside the verdict. So is one
+  that a warning takes past the limit. One that ends by itself exactly on the limit, with no clip or
+  question still to come, isn't.
+- **The timeline marks the limit** wherever it reaches that far, and isn't lengthened to show it.
+
 ## Verdicts
 
 Whichever of these a call plays first decides its verdict:
