@@ -2,6 +2,7 @@
 import ./block { Block, Kind, PressRule }
 import ./caller { Caller, Delay, MadePress, Press, latest_press }
 import ./cue { Hearings, start_in }
+import ./limit { CallLimit, is_before_limit }
 import ./menu { Menu, Question }
 import ./reasons {
   after_a_turn, arrival_of, has_true_fate, is_answered_in, is_settled_in, is_short,
@@ -12,8 +13,7 @@ import ./receiver {
 }
 import ./schedule { are_on_cue, moment_of }
 import ./turn {
-  Clip, Turn, fate_at, have_arrived, is_cut_only_by_answer, is_played_properly, onsets_in,
-  play_turn,
+  Clip, Turn, fate_at, have_arrived, is_cut_properly, is_played_properly, onsets_in, play_turn,
 }
 
 part call_ends
@@ -23,15 +23,20 @@ part same_call
 // many times in a row. It only does so between turns, which is why it can't cut a warning short.
 pub const most_tries = 3
 
+pub type Ending = hung_up | gave_up | out_of_time
+
 pub type Call {
   pub readonly delay: Delay,
+  pub readonly limit: CallLimit?,
   pub readonly turns: List<Turn>,
   pub readonly outcomes: List<Outcome>,
   pub readonly hearings: Hearings,
   pub readonly length: Int,
-  pub readonly gave_up: Bool,
+  pub readonly ending: Ending,
 }
-  claim every turn in @turns { is_played_properly(turn) and is_cut_only_by_answer(turn) }
+  claim every turn in @turns { is_played_properly(turn) and is_cut_properly(turn, @limit) }
+  // No question begins at or after the limit.
+  claim every turn in @turns { @limit is none or turn.start < (@limit else 0) }
   claim follow_one_another(@turns, @length)
   claim @hearings.onsets() == @turns.flat_map(onsets_in)
   claim are_paired(@turns, @outcomes, @delay)
@@ -71,16 +76,16 @@ spec fn are_ties_settled(turns: [Turn], outcomes: [Outcome], delay: Delay) -> Bo
 
 pub fn replay(menu: Menu, caller: Caller) -> Call {
   claim are_on_cue(result.outcomes, caller.presses, result.hearings.all)
-  claim result.delay == caller.delay
+  claim result.delay == caller.delay and result.limit == menu.limit
   claim every turn in result.turns { menu.questions.has(turn.question) }
 
-  // It starts at the first question, and follows the links until it hangs up or gives up.
+  // It starts at the first question, and follows the links until it hangs up, gives up or is out
+  // of time.
   claim every i, turn in result.turns { due_after(menu, result.turns[..i]) == turn.question }
-  claim result.gave_up == (due_after(menu, result.turns) is not none)
+  claim result.ending == ending_after(menu, result.turns)
 
-  // It gives up just when it would otherwise play a question a fourth time since the last answer.
+  // It never plays a question a fourth time since the last answer.
   claim every i, turn in result.turns { misses(result.turns[..i], turn.question.id) < 3 }
-  claim if due_after(menu, result.turns) is some(due) { misses(result.turns, due.id) == 3 }
 
   // However the menu loops, the call ends: it can go round three times, and three more per press.
   claim terminates
@@ -93,8 +98,8 @@ pub fn replay(menu: Menu, caller: Caller) -> Call {
   var outcomes = schedule.start_call(presses), hearings = Hearings()
   var turns = List<Turn>(), length = 0
   var next = menu.questions.first()?.id
-  var unanswered = List<Int>(), gave_up = false
-  while menu.question(next) is some(question) {
+  var unanswered = List<Int>(), ending = Ending.hung_up
+  while ending == :hung_up and menu.question(next) is some(question) {
     invariant every outcome in outcomes { has_true_fate(outcome, caller.delay, turns, length) }
     invariant are_ties_settled(turns, outcomes, caller.delay)
     invariant have_arrived(outcomes, caller.delay, length)
@@ -108,13 +113,28 @@ pub fn replay(menu: Menu, caller: Caller) -> Call {
     invariant turns.size + tries_left(menu, unanswered)
       <= most_tries * menu.questions.size * (used_presses(outcomes) + 1)
 
-    gave_up = unanswered.count(id => id == question.id) >= most_tries
-    if gave_up { break }
+    if unanswered.count(id => id == question.id) >= most_tries {
+      ending = :gave_up
+      break
+    }
+
+    if not is_before_limit(length, menu.limit) {
+      ending = :out_of_time
+      break
+    }
 
     spec before = outcomes
     proof a_miss_costs_a_try(menu, unanswered, question)
-    turn =
-      play_turn(edit outcomes, edit hearings, presses, caller.delay, turns.size, question, length)
+    turn = play_turn(
+      edit outcomes,
+      edit hearings,
+      presses,
+      caller.delay,
+      turns.size,
+      question,
+      length,
+      menu.limit,
+    )
     if turn.answer is none { unanswered.push(question.id) } else { unanswered.clear() }
     prove every i, outcome in outcomes {
       has_true_fate(outcome, caller.delay, turns + [turn], turn.end)
@@ -128,12 +148,29 @@ pub fn replay(menu: Menu, caller: Caller) -> Call {
       )
     }
 
+    if turn.overruns(menu.limit) { ending = :out_of_time }
     length = turn.end
     next = turn.next()
     turns.push(turn)
   }
 
-  Call { delay: caller.delay, turns, outcomes, hearings, length, gave_up }
+  Call { delay: caller.delay, limit: menu.limit, turns, outcomes, hearings, length, ending }
+}
+
+// Why a call is over after these turns, or none if it isn't.
+spec fn ending_after(menu: Menu, turns: [Turn]) -> Ending? {
+  if turns.last() is some(turn) and outruns_limit(turn, menu.limit) { return :out_of_time }
+
+  due = due_after(menu, turns) else return :hung_up
+  if misses(turns, due.id) == 3 { return :gave_up }
+  if menu.limit is some(limit) and turns.last()?.end == limit { :out_of_time } else { none }
+}
+
+// The turn goes past the limit, or reaches it with some of a clip still to come.
+spec fn outruns_limit(turn: Turn, limit: CallLimit?) -> Bool {
+  last = limit else return false
+  turn.end > last
+    or (turn.end == last and turn.answer is none and any clip in turn.clips { is_short(clip) })
 }
 
 // The question that the menu says comes after these turns, or none to hang up.

@@ -19,7 +19,7 @@ test "a late press for the topic chooses the crop" {
 test "the system hangs up after three tries with no answer" {
   call = sample_call(2)
   expect route(call) == ["Topic 24", "Crop to plant 100", "Crop to plant 176", "Crop to plant 252"]
-  expect call.gave_up and not sample_call(3).gave_up
+  expect call.ending == :gave_up and sample_call(3).ending == :hung_up
 }
 
 test "a caller may ask to hear something again more than three times" {
@@ -49,7 +49,7 @@ test "a ring of forty questions is played three times over, and again after each
   // Each press comes in the last question before the system would give up.
   presses = List.filled_by(20, id => Press { id, phone_key: :one, wait: 119 * (id + 1) })
   call = replay(Menu { questions }, Caller { id: 1, name: "", presses })
-  expect call.turns.size == 3 * 40 * 21 and call.gave_up
+  expect call.turns.size == 3 * 40 * 21 and call.ending == :gave_up
 }
 
 // The keypad relies on this, since it adds presses while a call is playing.

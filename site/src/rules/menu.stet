@@ -2,6 +2,7 @@
 import json { Json }
 import ./block { Block, Kind }
 import ./ids { unused_id }
+import ./limit { CallLimit }
 
 // These are in the order of a keypad's rows.
 pub table PhoneKey | symbol: Str {
@@ -110,7 +111,7 @@ pub fn Question.unlink(edit self, id: Int) {
 }
 
 // A call starts at the first question.
-pub data Menu { questions: List<Question> }
+pub data Menu { questions: List<Question>, limit: CallLimit? = none }
 
 pub Menu is Json {
   version = 2

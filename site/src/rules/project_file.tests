@@ -6,6 +6,11 @@ import ./caller { Press }
 // The sample, byte for byte as the page kept and downloaded it before questions had the switch.
 const older_sample: Str = embed "../sample_v1.json"
 
+// The same, from just before there was a call limit.
+const unlimited_sample: Str = embed "../sample_v3.json"
+
+expect parse(unlimited_sample) == sample.advice_line()
+expect sample.advice_line().menu.limit is none and sample.blank().menu.limit is none
 expect parse(json.encode(sample.advice_line())) == sample.advice_line()
 expect parse(json.encode(sample.blank())) == sample.blank()
 expect parse(each("", "[]", `{"menu":{"questions":[]},"callers":[]}`)) is none
@@ -85,4 +90,16 @@ test "switches read back as they were set, even if they're all off" {
   }
 
   expect parse(json.encode(project)) == project
+}
+
+test "a limit from 1.0 s to 1800.0 s reads back, and a file with any other is refused" {
+  var project = sample.advice_line()
+  project.menu.limit = each(10, 18_000)
+  text = json.encode(project)
+  expect parse(text) == project
+
+  sound = "\"limit\":{project.menu.limit else 0}"
+  for refused in ["9", "18001", "0", "-150", "150.5", `"off"`] {
+    expect parse(text.replace(sound, "\"limit\":{refused}")) is none
+  }
 }

@@ -90,9 +90,10 @@ spec fn is_listened_to(arrival: Int, turn: Turn) -> Bool {
 }
 
 spec fn listens_to(arrival: Int, clip: Clip, turn: Turn) -> Bool {
+  moment = max(arrival, clip.start)
   clip.block.rule == :counted
     and arrival < clip.start + clip.block.length
-    and max(arrival, clip.start) <= (turn.answer?.at else turn.end)
+    and if turn.answer is some(answer) { moment <= answer.at } else { moment < clip.end }
 }
 
 // Once the press has arrived, nothing plays that it could interrupt.

@@ -22,7 +22,7 @@ table reason_during(kind: Kind) -> Reason {
 }
 
 // Deals with the presses that are remembered or that arrive during a block, oldest first, and stops
-// at the first that answers the question.
+// at the first that answers the question. Without an answer, the block plays until `end`.
 pub fn receive(
   edit outcomes: List<Outcome>,
   delay: Delay,
@@ -30,7 +30,10 @@ pub fn receive(
   question: Question,
   block: Block,
   start: Int,
+  end: Int,
 ) -> Answer? {
+  proved require start < end
+
   claim outcomes.size == old outcomes.size
   claim every i, outcome in outcomes { outcome.press == (old outcomes)[i].press }
   claim every i, outcome in outcomes {
@@ -40,7 +43,7 @@ pub fn receive(
   claim used_presses(outcomes) == used_presses(old outcomes) + if result is none { 0 } else { 1 }
   claim if result is some(answer) {
     block.rule == :counted
-      and start <= answer.at < start + block.length
+      and start <= answer.at < end
       and question.choices.has(answer.choice)
       and is_given_by(answer, outcomes, delay, turn)
       and (old outcomes)[answer.outcome].fate is not :used(_)
@@ -50,7 +53,7 @@ pub fn receive(
   // time.
   spec has_choice = any outcome in old outcomes {
     outcome.fate is :on_the_line | :remembered
-      and outcome.press.heard + 2 * delay < start + block.length
+      and outcome.press.heard + 2 * delay < end
       and any choice in question.choices { choice.phone_key == outcome.press.phone_key }
   }
 
@@ -60,7 +63,7 @@ pub fn receive(
   claim every i, outcome in outcomes {
     before = (old outcomes)[i]
     if i <= (result?.outcome else i) {
-      is_received(before, outcome.fate, delay, turn, question, block, start)
+      is_received(before, outcome.fate, delay, turn, question, block, end)
     } else {
       outcome.fate == before.fate
     }
@@ -71,7 +74,6 @@ pub fn receive(
       and question.choice_for(outcomes[answer.outcome].press.phone_key) == answer.choice
   }
 
-  end = block.end_from(start)
   for i in 0..outcomes.size {
     (press, fate) = (outcomes[i].press, outcomes[i].fate)
     has_arrived = fate is :on_the_line | :remembered and press.arrives_at(delay) < end
@@ -141,10 +143,9 @@ spec fn is_received(
   turn: Int,
   question: Question,
   block: Block,
-  start: Int,
+  end: Int,
 ) -> Bool {
-  if before.fate is not :on_the_line | :remembered
-      or arrival_of(before, delay) >= start + block.length {
+  if before.fate is not :on_the_line | :remembered or arrival_of(before, delay) >= end {
     return fate == before.fate
   }
 

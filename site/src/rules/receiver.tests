@@ -2,7 +2,7 @@
 // has a real queue and goes forward a tenth at a time.
 import random
 import ./block { PressRule, allows }
-import ./call { Call, Lapse, replay }
+import ./call { Call, Ending, Lapse, replay }
 import ./caller { Caller, Press }
 import ./cue { ClipCue, Cue }
 import ./cueing
@@ -81,6 +81,7 @@ data Tenth {
 
 type Model {
   caller: Caller,
+  limit: Int?,
   // When each press is made, once that's known.
   moments: List<Int?>,
   // The ids of the question and the block for each clip that has begun.
@@ -99,8 +100,10 @@ type Model {
   soon_until: Int = 0,
   verdict: Verdict = :nothing,
   passed_over: List<Int> = [],
-  gave_up: Bool = false,
+  ending: Ending = :hung_up,
 }
+
+fn Model.is_time_up(self) -> Bool { @limit is some(limit) and @now >= limit }
 
 fn Model.tick(edit self, question: Question, block: Block) -> Choice? {
   since_start = @now - (@route.last()?.1 else 0)
@@ -197,6 +200,11 @@ fn Model.ask(edit self, question: Question) -> Choice? {
   for block in question.blocks {
     for tenth in 0..block.length {
       if answer is not none and block.kind != :warning { break }
+      if @is_time_up() {
+        @ending = :out_of_time
+        if block.kind != :warning { break }
+      }
+
       if @tick(question, block) is some(choice) {
         answer = choice
       } else if tenth == 0 {
@@ -229,6 +237,7 @@ fn Model.judge(edit self, question: Question, start: Int) {
 fn run_model(menu: Menu, caller: Caller) -> Model {
   var model = Model {
     caller,
+    limit: menu.limit.map(limit => Int(limit)),
     moments: caller.presses.map(press => if press.cue == :start {
       some(Int(press.wait))
     } else {
@@ -239,7 +248,7 @@ fn run_model(menu: Menu, caller: Caller) -> Model {
   }
 
   var misses = [0; 3], id = 0
-  while id < 3 and misses[id] < 3 {
+  while id < 3 and misses[id] < 3 and not model.is_time_up() {
     question = menu.questions[id]
     start = model.now
     answer = model.ask(question)
@@ -248,14 +257,17 @@ fn run_model(menu: Menu, caller: Caller) -> Model {
     id = (if answer is some(choice) { choice.next } else { question.otherwise }) else 3
   }
 
-  model.gave_up = id < 3
+  if id < 3 and model.ending == :hung_up {
+    model.ending = if misses[id] == 3 { :gave_up } else { :out_of_time }
+  }
+
   model
 }
 
 fn expect_match(call: Call, model: Model) {
   expect call.outcomes.size == model.moments.count(moment => moment is not none)
   expect call.turns.map(turn => (turn.question, turn.end)) == model.route
-  expect call.length == model.now and call.gave_up == model.gave_up
+  expect call.length == model.now and call.ending == model.ending
   expect count_flags(call) == model.flags.count(flag => flag is not none)
   expect verdict_of(call, model.caller.goal) == model.verdict
   expect passed_over(call, model.caller.goal) == model.passed_over
@@ -350,7 +362,7 @@ test "cued calls match the slow model, and are the same with their presses timed
     presses =
       caller.presses.filter_map(press => press.timed_from_start((try call.made(press.id)).heard))
     timed = replay(menu, Caller { ..caller, presses })
-    expect timed.turns == call.turns and timed.gave_up == call.gave_up
+    expect timed.turns == call.turns and timed.ending == call.ending
     expect fates_in(timed) == fates_in(call)
     for name in cue_cases_in(call, caller) { met.get_or_insert(name, 0) += 1 }
   }
@@ -370,7 +382,7 @@ fn Model.usual_cue(self, heard: Int) -> (Cue, Int) {
 }
 
 test "a new press is made when it's placed, with the slow model's cue" (seed: u32, heard: Early) {
-  var (menu, caller) = cued_trial(seed)
+  var (menu, caller) = if each(false, true) { limited_trial(seed) } else { cued_trial(seed) }
   id = caller.presses.size
   cueing.add_press(edit caller, menu, id, :one, heard)
   model = run_model(menu, caller)
@@ -495,7 +507,7 @@ test "verdicts match the slow model, with advice that's cut on either side of a 
 }
 
 test "the timeline's lanes and the parts of the call time match the slow model" (seed: u32) {
-  (menu, caller) = even_trial(seed)
+  (menu, caller) = if each(false, true) { limited_trial(seed) } else { even_trial(seed) }
   (call, tape) = (replay(menu, caller), run_model(menu, caller).tape)
   for time in 0..=tape.size {
     block = tape.get(time)?.block
@@ -511,7 +523,7 @@ test "the timeline's lanes and the parts of the call time match the slow model" 
 
 test "the strip and its sentence match the slow model" (seed: u32) {
   set_time_limit(120s)
-  (menu, caller) = if each(false, true) { cued_trial(seed) } else { even_trial(seed) }
+  (menu, caller) = each(even_trial(seed), cued_trial(seed), limited_trial(seed))
   press = replay(menu, caller).made(Int(seed) % caller.presses.size) else return
 
   earliest = max(0, press.heard - 150)
@@ -564,5 +576,49 @@ test "marking advice changes nothing that's played, no press, no flag and no cal
     == marked.turns.map(turn => Turn { ..turn, question: menu.questions[turn.question.id] })
   expect plain.outcomes == marked.outcomes
   expect plain.outcomes.all(outcome => flag_of(plain, outcome) == flag_of(marked, outcome))
-  expect plain.length == marked.length and plain.gave_up == marked.gave_up
+  expect plain.length == marked.length and plain.ending == marked.ending
+}
+
+// The limit falls anywhere in the call that there would be without it, or just after that.
+fn limited_trial(seed: u32) -> (Menu, Caller) {
+  var (menu, caller) = if seed % 3 == 0 { long_trial(seed) } else { cued_trial(seed) }
+  var rng = random.new(seed +% 2)
+  menu.limit = 10 + rng.below(max(1, run_model(menu, caller).now - 8))
+  (menu, caller)
+}
+
+fn limit_case(call: Call, limit: Int) -> Text {
+  if call.length < limit { return "{call.ending.name} before it" }
+  if call.length > limit { return "{call.ending.name} past it" }
+
+  cut = call.turns.last()?.clips.first_where(clip => clip.end == limit and not clip.is_whole())
+  "{call.ending.name} on it, cutting {cut?.block.rule.name else "nothing"}"
+}
+
+test "limited calls match the slow model, and until the limit are as they are without it" {
+  set_time_limit(120s)
+  var met = Map<Text, Int>()
+  for seed in 0..6000 {
+    (menu, caller) = limited_trial(u32(seed))
+    limit = menu.limit else panic("it has one")
+    (call, model) = (replay(menu, caller), run_model(menu, caller))
+    expect_match(call, model)
+
+    free = run_model(Menu { ..menu, limit: none }, caller)
+    shared = min(limit, free.now)
+    expect model.tape[..shared] == free.tape[..shared]
+    expect model.tape[shared..].all(tenth => tenth.block.kind == :warning)
+    expect call.turns.all(turn => turn.start < limit and (turn.answer?.at else 0) < limit)
+    if call.ending != :out_of_time { expect_match(call, free) }
+    met.get_or_insert(limit_case(call, limit), 0) += 1
+  }
+
+  for name in [
+    "hung_up before it", "gave_up before it", "hung_up on it, cutting nothing",
+    "gave_up on it, cutting nothing", "out_of_time on it, cutting nothing",
+    "out_of_time on it, cutting counted", "out_of_time on it, cutting remembered",
+    "out_of_time on it, cutting ignored", "out_of_time past it",
+  ] {
+    expect (met.get(name) else 0) >= 20
+  }
 }

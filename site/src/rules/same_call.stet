@@ -14,7 +14,7 @@ pub proof fn cues_only_set_the_moments(menu: Menu, caller: Caller, timed: Caller
       == Press { id: made.id, phone_key: made.phone_key, cue: :start, wait: made.heard }
   }
 
-  claim plain.turns == cued.turns and plain.length == cued.length and plain.gave_up == cued.gave_up
+  claim plain.turns == cued.turns and plain.length == cued.length and plain.ending == cued.ending
   claim plain.outcomes.size == cued.outcomes.size
   claim every i, outcome in cued.outcomes {
     plain.outcomes[i] == Outcome { ..outcome, press: MadePress { ..outcome.press, place: i } }
@@ -41,10 +41,13 @@ proof fn places_rise(outcomes: [Outcome], from: Int, to: Int) {
 }
 
 spec fn have_same_presses(a: Call, b: Call) -> Bool {
-  a.delay == b.delay and a.outcomes.size == b.outcomes.size and every i, outcome in a.outcomes {
-    outcome.press.heard == b.outcomes[i].press.heard
-      and outcome.press.phone_key == b.outcomes[i].press.phone_key
-  }
+  a.delay == b.delay
+    and a.limit == b.limit
+    and a.outcomes.size == b.outcomes.size
+    and every i, outcome in a.outcomes {
+      outcome.press.heard == b.outcomes[i].press.heard
+        and outcome.press.phone_key == b.outcomes[i].press.phone_key
+    }
 }
 
 // The first `count` turns did the same with each press.

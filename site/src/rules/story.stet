@@ -103,9 +103,9 @@ pub fn understood(turn: Turn) -> Text? {
 }
 
 pub fn ending(call: Call) -> Text {
-  if call.gave_up {
-    "The system gives up after {most_tries} tries with no answer."
-  } else {
-    "The system hangs up."
+  match call.ending {
+    :hung_up => "The system hangs up."
+    :gave_up => "The system gives up after {most_tries} tries with no answer."
+    :out_of_time => "The system hangs up at the call limit."
   }
 }

@@ -1,7 +1,9 @@
-// A turn is one playing of a question, from its first block until it's answered or runs out.
+// A turn is one playing of a question, from its first block until it's answered, runs out or
+// meets the call limit.
 import ./block { Block }
 import ./caller { Delay, Press }
 import ./cue { Hearings }
+import ./limit { CallLimit, is_before_limit }
 import ./menu { Question }
 import ./reasons {
   after_a_clip, arrival_of, is_one_clip_on, is_settled_in, is_taken_in_turn, outlasts_turn,
@@ -28,6 +30,12 @@ pub fn Turn.next(self) -> Int? {
   if @answer is some(answer) { answer.choice.next } else { @question.otherwise }
 }
 
+// Whether the limit cost this turn any of a clip, or passed while a safety warning played.
+pub fn Turn.overruns(self, limit: CallLimit?) -> Bool {
+  last = limit else return false
+  @end > last or (@answer is none and @clips.any(clip => not clip.is_whole()))
+}
+
 // Every block has its clip, the clips follow one another, and each warning has its whole length.
 pub spec fn is_played_properly(turn: Turn) -> Bool {
   turn.clips.size == turn.question.blocks.size and is_played_so_far(turn)
@@ -50,13 +58,21 @@ spec fn is_played_so_far(turn: Turn) -> Bool {
     }
 }
 
-// Only an answer shortens a clip. It's one of the question's own choices, and it never comes
-// partway through a block that can't be interrupted.
-pub spec fn is_cut_only_by_answer(turn: Turn) -> Bool {
-  answer = turn.answer
-    else return every clip in turn.clips { clip.end == clip.start + clip.block.length }
+// Only an answer or the limit shortens a clip, and the limit stops all but a warning. An answer is
+// one of the question's own choices. It comes before the limit, and never partway through a block
+// that can't be interrupted.
+pub spec fn is_cut_properly(turn: Turn, limit: CallLimit?) -> Bool {
+  answer = turn.answer else return every clip in turn.clips {
+    whole = clip.start + clip.block.length
+    if clip.block.kind == :warning or whole <= (limit else whole) {
+      clip.end == whole
+    } else {
+      clip.end == max(clip.start, limit else whole)
+    }
+  }
 
   turn.question.choices.has(answer.choice)
+    and (limit is none or answer.at < (limit else 0))
     and (any clip in turn.clips { clip.block.rule == :counted and clip.end == answer.at })
     and every clip in turn.clips {
       whole = clip.start + clip.block.length
@@ -128,6 +144,7 @@ pub fn play_turn(
   number: Int,
   question: Question,
   start: Int,
+  limit: CallLimit?,
 ) -> Turn {
   proved require start >= 0
     and are_in_order(outcomes)
@@ -139,7 +156,7 @@ pub fn play_turn(
   proved require have_arrived(outcomes, delay, start)
 
   claim result.question == question and result.start == start and is_played_properly(result)
-  claim is_cut_only_by_answer(result)
+  claim is_cut_properly(result, limit)
   claim are_in_order(outcomes) and are_on_cue(outcomes, presses, hearings.all)
   claim hearings.onsets() == old hearings.onsets() + onsets_in(result)
   claim keeps_arrivals(outcomes, old outcomes, delay, start)
@@ -166,7 +183,7 @@ pub fn play_turn(
 
   var turn = Turn { question, start, end: start }
   for block in question.blocks {
-    invariant is_played_so_far(turn) and is_cut_only_by_answer(turn)
+    invariant is_played_so_far(turn) and is_cut_properly(turn, limit)
     invariant are_in_order(outcomes) and are_on_cue(outcomes, presses, hearings.all)
     invariant keeps_arrivals(outcomes, old outcomes, delay, start)
       and have_arrived(outcomes, delay, turn.end)
@@ -188,8 +205,11 @@ pub fn play_turn(
     spec so_far = turn
     var clip = Clip { block, start: turn.end, end: block.end_from(turn.end) }
 
-    // An answer skips the rest of the question, except for its safety warnings.
-    is_passed = turn.answer is not none and block.kind != :warning
+    // An answer or the limit skips the rest of the question, except for its safety warnings.
+    is_over = turn.answer is not none or not is_before_limit(clip.start, limit)
+    is_passed = is_over and block.kind != :warning
+    if block.kind != :warning and limit is some(last) { clip.end = min(clip.end, last) }
+
     is_heard = not is_passed
       and not receiver.is_answered_at_once(outcomes, delay, question, block, clip.start)
 
@@ -213,7 +233,7 @@ pub fn play_turn(
 
     if is_passed {
       clip.end = clip.start
-    } else if receiver.receive(edit outcomes, delay, number, question, block, clip.start)
+    } else if receiver.receive(edit outcomes, delay, number, question, block, clip.start, clip.end)
         is some(answer) {
       clip.end = answer.at
       turn.answer = answer

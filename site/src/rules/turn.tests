@@ -21,13 +21,17 @@ const crop = Question {
   otherwise: 9,
 }
 
-fn play(presses: [(PhoneKey, Int)], delay: Delay = 0) -> (Turn, List<Fate>) {
+fn play(
+  presses: [(PhoneKey, Int)],
+  delay: Delay = 0,
+  limit: CallLimit? = none,
+) -> (Turn, List<Fate>) {
   var outcomes = presses.map(((phone_key, heard)) => Outcome {
     press: MadePress { id: 0, phone_key, heard, place: 0 },
   })
 
   var hearings = Hearings()
-  turn = play_turn(edit outcomes, edit hearings, [], delay, 0, crop, 0)
+  turn = play_turn(edit outcomes, edit hearings, [], delay, 0, crop, 0, limit)
   (turn, outcomes.map(outcome => outcome.fate))
 }
 
@@ -70,7 +74,34 @@ test "a question that starts fresh drops what was remembered" {
     Outcome { press: MadePress { id: 0, phone_key: :one, heard: 0, place: 0 }, fate: :remembered },
   ]
   var hearings = Hearings()
-  turn =
-    play_turn(edit outcomes, edit hearings, [], 0, 3, Question { ..crop, starts_fresh: true }, 10)
+  turn = play_turn(
+    edit outcomes,
+    edit hearings,
+    [],
+    0,
+    3,
+    Question { ..crop, starts_fresh: true },
+    10,
+    none,
+  )
   expect turn.answer is none and outcomes[0].fate == :ignored(3, :forgotten)
+}
+
+test "the limit cuts any clip but a warning, and skips the rest but for warnings" {
+  for (limit, played) in [
+    (15, [10, 5, 0, 0, 0, 40]), (20, [10, 10, 0, 0, 0, 40]), (25, [10, 10, 5, 0, 0, 40]),
+    (60, [10, 10, 10, 20, 10, 40]), (81, [10, 10, 10, 20, 30, 40]),
+  ] {
+    (turn, _) = play([], limit: limit)
+    expect turn.clips.map(clip => clip.played()) == played and turn.overruns(limit)
+  }
+
+  expect not play([], limit: 120).0.overruns(120)
+}
+
+test "no press is taken at the limit, and a warning past it treats presses as it always does" {
+  expect play([(:one, 59)], limit: 60).1 == [:used(0)]
+  expect play([(:one, 60), (:one, 100)], limit: 60).1
+    == [:ignored(0, :during_warning), :on_the_line]
+  expect play([(:one, 12)], limit: 30).1 == [:remembered]
 }
