@@ -31,6 +31,7 @@ pub fn Project.remove_question(edit self, id: Int) {
   // Nothing else is lost.
   spec kept = (old @menu.questions).filter(question => question.id != id)
   claim @menu.questions.size == kept.size and @callers.size == old @callers.size
+  claim @menu.limit == old @menu.limit
   claim every i, question in kept { @menu.questions[i].is_unlinked(question, id) }
   claim every i, caller in old @callers {
     (goal, presses) = (if caller.goal == id { none } else { caller.goal }, @callers[i].presses)

@@ -6,6 +6,7 @@ import ../rules/tenths { seconds }
 import ../state/editor
 import ../state/work
 import ./blocks { Blocks }
+import ./call_limit { CallLimitField }
 import ./choices { Choices }
 
 pub view Questions() {
@@ -15,6 +16,7 @@ pub view Questions() {
       <Icon name={icons.plus}/>"Add a question"
     </button>
   </div>
+  <CallLimitField limit={work.project.menu.limit}/>
   for question in work.project.menu.questions { <QuestionCard question={question}/> }
 }
 

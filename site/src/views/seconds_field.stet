@@ -2,53 +2,62 @@ import ../rules/tenths { decimal, read_seconds }
 import ../state/work
 
 // A time to slide or to type. All the numbers are tenths. For a short time the slider only goes up
-// to `usual_most`, so that it stays fine enough to use.
+// to `usual_most`, so that it stays fine enough to use. A time that `can_be_off` is none while its
+// field is empty.
 pub view SecondsField(
   label: Str,
-  tenths: Int,
+  tenths: Int?,
   least: Int,
   most: Int,
   usual_most: Int,
+  can_be_off: Bool = false,
   on.set: Int,
+  on.turn_off,
 ) {
   var typed: Text? = none
-  var before_typing = 0
+  var before_typing: Int? = none
 
   fn valid(text: Str) -> Int? {
     number = try read_seconds(text)
     if least <= number <= most { number } else { none }
   }
 
+  fn means_off(text: Str) -> Bool { can_be_off and text.is_blank() }
+
   // Each keystroke takes effect. On the way to a refused 500 that would leave 50, so a refusal puts
   // back the time from before the typing.
-  fn time_for(text: Str) -> Int { valid(text) else @before_typing }
+  fn time_for(text: Str) -> Int? {
+    if means_off(text) { none } else { valid(text) else @before_typing }
+  }
 
   // The typing is over once something else changes the time, even if the field keeps the focus.
-  live typing: Text? = if @typed.map(text => time_for(text)) == tenths { @typed } else { none }
-  live is_refused = @typing is some(text) and valid(text) is none
+  live typing: Text? = if @typed is some(text) and time_for(text) == tenths { @typed } else { none }
+  live is_refused = @typing is some(text) and valid(text) is none and not means_off(text)
 
   fn hear_typing(text: Str) {
     if @typing is none { @before_typing = tenths }
     @typed = text
-    on.set(time_for(text))
+    if time_for(text) is some(time) { on.set(time) } else { on.turn_off() }
     work.hold_step()
   }
 
+  live thumb = tenths else least
+
   // The slider ends past its time, so that there's always room for one more tenth.
-  live fitted_end = min((tenths / usual_most + 1) * usual_most, most)
+  live fitted_end = min((@thumb / usual_most + 1) * usual_most, most)
 
   // If the scale changed while the slider was held, the time would run away from the pointer.
   var held_end: Int? = none
 
-  <div class="seconds">
+  <div class="seconds" class.off={tenths is none}>
     <span class="name">{label}</span>
     <input
       type="range"
       aria-label="{label} slider"
-      aria-valuetext="{decimal(tenths)} seconds"
+      aria-valuetext={if tenths is none { "Off" } else { "{decimal(@thumb)} seconds" }}
       min={least}
-      max={max(@held_end else @fitted_end, tenths)}
-      value={tenths}
+      max={max(@held_end else @fitted_end, @thumb)}
+      value={@thumb}
       on.pointerdown={
         work.end_step()
         @held_end = @fitted_end
@@ -66,7 +75,8 @@ pub view SecondsField(
       inputmode="decimal"
       aria-label={label}
       aria-invalid={@is_refused}
-      value={@typing else decimal(tenths)}
+      placeholder={if can_be_off { "Off" } else { none }}
+      value={@typing else tenths.map(time => decimal(time)) else ""}
       on.input={hear_typing(value)}
       on.blur={@typed = none}
     />
