@@ -24,7 +24,7 @@ html, body { background: var(--paper) }
 .kind-warning, .mark-too_soon, .verdict-nothing { --tone: var(--amber) }
 .kind-window, .rule-counted, .mark-used, .verdict-right { --tone: var(--green) }
 .kind-silence, .rule-ignored, .mark-ignored, .verdict-unjudged { --tone: var(--gray) }
-.mark-crossed, .verdict-wrong { --tone: var(--red) }
+.mark-crossed, .verdict-wrong, .out-of-time { --tone: var(--red) }
 .rule-remembered, .mark-not_made { --tone: var(--violet) }
 
 [class*="kind-"], [class*="rule-"], [class*="mark-"], [class*="verdict-"] {
@@ -67,14 +67,15 @@ h2 { font-size: 1rem }
   /* Part of the third row shows that there are more. */
   max-height: 150px;
   overflow: hidden auto;
-  margin: -2px;
-  padding: 2px;
+  margin: -8px -2px -2px;
+  padding: 8px 2px 2px;
   scrollbar-width: thin;
   border: 0;
   box-shadow: none;
 }
 
 .caller-tabs [role="tab"] {
+  position: relative;
   display: block;
   height: auto;
   margin: 0;

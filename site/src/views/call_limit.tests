@@ -1,5 +1,6 @@
-import test_tabs { BrowserTab, css, open_tab }
-import ../helpers { open_project, timely_presses, weed_line }
+import test_tabs { BrowserTab, css, open_tab, wait }
+import ../helpers { open_project, summary, timely_presses, weed_line }
+import ../rules/caller { Press }
 
 with test_tabs
 
@@ -92,4 +93,159 @@ test "a time outside 1.0 s to 1800.0 s is refused, and the limit stays as it was
     tab.press("tab")
     expect tab.value("Call limit") == taken and call_times(tab) == [call_time]
   }
+}
+
+const at_limit = "The system hangs up at the call limit."
+const too_late = "Ignored The call was over before it arrived."
+
+fn choose_caller(tab: BrowserTab, place: Int) { tab.click(css("[role=tab]:nth-child({place})")) }
+
+fn tags_of(tab: BrowserTab, place: Int) -> List<Text> {
+  tab.texts(css("[role=tab]:nth-child({place}) .tag"))
+}
+
+// The last line of what the caller heard: its time, and its words.
+fn last_heard(tab: BrowserTab) -> List<Text> {
+  tab.texts(css(".transcript li:last-child :is(time, p)"))
+}
+
+fn results(tab: BrowserTab) -> List<Text> { tab.texts(css(".ledger .result")) }
+
+fn route(tab: BrowserTab) -> List<Text> { tab.texts(css(".route li")) }
+
+test "in the sample, a limit of 20.0 s ends only Wanjiru's call" {
+  set_time_limit(120s)
+  tab = open_tab("/")
+  tab.type("Call limit", "20.0")
+  expect tags_of(tab, 1) == ["Wrong advice", "1 flagged"] and tags_of(tab, 2) == tags_of(tab, 1)
+  expect tags_of(tab, 4) == ["Right advice"]
+  choose_caller(tab, 3)
+  expect summary(tab) == ["20.0 s", "No advice", "Out of time"]
+  expect tab.texts(css(".parts dd")) == ["14.0 s", "0.0 s", "0.0 s", "6.0 s"]
+  expect tab.texts(css(".transcript del")).last() == "press 1. For beans, press 2."
+  expect last_heard(tab) == ["20.1 s", at_limit] and tab.count(css(".overrun")) == 0
+}
+
+test "in the sample, a limit of 12.7 s ends every call, and each has its usual verdict" {
+  set_time_limit(120s)
+  tab = open_tab("/")
+  tab.type("Call limit", "12.7")
+  expect call_times(tab) == ["12.7 s", "12.7 s", "12.7 s", "12.7 s"]
+  expect tags_of(tab, 1) == ["No advice", "Out of time", "1 flagged"]
+  expect tags_of(tab, 2) == ["Wrong advice", "Out of time", "1 flagged"]
+  expect tags_of(tab, 3) == ["No advice", "Out of time"]
+  expect tags_of(tab, 4) == ["Right advice", "Out of time"]
+  expect results(tab)[0].starts_with("Crossed questions") and results(tab)[1] == too_late
+  tab.type("Call limit", "12.6")
+  expect tags_of(tab, 4) == ["No advice", "Out of time"]
+}
+
+test "a call that ends by itself on the limit isn't Out of time, and advice that's cut may count" {
+  set_time_limit(120s)
+  tab = open_project(weed_line(timely_presses()))
+  tab.type("Call limit", "15.0")
+  expect summary(tab) == ["15.0 s", "Right advice"]
+  expect last_heard(tab) == ["15.0 s", "The system hangs up."]
+  expect tab.is_visible("Made 4.1 s later, this press would lose the right advice.")
+  expect tab.count(css(".transcript small")) == 0
+
+  tab.type("Call limit", "14.9")
+  expect summary(tab) == ["14.9 s", "Right advice", "Out of time"]
+  expect tab.texts(css(".transcript small")) == ["cut short"]
+  expect last_heard(tab) == ["14.9 s", at_limit]
+
+  tab.type("Call limit", "10.9")
+  expect summary(tab) == ["10.9 s", "No advice", "Out of time"]
+  expect tab.is_visible("“Weed advice” was cut too short to count.")
+}
+
+test "no press is taken at the limit, and one whose cue the limit skips isn't made" {
+  set_time_limit(120s)
+  tab = open_project(weed_line(timely_presses()))
+  tab.type("Call limit", "10.0")
+  expect results(tab)[1] == too_late and route(tab) == ["Crop: Maize", "Problem: no answer"]
+  expect summary(tab) == ["10.0 s", "No advice", "Out of time"]
+  expect tab.texts(css(".transcript p:has(small)")) == ["Quiet for 1.0 s cut short"]
+
+  tab.type("Call limit", "9.0")
+  expect results(tab)[1] == "Not made Its cue was never heard. Select"
+  expect summary(tab) == ["9.0 s", "No advice", "Out of time", "1 not made"]
+
+  tab.type("Line delay", "0.5")
+  for (limit, result) in [
+    ("12.0", too_late),
+    ("12.1", "Used It was taken as Weeds in “Problem”."),
+  ] {
+    tab.type("Call limit", limit)
+    expect tab.texts(css(".ledger td:nth-child(3)"))[1] == "12.0 s" and results(tab)[1] == result
+    expect summary(tab) == ["{limit} s", "No advice", "Out of time"]
+  }
+}
+
+test "a system that gives up on the limit isn't Out of time, but one with a question to come is" {
+  set_time_limit(120s)
+  tab = open_project(weed_line([]))
+  tab.type("Call limit", "21.0")
+  expect summary(tab) == ["21.0 s", "No advice"]
+  expect last_heard(tab) == ["21.0 s", "The system gives up after 3 tries with no answer."]
+  for (limit, playings) in [("20.9", 3), ("14.0", 2)] {
+    tab.type("Call limit", limit)
+    expect summary(tab) == ["{limit} s", "No advice", "Out of time"] and route(tab).size == playings
+    expect last_heard(tab) == ["{limit} s", at_limit]
+  }
+}
+
+test "a remembered press is taken only if something listens before the limit" {
+  set_time_limit(120s)
+  var line = weed_line([Press { id: 1, phone_key: :one, wait: 20 }])
+  line.menu.questions[0].blocks[0].rule = :remembered
+  tab = open_project(line)
+  tab.type("Call limit", "4.0")
+  expect results(tab)
+    == ["Ignored It was remembered, but the call ended before anything listened for it."]
+  expect summary(tab) == ["4.0 s", "No advice", "Out of time"]
+  tab.type("Call limit", "4.1")
+  expect results(tab) == ["Used It was remembered for 2.0 s and taken as Maize in “Crop”."]
+  expect route(tab) == ["Crop: Maize", "Problem: no answer"] and summary(tab)[0] == "4.1 s"
+}
+
+// Amina's "Crop with pests" begins at 7.0 s, and its 3.0 s warning at 8.4 s.
+test "a safety warning plays in full past the limit, whether or not it had begun" {
+  set_time_limit(120s)
+  tab = open_tab("/")
+  for (limit, time, past) in [("10.0", "11.4 s", "1.4 s"), ("7.5", "10.5 s", "3.0 s")] {
+    tab.type("Call limit", limit)
+    expect summary(tab)[..3] == [time, "No advice", "Out of time"] and route(tab).size == 2
+    expect tab.texts(css(".transcript small")).last() == "in full"
+    expect tab.texts(css(".overrun"))
+      == ["A safety warning always plays in full, so the call runs {past} past its limit."]
+    expect last_heard(tab)[1] == at_limit
+  }
+
+  tab.type("Call limit", "7.0")
+  expect summary(tab)[0] == "7.0 s" and route(tab) == ["Topic: no answer"]
+}
+
+test "playback and your own call end one delay after the limit" {
+  set_time_limit(120s)
+  tab = open_tab("/")
+  tab.set_frame_rate(10)
+  tab.type("Call limit", "1.2")
+  tab.click(each("Play", "Call it yourself"))
+  wait(3s)
+  expect tab.is_visible("Call ended.") and tab.is_visible("Play")
+  expect tab.texts(css(".clock")) == ["1.6 s"]
+}
+
+test "Out of time costs a tab none of its verdict, and moves nothing" {
+  set_time_limit(120s)
+  tab = open_tab("/")
+  tab.resize(each(1440, 360), 900)
+  verdict = css("[role=tab]:nth-child(2) .verdict-wrong")
+  before = (tab.bounding_box(verdict), tab.bounding_box(css(".caller-tabs")))
+  tab.type("Call limit", "12.7")
+  tab.scroll_by(css("header"), 0, -5000)
+  frame = tab.bounding_box(css(".caller-tabs"))
+  expect (tab.bounding_box(verdict), frame) == before
+  expect tab.bounding_box(css("[role=tab]:nth-child(2) .out-of-time")).y >= frame.y
 }

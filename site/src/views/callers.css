@@ -7,6 +7,16 @@
 .tags .tag { flex: none; padding-inline: 0.45em }
 .tags .tag:first-child { display: block; flex: 0 1 auto; overflow: hidden; text-overflow: ellipsis }
 
+/* The row has no room for this beside a verdict, so it sits on the tab's edge, over the call time. */
+.tags .out-of-time {
+  position: absolute;
+  inset: -8px 0.5rem auto auto;
+  padding-block: 0;
+  background: var(--tone);
+  color: var(--panel);
+  line-height: 15px;
+}
+
 /* Where there's no room for its words, a count has just its icon. */
 .tags:has(.mark-crossed):has(.mark-not_made) .noun { font-size: 0 }
 

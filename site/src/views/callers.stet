@@ -51,6 +51,7 @@ view Summary(caller: Caller) {
   </span>
   <span class="tags">
     <span class="tag verdict-{@verdict.name}">{@verdict.label}</span>
+    if @call.ending == :out_of_time { <span class="tag out-of-time">"Out of time"</span> }
     if @flags > 0 {
       <span class="tag mark-crossed">
         <Icon name={icons.flag}/><span>"{@flags}"<span class="noun">" flagged"</span></span>

@@ -9,7 +9,7 @@ p { overflow-wrap: anywhere }
 time, i, del, dt { color: var(--muted-foreground) }
 time, small { font-size: 0.75rem; font-variant-numeric: tabular-nums }
 small { color: var(--tone); font-weight: 600; white-space: nowrap }
-.passed-over { grid-column: 2; color: var(--amber); font-weight: 600 }
+.passed-over, .overrun { grid-column: 2; color: var(--amber); font-weight: 600 }
 mark { padding: 0.1em 0.3em; border-radius: 4px; background: var(--tint); color: var(--tone) }
 
 .total, .parts div { display: flex; justify-content: space-between }

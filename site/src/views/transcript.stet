@@ -20,7 +20,7 @@ pub view Transcript(call: Call, goal: Int?) {
             <time>
               if clip.played() > 0 { {seconds(clip.start + call.delay)} }
             </time>
-            <p><Heard clip={clip}/></p>
+            <p><Heard clip={clip} is_answered={turn.answer is not none}/></p>
           </li>
         }
         if @too_short.has(number) {
@@ -29,6 +29,13 @@ pub view Transcript(call: Call, goal: Int?) {
           </li>
         }
       }
+      if call.limit is some(limit) and call.length > limit {
+        <li>
+          <p class="overrun">
+            "A safety warning always plays in full, so the call runs {seconds(call.length - limit)} past its limit."
+          </p>
+        </li>
+      }
       <li class="first">
         <time>{seconds(call.length + call.delay)}</time><p><i>{story.ending(call)}</i></p>
       </li>
@@ -36,9 +43,11 @@ pub view Transcript(call: Call, goal: Int?) {
   </section>
 }
 
-view Heard(clip: Clip) {
+view Heard(clip: Clip, is_answered: Bool) {
   if not clip.block.kind.is_spoken {
     <i>"Quiet for {seconds(clip.played())}"</i>
+    // An answer is how a listening window is meant to end. Only the limit cuts one short.
+    if not clip.is_whole() and not is_answered { " " <small>"cut short"</small> }
   } else if not clip.is_whole() {
     (heard, missed) = story.split_words(clip)
     "{heard} "
