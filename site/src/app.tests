@@ -8,7 +8,7 @@ test "doing what the help suggests gets every caller the right advice" {
   tab.resize(1440, 900)
   tab.click("How it works")
   expect tab.is_visible("Try mending the sample")
-  expect tab.is_visible("Cues")
+  expect tab.is_visible("Cues") and tab.is_visible("The call limit")
   tab.click("Close")
   tab.click(css(".played .clip.kind-window"))
   tab.type("Length", "3")

@@ -59,6 +59,17 @@ pub view Help(on.close) {
         "Silences, listening windows and safety warnings are no part of that second. "
         "One that’s cut too short is passed over, so a later one can decide."
       </p>
+      <h3>"The call limit"</h3>
+      <p>
+        "If whoever pays for the airtime limits a call’s length, set the menu’s “Call limit”, and the timeline marks it. "
+        "At the limit the system hangs up, even partway through a phrase. It takes no more presses, and begins no other question. "
+        "The caller is then “Out of time”, and may or may not have had their advice. "
+        "A call that ends by itself exactly on the limit isn’t Out of time."
+      </p>
+      <p>
+        "A safety warning still plays in full. "
+        "If the limit comes during one, or before one in the same question, the system plays that and then hangs up."
+      </p>
       <h3>"Fit to words"</h3>
       <p>
         "It’s a rough estimate: 0.2 s for each Chinese or Japanese character, "

@@ -92,6 +92,23 @@
 
 .played .grip:hover { --edge: var(--tone) }
 
+.limit-frame { position: absolute; inset: 0; overflow: clip; pointer-events: none }
+.limit { position: absolute; inset-block: 0 24px; margin-left: -1px; border-left: 2px dashed var(--tone) }
+
+.limit span {
+  position: absolute;
+  top: 2px;
+  left: -2px;
+  padding: 0 6px;
+  border-radius: 0 6px 6px 0;
+  background: var(--tone);
+  color: var(--panel);
+  font-weight: 600;
+  white-space: nowrap;
+}
+
+.limit .before { right: 0; left: auto; border-radius: 6px 0 0 6px }
+
 @media (max-width: 30rem) {
   .timeline { margin-inline: -0.5rem }
   .names { width: 3.1rem; font-size: 0.6875rem }

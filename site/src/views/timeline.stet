@@ -22,6 +22,9 @@ const spare_time = 10
 // only within about this many pixels of what's in view.
 const margin = 300
 
+// The pixels that the limit's label needs.
+const label_width = 80
+
 // The part of the call that's drawn, in tenths.
 pub data Sight { start: Int, end: Int }
 
@@ -71,6 +74,9 @@ pub view Timeline(call: Call, zones: List<Zone>, scale: Int) {
         <HeardLane call={call} sight={@sight} scale={scale}/>
         <PressLane call={call} scale={scale}/>
         <LeewayStrip zones={zones} delay={call.delay} scale={scale}/>
+        if call.limit is some(limit) and @sight.meets(limit, limit) {
+          <LimitMark limit={limit} span={@span} scale={scale}/>
+        }
         <Playhead scale={scale}/>
       </div>
     </div>
@@ -89,6 +95,16 @@ view Ruler(span: Int, sight: Sight, scale: Int) {
     for tick in max(0, sight.start / @step)..min(span, sight.end).ceil_div(@step) {
       <span style.left="{tick * @step * scale}px">"{tick * @step / 10}"</span>
     }
+  </div>
+}
+
+// The lanes fill their panel even if the call doesn't, so it's their edge that hides a later limit.
+view LimitMark(limit: Int, span: Int, scale: Int) {
+  <div class="limit-frame">
+    <div class="limit out-of-time" style.left="{limit * scale}px">
+      // The lanes may end just after the limit, so its label goes before it if there's room.
+      <span class.before={limit <= span and limit * scale >= label_width}>"Call limit"</span>
+    </div>
   </div>
 }
 

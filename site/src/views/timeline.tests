@@ -82,3 +82,22 @@ test "a long call is drawn wherever it's scrolled to, and not far from there" {
   expect tab.attribute(css(".wire circle"), "cx") == "20200" and tab.count(css("polygon")) == 2
   expect tab.texts(css(".rule")) == ["Counts"] and tab.count(css(".press")) == 2
 }
+
+// Amina's call needs 17.8 s of timeline, and a window this wide has room for about 26 s.
+test "the limit is marked wherever the timeline reaches, and never lengthens it" {
+  set_time_limit(120s)
+  tab = open_tab("/")
+  tab.resize(1920, 900)
+  expect tab.count(css(".limit")) == 0
+  for (limit, left) in [("1.0", 50), ("12.7", 635), ("24.0", 1200)] {
+    tab.type("Call limit", limit)
+    expect tab.attribute(css(".limit"), "style") == "left: {left}px;"
+    (lanes, label) = (tab.bounding_box(css("#lanes")), tab.bounding_box(css(".limit span")))
+    expect lanes.x <= label.x and label.x + label.width <= lanes.x + lanes.width
+  }
+
+  tab.type("Call limit", "30.0")
+  expect not tab.overflows_horizontally(css("#scroller"))
+  tab.type("Call limit", "1800.0")
+  expect tab.count(css(".limit")) == 0
+}
