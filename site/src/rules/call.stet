@@ -16,6 +16,7 @@ import ./turn {
   Clip, Turn, fate_at, have_arrived, is_cut_properly, is_played_properly, onsets_in, play_turn,
 }
 
+part agreement
 part call_ends
 part same_call
 
@@ -82,7 +83,7 @@ pub fn replay(menu: Menu, caller: Caller) -> Call {
   // It starts at the first question, and follows the links until it hangs up, gives up or is out
   // of time.
   claim every i, turn in result.turns { due_after(menu, result.turns[..i]) == turn.question }
-  claim result.ending == ending_after(menu, result.turns)
+  claim result.ending == ending_after(menu, result.turns, menu.limit)
 
   // It never plays a question a fourth time since the last answer.
   claim every i, turn in result.turns { misses(result.turns[..i], turn.question.id) < 3 }
@@ -105,6 +106,13 @@ pub fn replay(menu: Menu, caller: Caller) -> Call {
     invariant have_arrived(outcomes, caller.delay, length)
     invariant hearings.onsets() == turns.flat_map(onsets_in)
     invariant menu.question(next) == due_after(menu, turns)
+    invariant ending
+      == if turns.last() is some(last) and outruns_limit(last, menu.limit) {
+        Ending.out_of_time
+      } else {
+        Ending.hung_up
+      }
+
     invariant every id: Int {
       unanswered.count(other => other == id) == misses(turns, id) <= 3
     }
@@ -158,12 +166,12 @@ pub fn replay(menu: Menu, caller: Caller) -> Call {
 }
 
 // Why a call is over after these turns, or none if it isn't.
-spec fn ending_after(menu: Menu, turns: [Turn]) -> Ending? {
-  if turns.last() is some(turn) and outruns_limit(turn, menu.limit) { return :out_of_time }
+spec fn ending_after(menu: Menu, turns: [Turn], limit: CallLimit?) -> Ending? {
+  if turns.last() is some(turn) and outruns_limit(turn, limit) { return :out_of_time }
 
   due = due_after(menu, turns) else return :hung_up
   if misses(turns, due.id) == 3 { return :gave_up }
-  if menu.limit is some(limit) and turns.last()?.end == limit { :out_of_time } else { none }
+  if limit is some(last) and turns.last()?.end == last { :out_of_time } else { none }
 }
 
 // The turn goes past the limit, or reaches it with some of a clip still to come.

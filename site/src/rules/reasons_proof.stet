@@ -7,6 +7,7 @@ pub spec fn is_one_clip_on(so_far: Turn, turn: Turn) -> Bool {
   turn.clips == so_far.clips + [clip]
     and turn.question == so_far.question
     and turn.start == so_far.start
+    and (every earlier in so_far.clips { earlier.end <= so_far.end })
     and (so_far.answer is none
       or (turn.answer is not none and (clip.block.rule != :counted or clip.end == clip.start)))
     and (so_far.answer?.at else so_far.end) <= (turn.answer?.at else turn.end)
