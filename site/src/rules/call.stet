@@ -1,7 +1,7 @@
 // A call is one caller's way through a menu. Everything that the preview shows is read from it.
 import ./block { Block, Kind, PressRule }
 import ./caller { Caller, Delay, MadePress, Press, latest_press }
-import ./cue { Hearings, start_in }
+import ./cue { Cue, Hearing, Hearings, start_in }
 import ./limit { CallLimit, is_before_limit }
 import ./menu { Menu, Question }
 import ./reasons {
@@ -19,6 +19,7 @@ import ./turn {
 part agreement
 part call_ends
 part same_call
+part until_limit
 
 // A menu may loop, so the system hangs up rather than play a question that has gone unanswered this
 // many times in a row. It only does so between turns, which is why it can't cut a warning short.
@@ -274,6 +275,24 @@ pub proof fn warnings_play_in_full(call: Call) {
       if block.kind == :warning { turn.clips[i].end - turn.clips[i].start == block.length }
     }
   }
+}
+
+// The harms: airtime past the limit goes on anything but a warning, or a press is taken too late.
+pub proof fn only_warnings_pass_the_limit(call: Call, limit: CallLimit) {
+  require call.limit == limit
+  claim every turn in call.turns {
+    turn.start < limit and (turn.answer?.at else 0) < limit and every clip in turn.clips {
+      clip.block.kind == :warning or clip.end <= limit or clip.end == clip.start
+    }
+  }
+}
+
+// The other harms: a call is said to be Out of time though it had some left, or isn't though it ran
+// over.
+pub proof fn out_of_time_is_true(menu: Menu, caller: Caller) {
+  spec call = replay(menu, caller)
+  claim if call.ending == :out_of_time { menu.limit is some(limit) and call.length >= limit }
+  claim if menu.limit is some(limit) and call.length > limit { call.ending == :out_of_time }
 }
 
 pub proof fn no_press_answers_twice(call: Call) {
