@@ -46,22 +46,11 @@ proof fn agree_so_far(menu: Menu, a: Call, b: Call, count: Int, time: Int) {
   if count == 0 { return }
   number = count - 1
   agree_so_far(menu, a, b, number, time)
-  both_go_on(menu, a, b, number, time)
   same_turn(a, b, number, time)
+
+  // Either call may be the one that's known to have settled a press.
   one_more_turn_of_fates(a, b, number, time)
   one_more_turn_of_fates(b, a, number, time)
-}
-
-proof fn both_go_on(menu: Menu, a: Call, b: Call, number: Int, time: Int) {
-  require min(a.limit else time, time) == min(b.limit else time, time)
-  require follows(a, menu) and follows(b, menu)
-  require 0 <= number < a.turns.size and a.turns[number].start < time
-  require number <= b.turns.size and a.turns[..number] == b.turns[..number]
-  claim number < b.turns.size
-  claim a.turns[number].question == b.turns[number].question
-  claim a.turns[number].start == b.turns[number].start
-
-  prove ending_after(menu, a.turns[..number], b.limit) is none
 }
 
 spec fn start_alike(a: Call, b: Call, number: Int, time: Int) -> Bool {
@@ -102,7 +91,6 @@ proof fn same_turn(a: Call, b: Call, number: Int, time: Int) {
     same_answer(b, a, number, time)
   } else if first.end < time {
     prove every k, clip in first.clips { clip == second.clips[k] }
-    prove first.clips == second.clips
   }
 }
 
@@ -119,10 +107,7 @@ proof fn same_answer(a: Call, b: Call, number: Int, time: Int) {
   answered_in_a_clip(b, number)
   place = first.clips.find_where(is_short) else never
   prove every k in 0..=place { first.clips[k] == second.clips[k] }
-  prove second.clips.find_where(is_short) == place
-  prove first.answer?.at == second.answer?.at
   clips_follow_from_answer(first, second, a.limit, b.limit, first.clips.size)
-  prove first.clips == second.clips
   no_later_answer(a, b, number, time)
   no_later_answer(b, a, number, time)
   prove first.answer == second.answer
@@ -222,8 +207,6 @@ proof fn one_more_turn_of_fates(a: Call, b: Call, number: Int, time: Int) {
       i < b.outcomes.size and outcome.fate == b.outcomes[i].fate
     }
   } by {
-    prove is_settled_in(outcome, a.delay, a.turns[number])
-    prove arrival_of(outcome, a.delay) <= a.turns[number].end
     same_fate(a, b, number, i, time)
   }
 }

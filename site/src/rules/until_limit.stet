@@ -27,8 +27,9 @@ pub proof fn nothing_changes_until_the_limit(menu: Menu, caller: Caller, limit: 
     limited.turns == free.turns and limited.ending == free.ending
   }
 
-  prove are_replays(menu, caller, limited, free, limit)
   same_presses(menu, caller, limited, free, limit)
+
+  // With the same presses, each call plays whatever the other does.
   same_playing(menu, limited, free, limit)
   same_playing(menu, free, limited, limit)
   if limited.ending != :out_of_time { same_to_the_end(menu, limited, free, limit) }
@@ -78,6 +79,8 @@ proof fn same_presses(menu: Menu, caller: Caller, a: Call, b: Call, time: Int) {
   earlier = time - 1
   same_presses(menu, caller, a, b, earlier)
   prove are_alike_until(a, b, earlier)
+
+  // So both play the same until a tenth ago, and give the same cues for this tenth's presses.
   same_playing(menu, a, b, earlier)
   same_playing(menu, b, a, earlier)
   same_onsets(a, b, earlier)
@@ -104,9 +107,9 @@ proof fn begin_alike(menu: Menu, a: Call, b: Call, number: Int, time: Int) {
   claim start_alike(a, b, number, time) and a.turns[..number] == b.turns[..number]
 
   agree_so_far(menu, a, b, number, time)
-  both_go_on(menu, a, b, number, time)
 }
 
+// The clips that begin before `time`, in the form that Hearings.onsets gives.
 spec fn early(onsets: [(Int, Int, Int, Int)], time: Int) -> [(Int, Int, Int, Int)] {
   onsets.filter(onset => onset.2 < time)
 }
@@ -148,8 +151,6 @@ proof fn one_more_turn_of_onsets(call: Call, number: Int, time: Int) {
     }
 
   turn = call.turns.get(number) else return
-  prove call.turns[..number + 1] == call.turns[..number] + [turn]
-  prove onsets_so_far(call, number + 1) == onsets_so_far(call, number) + onsets_in(turn)
   onsets_are_within(turn, turn.clips.size)
   prove if turn.start >= time { early(onsets_in(turn), time).size == 0 }
 }
@@ -171,8 +172,6 @@ proof fn one_more_onset(turn: Turn, k: Int) {
     } else {
       first_onsets(turn, k)
     }
-
-  prove turn.clips[..k + 1] == turn.clips[..k] + [clip]
 }
 
 proof fn same_onsets_in(first: Turn, second: Turn, count: Int, time: Int) {
@@ -186,6 +185,7 @@ proof fn same_onsets_in(first: Turn, second: Turn, count: Int, time: Int) {
   one_more_onset(second, count - 1)
 }
 
+// Each clip begins after the one before it, from `from` until `to`.
 spec fn rise_within(onsets: [(Int, Int, Int, Int)], from: Int, to: Int) -> Bool {
   every later, onset in onsets {
     from <= onset.2 < to and every earlier in 0..later { onsets[earlier].2 < onset.2 }
@@ -234,6 +234,7 @@ proof fn early_ones_come_first(onsets: [(Int, Int, Int, Int)], length: Int, time
   prove onsets == onsets[..onsets.size - 1] + [last]
 }
 
+// Which time a clip is heard depends only on the clips before it.
 proof fn same_hearings(a: Hearings, b: Hearings, count: Int) {
   require 0 <= count <= min(a.all.size, b.all.size)
   require every i in 0..count { a.onsets()[i] == b.onsets()[i] }
@@ -241,8 +242,6 @@ proof fn same_hearings(a: Hearings, b: Hearings, count: Int) {
 
   if count == 0 { return }
   same_hearings(a, b, count - 1)
-  prove a.onsets()[count - 1] == b.onsets()[count - 1]
-  prove a.all[count - 1] == b.all[count - 1]
 }
 
 // A cue that `a` hears before `time` is heard at the same moment in `b`.
@@ -251,16 +250,12 @@ proof fn same_cue(a: Call, b: Call, cue: Cue, time: Int) {
   require start_in(a.hearings.all, cue) is some(start) and start < time
   claim start_in(b.hearings.all, cue) == start_in(a.hearings.all, cue)
 
-  :clip(clip) = cue else return
   onsets_rise(a, a.turns.size)
   onsets_rise(b, b.turns.size)
   early_ones_come_first(a.hearings.onsets(), a.length, time)
   early_ones_come_first(b.hearings.onsets(), b.length, time)
   count = early(a.hearings.onsets(), time).size
   same_hearings(a.hearings, b.hearings, count)
-  place = a.hearings.all.find_where(hearing => hearing.cue == clip) else never
-  prove a.hearings.onsets()[place].2 < time
-  prove a.hearings.all[place] == b.hearings.all[place]
 }
 
 // Each press that's in `these` before `time` is somewhere in `others`.
@@ -283,9 +278,6 @@ proof fn makes_same_presses(presses: [Press], a: Call, b: Call, time: Int) {
   } by {
     press = presses[outcome.press.place]
     if press.cue != :start { same_cue(a, b, press.cue, time) }
-    prove moment_of(press, b.hearings.all) == outcome.press.heard
-    other = b.outcomes.first_where(it => it.press.place == outcome.press.place) else never
-    prove other.press == outcome.press
   }
 }
 
@@ -303,15 +295,6 @@ proof fn same_order(first: [Outcome], second: [Outcome], time: Int, count: Int) 
   if count == 0 { return }
   i = count - 1
   same_order(first, second, time, i)
-  if i < first.size and first[i].press.heard < time {
-    place = second.find_where(other => other.press == first[i].press) else never
-    prove place >= i
-  }
-
-  if i < second.size and second[i].press.heard < time {
-    place = first.find_where(other => other.press == second[i].press) else never
-    prove place >= i
-  }
 }
 
 proof fn same_fate_in_time(menu: Menu, a: Call, b: Call, i: Int, limit: CallLimit) {
@@ -332,6 +315,7 @@ proof fn same_fate_in_time(menu: Menu, a: Call, b: Call, i: Int, limit: CallLimi
   }
 }
 
+// Only the limit ended this turn in `a`, so what it ignored before then, `b` did too.
 proof fn same_fate_in_cut_turn(a: Call, b: Call, number: Int, i: Int, limit: CallLimit) {
   require start_alike(a, b, number, limit) and a.limit == limit
   require is_same_until(a.turns[number], b.turns[number], limit) and a.turns[number].answer is none
@@ -376,14 +360,10 @@ proof fn same_to_the_end(menu: Menu, a: Call, b: Call, limit: CallLimit) {
       answered_in_a_clip(b, number)
       plays_whole(last, b.turns[number], limit)
     }
-
-    prove last == b.turns[number]
   }
-
-  prove a.turns == b.turns[..a.turns.size]
-  prove b.turns.size == a.turns.size
 }
 
+// A turn that ends by itself on the limit has no more to play without one.
 proof fn plays_whole(first: Turn, second: Turn, limit: CallLimit) {
   require is_played_properly(first) and is_played_properly(second) and is_cut_properly(second, none)
   require is_same_until(first, second, limit) and first.end == limit and first.answer is none
@@ -393,7 +373,4 @@ proof fn plays_whole(first: Turn, second: Turn, limit: CallLimit) {
   }
 
   claim first == second
-
-  prove every k, clip in first.clips { clip.start < limit and clip == second.clips[k] }
-  prove first.clips == second.clips
 }
