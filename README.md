@@ -25,10 +25,11 @@ mend it.
 - **Place presses.** Click the caller's track or use the keypad, then drag the press and set the
   line delay. A press waits for its cue, and a wire shows where it lands. If the caller has a goal,
   a strip shows what they'd get if the selected press came up to 15 seconds sooner or later.
-- **Slide or type a time.** A slider's scale is 10 s for a length or a wait, and 30 s for a press.
-  For a time that reaches its end, it grows by as much again, though never while it's held. An arrow
-  key moves the time by 0.1 s. If what you type is refused, the time goes back to what it was when
-  you began typing there, and so do Undo and Redo. That typing lasts until you leave the field.
+- **Slide or type a time.** A slider's scale is 10 s for a length or a wait, 30 s for a press and
+  60 s for the call limit. For a time that reaches its end, it grows by as much again, though never
+  while it's held. An arrow key moves the time by 0.1 s. If what you type is refused, the time goes
+  back to what it was when you began typing there, and so do Undo and Redo. That typing lasts until
+  you leave the field.
 - **Read the preview:** what the caller heard, what the system understood, and the call time.
 - **Play the call** in the browser's voice, or choose **Call it yourself** and dial as you listen.
   Undo and Redo never start a call playing.
@@ -72,7 +73,8 @@ answer.
 
 Whoever pays for the airtime may limit a call's length. The menu's **Call limit** applies to every
 caller, and is off or from 1.0 s to 1800.0 s. It's off in the sample, in a new menu and in older
-work. Type or slide a time to set it, and empty the field or choose **Turn off** to have none.
+work. Type or slide a time to set it, and empty the field or choose **Turn off** to have none. A
+page from before there was a limit opens newer work without it.
 
 - **When the call time reaches the limit, the system hangs up,** even partway through a phrase that
   ignores or remembers presses. The rest of that question is skipped, and no other begins. Until
@@ -83,9 +85,9 @@ work. Type or slide a time to set it, and empty the field or choose **Turn off**
 - **No press is taken at the limit or after it.** Presses, cues, flags, verdicts, the strip, the
   call time and playback follow their usual rules for the shortened call. So a press that arrives
   during a warning that's past the limit is ignored or remembered as that warning says.
-- **A call that the limit ends is "Out of time",** which its tab says beside the verdict. So is one
-  that a warning takes past the limit. One that ends by itself exactly on the limit, with no clip or
-  question still to come, isn't.
+- **A call that the limit ends is "Out of time",** which its tab says as well as the verdict. So is
+  one that a warning takes past the limit. One that ends by itself exactly on the limit, with no
+  clip or question still to come, isn't.
 - **The timeline marks the limit** wherever it reaches that far, and isn't lengthened to show it.
 
 ## Verdicts
@@ -110,14 +112,22 @@ switching off by hand,** and advice that offers a choice needs switching on.
 
 ## The rules that it keeps
 
-These are **proved,** whatever the menu, the presses and the delay.
+These are **proved,** whatever the menu, its call limit, the presses and the delay.
 
 - **Every replay finishes,** however the menu loops. It plays no more questions than three rounds of
   the menu, and three more rounds for each press. It can't crash, unless memory runs out or its
   clock overflows, which would take a call of millions of years.
 - **A call follows the menu.** It starts at the first question and takes each answer's link, or the
-  link for no answer. It ends only where that leads to no question, or in place of playing one a
-  fourth time since the last answer.
+  link for no answer. It ends only where that leads to no question, in place of playing one a
+  fourth time since the last answer, or because of the call limit.
+- **Until the limit, every call is exactly what it would be with no limit:** the same questions,
+  clips and answers, and the same presses at the same moments. Each press that arrives before the
+  limit has the same outcome, unless it's still remembered as the call ends. A call that isn't Out
+  of time plays to its end just as it would with none.
+- **No question begins at or after the limit,** no press is taken then, and nothing but a safety
+  warning plays past it.
+- **A call is Out of time exactly when** it runs past the limit, or reaches it with some of a clip
+  or another question still to come. A question that the system gives up on isn't still to come.
 - **A cued press is made exactly its wait after the caller hears its cue begin.** That's the first,
   second or later playing of its clip that isn't skipped. Otherwise it's Not made, and the reason is
   the true one: the call never plays that cue, the cue is marked as deleted, or the press would fall
@@ -141,8 +151,8 @@ These are **proved,** whatever the menu, the presses and the delay.
   | The call was over | It arrived at or after the call's end |
 
 - **A safety warning always plays in full** in every question that the caller reaches, even if they
-  answered before it began. Nothing plays over it. Other clips are cut or skipped only by an answer,
-  and one that can't be interrupted is never cut partway.
+  answered or the limit came before it began. Nothing plays over it. Other clips are cut or skipped
+  only by an answer or the limit, and only the limit can cut one that can't be interrupted partway.
 - **A press that's made during one question and applied to another is flagged** as crossed. One
   that's made during the question that it answers never is.
 - **A press is "Suspiciously soon" exactly when** it's made during the question that takes it, less
@@ -168,28 +178,31 @@ These are **proved,** whatever the menu, the presses and the delay.
 right menu, caller and press, or draws what they return. Nor does any say that the browser's voice
 reads a warning out. The strip's sentence is proved word for word, but a press's sentence isn't: the
 proof covers which reason it has, and in which question. `stet prove` lists `replay` as assumed to
-return in the claims about the strip and cues, which is the exception for memory and the clock
-above. It lists `verdict_of` there too, whose own claims prove that it returns.
+return in the claims about the strip, cues and the limit, which is the exception for memory and the
+clock above. It lists `verdict_of` there too, whose own claims prove that it returns.
 
-These are **checked at run time,** wherever a block or a press is made, changed or read from a file.
+These are **checked at run time,** wherever a block, a press or the call limit is made, changed or
+read from a file.
 
 - A safety warning is never set to be interrupted, and a listening window always counts presses.
-- Lengths, delays and waits are within their limits, and a cued press waits at least 0.1 s.
+- Lengths, delays, waits and the call limit are within their ranges, and a cued press waits at least
+  0.1 s.
 
 These are **only tested.**
 
 - The sentence for each press, what the "A press here" lane holds, and the parts of the call time.
   They're compared with a slow model, on generated menus of questions and messages. So are the
-  route, the cues, the reasons, the flags, the verdicts and the strip, as a second opinion on the
-  proofs. One test fails unless its menus meet both flags, and every reason in both a question and a
-  message.
+  route, the cues, the reasons, the flags, the verdicts, the strip and the call limit, as a second
+  opinion on the proofs. One test fails unless its menus meet both flags, and every reason in both a
+  question and a message.
 - That a new or moved press is made where it's put, that a move keeps its cue, and that choosing a
   cue or "Cue all presses" moves nothing. These are compared with the slow model too.
 - That the advice switch never changes what is played, what becomes of a press, a flag or the call
   time. Generated menus are replayed with their switches set and with them all off.
 - The notes on a menu's mistakes, and the estimate of how long words take to say.
-- All that the page draws and says, including the flags, reasons, verdicts and the strip, and its
-  editing, dragging, undo, saving and files, including how older work opens.
+- All that the page draws and says, including the flags, reasons, verdicts, the strip, "Out of time"
+  and the limit's mark, and its editing, dragging, undo, saving and files, including how older work
+  opens.
 - Playback, with a fake voice, which has to say what the phone shows as a call is dialed into or
   edited. Nobody has listened to the real voice or the key tones.
 
@@ -231,8 +244,9 @@ These are **only tested.**
 In site/src, rules/ has plain functions and their claims, state/ has the vars, and views/ draws
 them. Begin with receiver.stet, turn.stet, call.stet and findings.stet, in rules/. There,
 schedule.stet makes each press as its cue is heard, and cueing.stet gives presses their cues.
-reasons.stet says what makes a reason true, call_ends.stet why a replay ends, and same_call.stet why
-cues change nothing but the moments. receiver.tests has the slow model.
+reasons.stet says what makes a reason true, and call_ends.stet why a replay ends. same_call.stet
+says why cues change nothing but the moments, and until_limit.stet why the limit changes nothing
+before it. Both rest on agreement.stet. receiver.tests has the slow model.
 
 Moving a cued press shifts all the rest of the call, so the timeline draws only what's near the
 view.
