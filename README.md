@@ -114,27 +114,27 @@ switching off by hand,** and advice that offers a choice needs switching on.
 
 These are **proved,** whatever the menu, its call limit, the presses and the delay.
 
-- **Every replay finishes,** however the menu loops. It plays no more questions than three rounds of
-  the menu, and three more rounds for each press. It can't crash, unless memory runs out or its
-  clock overflows, which would take a call of millions of years.
+- **Every replay finishes,** however the menu loops. It can't crash, unless memory runs out or the
+  call lasts millions of years. It plays at most three times as many questions as the menu has, and
+  that many again for each press.
 - **A call follows the menu.** It starts at the first question and takes each answer's link, or the
-  link for no answer. It ends only where that leads to no question, in place of playing one a
-  fourth time since the last answer, or because of the call limit.
+  link for no answer. It ends only when a link hangs up, when a question would play a fourth time
+  since the last answer, or because of the call limit.
 - **Until the limit, every call is exactly what it would be with no limit:** the same questions,
   clips and answers, and the same presses at the same moments. Each press that arrives before the
   limit has the same outcome, unless it's still remembered as the call ends. A call that isn't Out
   of time plays to its end just as it would with none.
 - **No question begins at or after the limit,** no press is taken then, and nothing but a safety
-  warning plays past it.
+  warning plays past it. So a call can run over by all the warnings in its last question.
 - **A call is Out of time exactly when** it runs past the limit, or reaches it with some of a clip
   or another question still to come. A question that the system gives up on isn't still to come.
 - **A cued press is made exactly its wait after the caller hears its cue begin.** That's the first,
   second or later playing of its clip that isn't skipped. Otherwise it's Not made, and the reason is
   the true one: the call never plays that cue, the cue is marked as deleted, or the press would fall
   after the first 30 minutes. No press is lost, made twice, or both made and Not made.
-- **Every call is exactly what it would be with its made presses timed from the start,** at the same
-  moments: the same clips, answers and call time, and the same outcome for each press. So a press
-  that's Not made changes nothing. The rules below are about the presses that are made.
+- **Cues only decide when presses are made.** The same presses at the same moments, timed from the
+  start, give the same clips, answers, call time and outcomes. So a press that's Not made changes
+  nothing. The rules below are about the presses that are made.
 - **Each press is used once or is ignored.** Every press has exactly one outcome, and none answers
   twice. Each answer is one of its question's choices, and comes from a press of its key that had
   arrived by then. No press is used while an older one waits, and a clip that can be interrupted
@@ -150,36 +150,41 @@ These are **proved,** whatever the menu, its call limit, the presses and the del
   | Nothing listened for it | It arrived in a clip that remembers, nothing forgot it, and no clip in which presses count was played after that |
   | The call was over | It arrived at or after the call's end |
 
-- **A safety warning always plays in full** in every question that the caller reaches, even if they
-  answered or the limit came before it began. Nothing plays over it. Other clips are cut or skipped
-  only by an answer or the limit, and only the limit can cut one that can't be interrupted partway.
+- **A safety warning always plays in full** once its question has begun, even if an answer or the
+  limit comes first, and nothing plays over it. "In full" means for the length that you gave it:
+  nothing checks that its words fit. The limit can end a call before a warning in a later question.
+- **Other clips are cut or skipped only by an answer or the limit.** An answer never cuts into a
+  clip that ignores or remembers presses.
 - **A press that's made during one question and applied to another is flagged** as crossed. One
   that's made during the question that it answers never is.
 - **A press is "Suspiciously soon" exactly when** it's made during the question that takes it, less
-  than a second after the last question with choices ended, and isn't made during a repeat of that
-  one. Any number of messages can come between. An ignored press has no flag, and a caller's count
-  of flags includes both kinds.
-- **No caller gets Right advice or Wrong advice from a playing that was cut too short to count.**
-  One with a goal gets Wrong advice exactly when a playing of other advice counts before any of what
-  they want. The other three verdicts follow the rule above too, and so does the list of playings
-  that were passed over.
-- **The "If it moved" strip has no gap or overlap,** from 15 seconds sooner to 15 seconds later, or
-  as far as a press can go. Each moment on it has the verdict of a call with the press made then,
-  and the others following their cues.
+  than a second after the last question with choices ended, and those are different questions. Any
+  number of messages (questions with no choices) can come between. An ignored press has no flag, and
+  a caller's count of flags includes both kinds.
+- **Every verdict follows the rule in "Verdicts",** and so does the list of playings that were cut
+  too short to count. None of those gives Right advice or Wrong advice. One second is enough to
+  count, so Right advice doesn't mean that the caller heard all of it.
+- **The "If it moved" strip has the true verdict for every moment** from 15 seconds sooner to 15
+  seconds later, or as far as a press can go. That's the verdict with the press made then, and the
+  others following their cues. Drawing all of it isn't proved, and today the page cuts it off where
+  the timeline ends (see REVIEWS.md). Zoom out to see more.
 - **The strip's sentence names the nearest moment on it** at which the right advice is got or lost,
   with the distance and the direction. It says that there's no such moment only if there's none.
 - The call time is the sum of what was played, with no gap or overlap.
-- Deleting a question leaves no link, goal or cue that points to it, and changes nothing else.
-  Deleting a question or a clip marks just the cues in it as deleted.
-- Given a call and a moment, the cue that's picked for a new press is the one that "Cues" describes.
-  Giving it the right call, as a press is added, moved or cued with the rest, is only tested.
+- Deleting a question makes each link to it hang up, clears it as a goal, marks the cues in it as
+  deleted, and changes nothing else.
+- Deleting a clip marks just its own cues as deleted. That it takes just that clip out of the menu
+  is only tested.
+- The rule that picks a new press's cue is the one in "Cues". That adding a press, moving one and
+  "Cue all presses" use that rule properly is only tested.
 
 **The proofs stop at the plain functions in site/src/rules.** None says that the page gives them the
 right menu, caller and press, or draws what they return. Nor does any say that the browser's voice
 reads a warning out. The strip's sentence is proved word for word, but a press's sentence isn't: the
-proof covers which reason it has, and in which question. `stet prove` lists `replay` as assumed to
-return in the claims about the strip, cues and the limit, which is the exception for memory and the
-clock above. It lists `verdict_of` there too, whose own claims prove that it returns.
+proof covers which reason it has, and in which question.
+
+`stet prove` says that some claims assume that `replay` and `verdict_of` return. Both are proved to,
+unless memory runs out or a call lasts millions of years.
 
 These are **checked at run time,** wherever a block, a press or the call limit is made, changed or
 read from a file.
