@@ -1,6 +1,6 @@
 // Small menus for page tests to open.
 import json
-import test_tabs { BrowserTab, css, open_tab }
+import test_tabs { BrowserTab, css, open_blank_tab, open_tab }
 import ./rules/block { Block, Kind, Length, PressRule }
 import ./rules/caller { Caller, HeardTime, Press }
 import ./rules/cue { ClipCue }
@@ -34,6 +34,25 @@ pub fn open_project(project: Project) -> BrowserTab {
   tab.reload()
   tab
 }
+
+// The sample, on a touch screen where a second is 30 px.
+pub fn open_on_phone() -> BrowserTab {
+  tab = open_blank_tab()
+  tab.add_touch_screen()
+  tab.resize(390, 844)
+  tab.visit("/")
+  tab
+}
+
+// Puts a finger on a point of the target, slides it by `right` and `down`, and lifts it.
+pub fn swipe(tab: BrowserTab, target: Str, x: F64, y: F64, right: F64, down: F64) {
+  tab.finger_down(target, x, y)
+  tab.finger_move(target, x + right, y + down)
+  tab.finger_up()
+}
+
+// How far down the page is scrolled, in pixels.
+pub fn scrolled(tab: BrowserTab) -> F64 { -tab.bounding_box(css(".app")).y }
 
 pub const crop = 1
 pub const problem = 2

@@ -1,4 +1,5 @@
 import test_tabs { BrowserTab, css, open_tab }
+import ../helpers { open_on_phone, pressed_at, scrolled, summary, swipe }
 
 with test_tabs
 
@@ -93,4 +94,48 @@ test "clicking a clip opens its block in the menu" {
   tab.click(css(".played .clip.kind-warning"))
   expect tab.value("Question name") == "Crop with pests"
   expect tab.value("Words") == "Always wear gloves and a mask to spray."
+}
+
+// A key is 26 px wide.
+test "a short drag by finger moves Grace's press, and adds none" {
+  set_time_limit(120s)
+  (pixels, first, second, call_time) =
+    each((6.0, "5.9 s", "11.2 s", "16.4 s"), (12.0, "6.1 s", "11.4 s", "16.6 s"))
+  tab = open_on_phone()
+  tab.tap(css("[role=tab]:nth-child(4)"))
+  for x in [3.0, 13.0, 23.0] {
+    swipe(tab, css("#press-1"), x, 16, pixels, 0)
+    expect pressed_at(tab) == [first, second] and summary(tab) == [call_time, "Right advice"]
+    tab.tap("Undo")
+    expect pressed_at(tab) == ["5.7 s", "11.0 s"] and tab.is_disabled("Undo")
+  }
+}
+
+test "a short drag of a clip's edge by finger sets its length, and leaves the page where it is" {
+  tab = open_on_phone()
+  swipe(tab, css(".grip[style='left: 48px;']"), 5, 28, 12, 0)
+  expect tab.texts(css("#block-1 .length")) == ["2.0 s"] and summary(tab)[0] == "16.8 s"
+  expect scrolled(tab) == 0.0
+}
+
+test "a tap adds a press on the track, selects a press, or opens a clip" {
+  tab = open_on_phone()
+  tab.tap(css("[role=tab]:nth-child(4)"))
+  tab.tap(css("#press-1"))
+  expect tab.is_focused("2 at 5.7 s: Used") and tab.value("Pressed at") == "5.7"
+  expect tab.is_disabled("Undo")
+
+  swipe(tab, css(".ground"), 240, 20, 0, 0)
+  expect tab.is_focused("1 at 8.0 s: Used")
+  expect summary(tab) == ["13.2 s", "Right advice", "1 not made"]
+
+  tab.tap(css(".played .clip", text: "Farm advice line."))
+  expect tab.value("Words") == "Farm advice line."
+}
+
+test "a tap selects a press even if the finger rolls along the key" {
+  tab = open_on_phone()
+  tab.tap(css("[role=tab]:nth-child(4)"))
+  swipe(tab, css("#press-1"), 13, 12, 1, 8)
+  expect tab.value("Pressed at") == "5.7" and tab.is_disabled("Undo")
 }
