@@ -1,5 +1,7 @@
 import test_tabs { BrowserTab, css, open_tab }
 import ../helpers { open_on_phone, pressed_at, scrolled, summary, swipe }
+import ../rules/project_file
+import ../sample
 
 with test_tabs
 
@@ -138,4 +140,73 @@ test "a tap selects a press even if the finger rolls along the key" {
   tab.tap(css("[role=tab]:nth-child(4)"))
   swipe(tab, css("#press-1"), 13, 12, 1, 8)
   expect tab.value("Pressed at") == "5.7" and tab.is_disabled("Undo")
+}
+
+// `across` is the part of the target's width at which the finger lands. The rest are in pixels.
+data FingerDrag { across: F64, y: F64, right: Int, down: Int }
+
+// They land in the middle, at the sides and in the corners. They go each way, from just enough to
+// be a drag to well past what a browser would take for a tap.
+const finger_drags = [
+  FingerDrag { across: 0.5, y: 16.0, right: 14, down: 0 },
+  FingerDrag { across: 0.15, y: 16.0, right: 6, down: 0 },
+  FingerDrag { across: 0.85, y: 16.0, right: -6, down: 3 },
+  FingerDrag { across: 0.05, y: 1.0, right: 9, down: -4 },
+  FingerDrag { across: 0.9, y: 31.0, right: -12, down: 0 },
+  FingerDrag { across: 0.5, y: 8.0, right: 24, down: 30 },
+]
+
+fn FingerDrag.tenths(self) -> Int {
+  (F64(@right) / 3.0).round().to_int() else panic("it's small")
+}
+
+// Makes the drag and undoes it. Returns the work that it had left.
+fn work_after(tab: BrowserTab, target: Str, drag: FingerDrag) -> Project {
+  x = tab.bounding_box(target).width * drag.across
+  swipe(tab, target, x, drag.y, F64(drag.right), F64(drag.down))
+  expect scrolled(tab) == 0.0 and tab.count(css(".block .form")) == 0
+
+  dragged = saved_work(tab)
+  tab.click("Undo")
+  expect tab.is_disabled("Undo") and saved_work(tab) == sample.advice_line()
+  dragged
+}
+
+fn saved_work(tab: BrowserTab) -> Project {
+  project_file.parse(tab.stored(:local, "project") else "") else panic("the work is saved")
+}
+
+test "any drag of a press by finger moves just that press, in one step" {
+  set_time_limit(3m)
+  line = sample.advice_line()
+  place = each(0..line.callers.size)
+  caller = line.callers[place]
+  tab = open_on_phone()
+  tab.tap(css("[role=tab]:nth-child({place + 1})"))
+  for index, press in caller.presses {
+    key = css("#press-{press.id}")
+    before = replay(line.menu, caller).made(press.id) else panic("the sample's presses are made")
+    for drag in finger_drags {
+      // Joseph's keys overlap, and the selected one is in front.
+      tab.focus(key)
+      var dragged = work_after(tab, key, drag)
+      expect replay(line.menu, dragged.callers[place]).made(press.id)?.heard
+        == before.heard + drag.tenths()
+
+      dragged.callers[place].presses[index] = press
+      expect dragged == line
+    }
+  }
+}
+
+// Amina's press cuts the third clip once that's 0.5 s longer, and its edge then goes from the page.
+test "any drag of a clip's edge by finger changes just that clip's length, in one step" {
+  set_time_limit(3m)
+  (question, block, end) = each((0, 0, 16), (0, 1, 50), (0, 2, 70), (1, 0, 84))
+  tab = open_on_phone()
+  for drag in finger_drags {
+    var expected = sample.advice_line()
+    expected.menu.questions[question].blocks[block].length += drag.tenths()
+    expect work_after(tab, css(".grip[style='left: {end * 3}px;']"), drag) == expected
+  }
 }
