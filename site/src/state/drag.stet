@@ -13,6 +13,9 @@ data Grab { grip: Grip, x: F64, scale: Int }
 
 var held: Grab? = none
 
+// Whether the latest grab has shifted anything. If it hasn't, it's a tap, however unsteady.
+pub var has_shifted = false
+
 live gesture = dragging.drag<Grab>(
   on.lift: lift(value),
   on.follow: follow(),
@@ -24,6 +27,8 @@ pub live is_pressed = @gesture.is_pressed
 pub live is_under_way = @gesture.is_lifted
 
 pub fn begin(grip: Grip, scale: Int, event: PointerEvent) {
+  @has_shifted = false
+
   // A finger needn't rest first, and a mouse has to move a little, so that a click moves nothing.
   @gesture.begin(
     Grab { grip, x: along_lanes(event.client_x), scale },
@@ -31,6 +36,11 @@ pub fn begin(grip: Grip, scale: Int, event: PointerEvent) {
     on_handle: event.touch,
   )
 }
+
+// Whatever can be dragged calls this as a touch starts on it. A browser would otherwise take a
+// short drag for a tap as well, and click whatever had by then come to be where the finger went
+// down. The touch's end is too late, since a clip's edge may have left the page by then.
+pub fn claim_touch(event: BasicEvent) { event.prevent_default() }
 
 task abandon_on_escape {
   run while @gesture.is_lifted
@@ -52,6 +62,7 @@ fn follow() {
   grab = @held else return
   tenths =
     ((along_lanes(@gesture.pointer.x) - grab.x) / F64(grab.scale)).round().to_int() else return
+  if tenths != 0 { @has_shifted = true }
   work.try_change(project => shift(edit project, grab.grip, tenths))
 }
 

@@ -59,6 +59,10 @@
 
 .track .press[aria-pressed="true"] { z-index: 3; outline: 2px solid var(--foreground) }
 
+/* A finger on a key's round corner or its outline has to get the key, and not the track behind. */
+.track .press::before { content: ""; position: absolute; inset: -1px }
+.track .press[aria-pressed="true"]::before { inset: -3px }
+
 .flag {
   position: absolute;
   top: -7px;

@@ -57,6 +57,12 @@ view PressKey(call: Call, outcome: Outcome, scale: Int) {
   live mark = mark_of(call, outcome)
   live made_at = @press.made_at(call.delay)
 
+  // A finger's tap brings no click or focus of its own, since its touch is claimed.
+  fn select() {
+    trial.select_press(@press.id)
+    Window.focus("press-{@press.id}")
+  }
+
   <button
     id="press-{@press.id}"
     class="plain press mark-{@mark.name}"
@@ -67,6 +73,8 @@ view PressKey(call: Call, outcome: Outcome, scale: Int) {
     on.focus={trial.select_press(@press.id)}
     on.keydown={edit_by_key(event)}
     on.pointerdown={drag.begin(:press(trial.caller.id, @press.id), scale, event)}
+    on.touchstart={drag.claim_touch(event)}
+    on.touchend={if not drag.has_shifted { select() }}
   >
     {@press.phone_key.symbol}
     if flag_of(call, outcome) is not none { <span class="flag"><Icon name={icons.flag}/></span> }

@@ -156,6 +156,7 @@ view EditableClip(question_id: Int, clip: Clip, scale: Int) {
       class="grip kind-{clip.block.kind.name}"
       style.left="{clip.end * scale}px"
       on.pointerdown={drag.begin(:clip_end(question_id, clip.block.id), scale, event)}
+      on.touchstart={drag.claim_touch(event)}
     ></div>
   }
 }
