@@ -1,4 +1,5 @@
 import test_tabs { BrowserTab, css, open_tab }
+import ../helpers { open_on_phone, scrolled, swipe }
 
 with test_tabs
 
@@ -165,5 +166,35 @@ test "typing that's accepted is one step and clears Redo, and each pull of the s
     tab.click("Undo")
   }
 
+  expect tab.value("Line delay") == "0.4" and tab.is_disabled("Undo")
+}
+
+// Starts on the slider's middle.
+fn swipe_slider(tab: BrowserTab, label: Str, right: F64, down: F64) {
+  box = tab.bounding_box("{label} slider")
+  swipe(tab, "{label} slider", box.width / 2.0, box.height / 2.0, right, down)
+}
+
+test "a swipe up from the call limit's slider scrolls, and leaves the limit off with its Redo" {
+  set_time_limit(120s)
+  tab = open_on_phone()
+  tab.type("Call limit", "20")
+  tab.click("Undo")
+  tab.hover("Call limit slider")
+  before = scrolled(tab)
+  swipe_slider(tab, "Call limit", 0, -120)
+  expect scrolled(tab) > before + 60.0
+  expect tab.value("Call limit") == "" and tab.is_disabled("Undo")
+  tab.click("Redo")
+  expect tab.value("Call limit") == "20.0"
+}
+
+test "a finger that slides sideways or taps sets the delay, and one Undo puts it back" {
+  set_time_limit(120s)
+  (right, delay) = each((0.0, "1.0"), (8.0, "1.0"), (90.0, "2.0"), (-90.0, "0.0"))
+  tab = open_on_phone()
+  swipe_slider(tab, "Line delay", right, 0)
+  expect tab.value("Line delay") == delay
+  tab.tap("Undo")
   expect tab.value("Line delay") == "0.4" and tab.is_disabled("Undo")
 }
