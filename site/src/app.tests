@@ -1,5 +1,5 @@
-import test_tabs { css, open_tab }
-import ./helpers { pressed_at, summary }
+import test_tabs { BrowserTab, css, open_tab }
+import ./helpers { open_on_phone, pressed_at, scrolled, summary }
 
 with test_tabs
 
@@ -70,6 +70,56 @@ test "the page fits a phone" {
   tab.type("Question name", "W".repeat(80))
   tab.click("This is advice")
   expect not tab.overflows_horizontally(css("html"))
+}
+
+const sliders = [
+  "Call limit slider", "Line delay slider", "Pressed at slider", "Wait slider", "Length slider",
+  "Playhead",
+]
+
+// Each is the points that a finger goes through, in pixels from where it lands. They go straight
+// up, at a slant, exactly on the diagonal, and up or down after a wobble along the slider.
+const swipes: List<List<(F64, F64)>> = [
+  [(0.0, -120.0)],
+  [(30.0, -80.0)],
+  [(-64.0, -64.0)],
+  [(10.0, 0.0), (10.0, -120.0)],
+  [(-10.0, 0.0), (-10.0, 60.0)],
+]
+
+// What's saved, whether there's an Undo and a Redo, and where each slider's thumb is.
+fn work_and_thumbs(tab: BrowserTab) -> (Text?, Bool, Bool, List<Text>) {
+  thumbs = sliders.map(slider => tab.value(slider))
+  (tab.stored(:local, "project"), tab.is_enabled("Undo"), tab.is_enabled("Redo"), thumbs)
+}
+
+test "a swipe that scrolls the page changes nothing else, whichever slider it starts on" {
+  set_time_limit(3m)
+  slider = sliders[each(0..sliders.size)]
+  tab = open_on_phone()
+  tab.click(css("#block-1 .summary"))
+  expect tab.count(css("[type=range]")) == sliders.size
+  tab.type("Line delay", "0.8")
+  tab.click("Undo")
+  before = work_and_thumbs(tab)
+  for points in swipes {
+    box = tab.bounding_box(slider)
+    (x, y) = (box.width * 0.6, box.height / 2.0)
+    tab.scroll_by(css("html"), 0, box.y - 400.0)
+    start = scrolled(tab)
+    tab.finger_down(slider, x, y)
+    for (right, down) in points { tab.finger_move(slider, x + right, y + down) }
+    tab.finger_up()
+
+    // At the top, the page can only go one way.
+    expect scrolled(tab) != start or start == 0.0 and points.last()?.1 == 60.0
+    expect work_and_thumbs(tab) == before
+  }
+
+  // The slider still works afterward, and goes on from where it was.
+  thumb = tab.value(slider).to_int() else panic("a slider has a number")
+  tab.press_in(slider, "right")
+  expect tab.value(slider) == "{thumb + 1}"
 }
 
 test "random use never breaks the page, or what it saves" {

@@ -198,3 +198,16 @@ test "a finger that slides sideways or taps sets the delay, and one Undo puts it
   tab.tap("Undo")
   expect tab.value("Line delay") == "0.4" and tab.is_disabled("Undo")
 }
+
+test "a swipe from a slider doesn't end the typing, so a refusal still costs no Redo" {
+  set_time_limit(120s)
+  tab = open_on_phone()
+  tab.type("Line delay", "0.8")
+  tab.click("Undo")
+  tab.type("Line delay", "1")
+  swipe_slider(tab, "Line delay", 0, -120)
+  tab.press("5")
+  expect tab.value("Line delay slider") == "4"
+    and tab.is_disabled("Undo")
+    and tab.is_enabled("Redo")
+}
