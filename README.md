@@ -27,7 +27,8 @@ mend it.
   a strip shows what they'd get if the selected press came up to 15 seconds sooner or later.
 - **By finger,** a touch that comes down on a press or a clip's edge drags it. A drag of any length
   changes only that, and is one step to undo. A touch that shifts nothing is a tap, and only a tap
-  selects a press.
+  selects a press. A slider, even the playhead's, takes effect once the finger slides along it or
+  lifts, so a swipe that scrolls the page changes nothing.
 - **Slide or type a time.** A slider's scale is 10 s for a length or a wait, 30 s for a press and
   60 s for the call limit. For a time that reaches its end, it grows by as much again, though never
   while it's held. An arrow key moves the time by 0.1 s. If what you type is refused, the time goes

@@ -25,8 +25,6 @@
 .caption { overflow-wrap: anywhere }
 .caption b { background: #1b2a14; color: #dcebc0; font-weight: inherit }
 
-input { width: 100% }
-
 .transport { display: flex; gap: 0.25rem }
 .transport .ghost { background: none; color: inherit }
 .play { flex: 1; border-radius: 2rem; background: #7fe0a8; color: #0d2a19; font-weight: 700 }

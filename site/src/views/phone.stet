@@ -7,6 +7,7 @@ import ../rules/turn { Clip }
 import ../state/player
 import ../state/sound
 import ../state/trial
+import ./slider { Slider }
 
 pub view Phone() {
   <section class="phone dark" aria-label="The caller’s phone">
@@ -14,14 +15,13 @@ pub view Phone() {
       <small class="clock">{seconds(player.now)}</small>
       <p class="caption"><Caption/></p>
     </div>
-    <input
-      type="range"
+    <Slider
       aria-label="Playhead"
       aria-valuetext={seconds(player.now)}
       min="0"
       max={player.end}
-      value={player.now}
-      on.input={player.seek(value)}
+      thumb={player.now}
+      on.slide={player.seek(value)}
     />
     <div class="transport">
       <button

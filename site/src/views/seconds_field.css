@@ -2,7 +2,7 @@
 .name { font-weight: 500 }
 input { width: 100%; min-width: 0 }
 .typed { padding-inline: 0.4rem; font-variant-numeric: tabular-nums; text-align: end }
-.off [type="range"] { filter: grayscale(1) }
+.off :global([type="range"]) { filter: grayscale(1) }
 
 /* It floats, so that nothing moves under the pointer when a click elsewhere makes it go. */
 small {

@@ -1,5 +1,6 @@
 import ../rules/tenths { decimal, read_seconds }
 import ../state/work
+import ./slider { Slider }
 
 // A time to slide or to type. All the numbers are tenths. For a short time the slider only goes up
 // to `usual_most`, so that it stays fine enough to use. A time that `can_be_off` is none while its
@@ -51,21 +52,18 @@ pub view SecondsField(
 
   <div class="seconds" class.off={tenths is none}>
     <span class="name">{label}</span>
-    <input
-      type="range"
+    <Slider
       aria-label="{label} slider"
       aria-valuetext={if tenths is none { "Off" } else { "{decimal(@thumb)} seconds" }}
       min={least}
       max={max(@held_end else @fitted_end, @thumb)}
-      value={@thumb}
-      on.pointerdown={
-        work.end_step()
-        @held_end = @fitted_end
-      }
+      thumb={@thumb}
+      on.pointerdown={@held_end = @fitted_end}
       on.pointerup={@held_end = none}
       on.pointercancel={@held_end = none}
       on.keydown={@held_end = none}
-      on.input={
+      on.pull={work.end_step()}
+      on.slide={
         @typed = none
         on.set(value)
       }
