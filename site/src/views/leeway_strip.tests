@@ -1,4 +1,6 @@
 import test_tabs { BrowserTab, css, open_tab }
+import ../helpers { blocks_of, open_menu }
+import ../rules/menu { Choice, Question }
 import ../rules/tenths { decimal }
 
 with test_tabs
@@ -58,4 +60,53 @@ test "there's no strip for a caller who wants nothing" {
   tab = open_tab("/")
   tab.type("Wants", "Nothing in particular")
   expect tab.count(css(".zone")) == 0
+}
+
+fn drawn_spans(tab: BrowserTab) -> List<(Int, Int)> {
+  List.filled_by(tab.count(css(".zone")), place => drawn_span(tab, place))
+}
+
+// The strip hides whatever sticks out of it, and so does the scroller.
+fn expect_ends_to_scroll_into_view(tab: BrowserTab) {
+  for (end, way) in [(".zone:first-child", -1.0), (".zone:last-child", 1.0)] {
+    tab.scroll_by(css("#scroller"), way * 1_000_000.0, 0)
+    zone = tab.bounding_box(css(end))
+    strip = tab.bounding_box(css(".strip"))
+    frame = tab.bounding_box(css("#scroller"))
+    expect strip.x <= zone.x and zone.x + zone.width <= strip.x + strip.width
+    expect if way < 0.0 { frame.x <= zone.x } else { zone.x + zone.width <= frame.x + frame.width }
+  }
+}
+
+fn select_graces_second_press_under_a_limit(tab: BrowserTab) {
+  tab.type("Call limit", "20.0")
+  tab.click(css("[role=tab]:nth-child(4)"))
+  tab.click(css("#press-2"))
+}
+
+test "the strip goes on past the call's end, to where Grace would be too late" {
+  tab = open_tab("/")
+  tab.resize(1440, 900)
+  select_graces_second_press_under_a_limit(tab)
+  expect tab.texts(css(".zone")) == ["No advice", "Wrong advice", "Right advice", "No advice"]
+  expect drawn_spans(tab) == [(2, 49), (49, 57), (57, 184), (184, 261)]
+  expect tab.is_visible("Made 5.4 s sooner, this press would lose the right advice.")
+  expect tab.texts(css(".total span")) == ["16.2 s"]
+  expect_ends_to_scroll_into_view(tab)
+}
+
+test "the strip of an early press in a short call can be seen to its end" {
+  ask = Question {
+    id: 1,
+    name: "Ask",
+    blocks: blocks_of([(:phrase, :counted, 40), (:window, :counted, 100)]),
+    choices: [Choice { phone_key: :one, meaning: "Advice", next: 2 }],
+  }
+
+  advice = Question { id: 2, name: "Advice", blocks: blocks_of([(:phrase, :ignored, 50)]) }
+  tab = open_menu([ask, advice], [(:one, 20)], goal: 2)
+  tab.resize(1100, 900)
+  expect tab.texts(css(".zone")) == ["Right advice", "No advice"]
+  expect drawn_spans(tab) == [(0, 140), (140, 171)]
+  expect_ends_to_scroll_into_view(tab)
 }
