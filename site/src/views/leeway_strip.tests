@@ -1,5 +1,5 @@
 import test_tabs { BrowserTab, css, open_tab }
-import ../helpers { blocks_of, open_menu }
+import ../helpers { blocks_of, open_menu, open_project, timely_presses, weed_line }
 import ../rules/menu { Choice, Question }
 import ../rules/tenths { decimal }
 
@@ -109,4 +109,36 @@ test "the strip of an early press in a short call can be seen to its end" {
   expect tab.texts(css(".zone")) == ["Right advice", "No advice"]
   expect drawn_spans(tab) == [(0, 140), (140, 171)]
   expect_ends_to_scroll_into_view(tab)
+}
+
+fn expect_whole_strip_at_every_zoom(tab: BrowserTab) {
+  while tab.is_enabled("Zoom out") { tab.click("Zoom out") }
+  loop {
+    expect_ends_to_scroll_into_view(tab)
+    if tab.is_disabled("Zoom in") { return }
+    tab.click("Zoom in")
+  }
+}
+
+test "Grace's strip can be seen to both ends, at every zoom and width" {
+  set_time_limit(3m)
+  tab = open_tab("/")
+  tab.resize(each(320, 390, 1100, 1440), 900)
+  select_graces_second_press_under_a_limit(tab)
+  expect_whole_strip_at_every_zoom(tab)
+}
+
+// The strip ends within the call, or past it on a slow line. The last two presses come after the
+// call is over, and the strip of the very last stops at 30 minutes.
+test "any strip can be seen to both ends, wherever its press falls in the call" {
+  set_time_limit(3m)
+  (moment, delay, advice_length) = each((0, 0, 3000), (60, 20, 1), (600, 7, 50), (17_950, 20, 50))
+  var line = weed_line(timely_presses())
+  line.callers[0].presses[0] = line.callers[0].presses[0].timed_from_start(moment)
+  line.callers[0].delay = delay
+  line.menu.questions[2].blocks[0].length = advice_length
+  tab = open_project(line)
+  expect drawn_spans(tab).last()?.1 == min(moment + 150, 18_000) + 1 + delay
+  tab.resize(390, 900)
+  expect_whole_strip_at_every_zoom(tab)
 }
