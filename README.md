@@ -24,7 +24,8 @@ mend it.
   without choices, and the list tags those that are. It's off in a new question.
 - **Place presses.** Click the caller's track or use the keypad, then drag the press and set the
   line delay. A press waits for its cue, and a wire shows where it lands. If the caller has a goal,
-  a strip shows what they'd get if the selected press came up to 15 seconds sooner or later.
+  a strip shows what they'd get if the selected press came up to 15 seconds sooner or later. The
+  timeline grows to hold all of that strip.
 - **By finger,** a touch that comes down on a press or a clip's edge drags it. A drag of any length
   changes only that, and is one step to undo. A touch that shifts nothing is a tap, and only a tap
   selects a press. A slider, even the playhead's, takes effect once the finger slides along it or
@@ -170,8 +171,7 @@ These are **proved,** whatever the menu, its call limit, the presses and the del
   count, so Right advice doesn't mean that the caller heard all of it.
 - **The "If it moved" strip has the true verdict for every moment** from 15 seconds sooner to 15
   seconds later, or as far as a press can go. That's the verdict with the press made then, and the
-  others following their cues. Drawing all of it isn't proved, and today the page cuts it off where
-  the timeline ends (see REVIEWS.md). Zoom out to see more.
+  others following their cues. That all of it can be scrolled into view is only tested.
 - **The strip's sentence names the nearest moment on it** at which the right advice is got or lost,
   with the distance and the direction. It says that there's no such moment only if there's none.
 - The call time is the sum of what was played, with no gap or overlap.

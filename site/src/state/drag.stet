@@ -24,7 +24,6 @@ live gesture = dragging.drag<Grab>(
 )
 
 pub live is_pressed = @gesture.is_pressed
-pub live is_under_way = @gesture.is_lifted
 
 pub fn begin(grip: Grip, scale: Int, event: PointerEvent) {
   @has_shifted = false

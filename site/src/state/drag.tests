@@ -91,6 +91,22 @@ fn preview(tab: BrowserTab) -> (List<Text>, List<Text?>) {
   (words, places)
 }
 
+// Amina's second press has the longer strip, so grabbing her first makes the timeline need less
+// room.
+test "a press stays under the pointer when grabbing it shortens the strip" {
+  tab = open_tab("/")
+  tab.resize(1440, 900)
+  tab.click(css("#press-2"))
+  tab.scroll_by(css("#scroller"), 340, 0)
+  key = tab.bounding_box(css("#press-1"))
+  tab.point_at(css("#press-1"), 13, 15)
+  tab.pointer_down()
+  expect tab.value("Pressed at") == "7.0" and tab.bounding_box(css("#press-1")) == key
+  tab.point_at(css("#press-1"), 38, 15)
+  tab.pointer_up()
+  expect tab.value("Pressed at") == "7.5"
+}
+
 test "clicking a clip opens its block in the menu" {
   tab = open_tab("/")
   tab.click(css(".played .clip.kind-warning"))

@@ -33,11 +33,20 @@ pub fn Sight.meets(self, start: Int, end: Int) -> Bool { start <= @end and @star
 // `scale` is in pixels for each tenth of a second.
 pub view Timeline(call: Call, zones: List<Zone>, scale: Int) {
   live last_arrival = call.outcomes.last()?.press.arrives_at(call.delay) else 0
-  live needed = max(call.length + call.delay, @last_arrival) + spare_time
+  live strip_end = if zones.last() is some(zone) { zone.last + 1 + call.delay } else { 0 }
+  live needed = max(max(call.length + call.delay, @last_arrival), @strip_end) + spare_time
 
-  // If the lanes shrank during a drag, they would scroll away under the pointer.
+  // If the lanes shrank during a drag, they would scroll away under the pointer. Just grabbing a
+  // press could shrink them, since that selects it and so changes the strip.
   var span_when_grabbed = 0
-  live span = if drag.is_under_way { max(@needed, @span_when_grabbed) } else { @needed }
+  live span = if drag.is_pressed { max(@needed, @span_when_grabbed) } else { @needed }
+
+  task follow_span {
+    run while not drag.is_pressed
+    restart on @needed
+
+    @span_when_grabbed = @needed
+  }
 
   // This counts whole margins, so that most scrolling draws nothing.
   var scrolled = 0
@@ -62,7 +71,6 @@ pub view Timeline(call: Call, zones: List<Zone>, scale: Int) {
     <div
       id="scroller"
       class="scroller"
-      on.pointerdown={@span_when_grabbed = @needed}
       on.scroll={@scrolled = (event.left / F64(margin)).floor().to_int() else return}
     >
       <div id="lanes" class="lanes" style.width="{@span * scale}px" style.--second="{10 * scale}px">

@@ -30,8 +30,9 @@ test "a wire runs from where a press is made, by where it arrives, to where it's
 test "zooming rescales the drawing and its ruler together" {
   tab = open_tab("/")
   for _ in 0..3 { tab.click("Zoom out") }
-  expect tab.is_disabled("Zoom out") and tab.texts(css(".ruler span")) == ["0", "5", "10", "15"]
-  expect tab.attribute(css(".ruler span:last-child"), "style") == "left: 150px;"
+  expect tab.is_disabled("Zoom out")
+  expect tab.texts(css(".ruler span")) == ["0", "5", "10", "15", "20"]
+  expect tab.attribute(css(".ruler span:last-child"), "style") == "left: 200px;"
   expect tab.attribute(css("#press-1"), "style") == "left: 70px;"
   expect tab.attribute(css(".rule.rule-counted"), "style") == "left: 16px; width: 54px;"
   expect tab.attribute(css(".turn:nth-child(2)"), "style") == "left: 70px; width: 44px;"
@@ -83,7 +84,7 @@ test "a long call is drawn wherever it's scrolled to, and not far from there" {
   expect tab.texts(css(".rule")) == ["Counts"] and tab.count(css(".press")) == 2
 }
 
-// Amina's call needs 17.8 s of timeline, and a window this wide has room for about 26 s.
+// Amina's strip needs 23.1 s of timeline, and a window this wide has room for about 26 s.
 test "the limit is marked wherever the timeline reaches, and never lengthens it" {
   set_time_limit(120s)
   tab = open_tab("/")
