@@ -125,3 +125,40 @@ test "a key that's still on the line doesn't start the phrase again"
   expect Speaker.speak.calls.map(call => call.args.words)
     == ["For pests, press 1. For planting, press 2."]
 }
+
+// Amina hears this from 8.8 s to 11.8 s. Its 19 words are given 17.2 s more before they're cut off.
+const long_warning = "Always wear gloves and a mask to spray. "
+  + "Keep children and animals away from the field for two days."
+
+fn open_with_long_warning() -> BrowserTab {
+  tab = open_tab("/")
+  tab.set_frame_rate(10)
+  tab.click(css(".played .clip.kind-warning"))
+  tab.type("Words", long_warning)
+  tab
+}
+
+fn last_words() -> Text? { Speaker.speak.calls.last()?.args.words }
+
+// The voice has just been started. It takes 12 s, and then the test ends it.
+fn expect_whole_warning_then_advice(tab: BrowserTab) {
+  wait(12s)
+  expect last_words() == long_warning and Speaker.is_speaking()
+  expect tab.texts(css(".clock")) == ["11.7 s"]
+  Speaker.hush()
+  wait(1s)
+  expect tab.has_text(css(".caption"), "armyworm")
+}
+
+test "a warning is said again in full after a pause while the clock waits for it"
+    with test_tabs, Speaker = FakeSpeaker { is_quick: false } {
+  set_time_limit(120s)
+  tab = open_with_long_warning()
+  tab.type("Playhead", "88")
+  tab.click("Play")
+  wait(10s)
+  tab.click("Pause")
+  expect tab.texts(css(".clock")) == ["11.7 s"] and not Speaker.is_speaking()
+  tab.click("Play")
+  expect_whole_warning_then_advice(tab)
+}
