@@ -162,3 +162,61 @@ test "a warning is said again in full after a pause while the clock waits for it
   tab.click("Play")
   expect_whole_warning_then_advice(tab)
 }
+
+// The ways to stop the voice and start it again.
+type Break = pause | mute | seek
+
+fn take_break(tab: BrowserTab, kind: Break) {
+  match kind {
+    :pause => for button in ["Pause", "Play"] { tab.click(button) }
+    :mute => for _ in 0..2 { tab.click("Sound") }
+    :seek => {
+      tab.type("Playhead", "{now_of(tab) - 1}")
+      tab.click("Play")
+    }
+  }
+}
+
+fn now_of(tab: BrowserTab) -> Int { tab.value("Playhead").to_int() else panic("it's a number") }
+
+test "wherever in a warning the voice starts, and why, it's given all the words"
+    with test_tabs, Speaker = FakeSpeaker { is_quick: false } {
+  set_time_limit(3m)
+  kind = Break.all[each(0..Break.all.size)]
+  tab = open_with_long_warning()
+  for moment in 89..118 {
+    earlier = Speaker.speak.calls.size
+    tab.type("Playhead", "{moment}")
+    tab.click("Play")
+    take_break(tab, kind)
+    expect Speaker.speak.calls[earlier..].map(call => call.args.words)
+      == [long_warning, long_warning]
+
+    // The clock doesn't go back with the voice.
+    expect now_of(tab) == if kind == :seek { moment - 1 } else { moment }
+  }
+}
+
+test "the clock waits for the whole of a warning that's started again partway"
+    with test_tabs, Speaker = FakeSpeaker { is_quick: false } {
+  set_time_limit(120s)
+  kind = Break.all[each(0..Break.all.size)]
+  tab = open_with_long_warning()
+  tab.type("Playhead", "108")
+  tab.click("Play")
+  take_break(tab, kind)
+  expect_whole_warning_then_advice(tab)
+}
+
+test "a voice that's started again while the clock waits gets all of its time again"
+    with test_tabs, Speaker = FakeSpeaker { is_quick: false } {
+  set_time_limit(120s)
+  is_reworded = each(false, true)
+  tab = open_with_long_warning()
+  if is_reworded { tab.type("Words", "Now. {long_warning}") }
+  tab.type("Playhead", "117")
+  tab.click("Play")
+  wait(10s)
+  if is_reworded { tab.type("Words", long_warning) } else { take_break(tab, :mute) }
+  expect_whole_warning_then_advice(tab)
+}
