@@ -247,6 +247,9 @@ These are **only tested.**
   as nothing. "Fit to words" offers this time.
 - If the browser's voice is slower than a clip that plays whole, playback waits for it. After 2 s
   more than twice that estimate, it takes the voice to be stuck.
+- **Whenever the voice starts partway through a safety warning, it begins at the first word:** after
+  Pause, after the playhead is moved, or as Sound is turned on. The clock goes on from where it was,
+  and its wait for the voice starts afresh. Other phrases resume at the playhead's word.
 
 ## The code
 

@@ -30,7 +30,13 @@ pub BrowserSpeaker is Speaker {
     if can_speak() { window.speech_synthesis.cancel() }
   }
 
-  fn is_speaking(self) -> Bool { can_speak() and window.speech_synthesis.speaking }
+  // Words that are yet to begin count too, or a warning that's resumed at its very end could be
+  // lost.
+  fn is_speaking(self) -> Bool {
+    if not can_speak() { return false }
+    voice = window.speech_synthesis
+    voice.speaking or (voice.supports("pending") and voice.pending)
+  }
 
   fn beep(self, phone_key: PhoneKey) {
     play_tone(row_pitches[Int(phone_key) / 3])

@@ -29,16 +29,13 @@ task advance {
   run while @is_playing
 
   var last_frame = await Window.next_frame()
-  var waited = 0.0
   while @now < @end {
     frame = await Window.next_frame()
 
     // A hidden tab gets no frames, and shouldn't leap ahead when it comes back.
     tenths = min(frame - last_frame, 100.0) / 100.0
     last_frame = frame
-    if sound.needs_longer(waited) { waited += tenths } else { @elapsed += tenths }
-
-    if not sound.is_ending { waited = 0.0 }
+    if not sound.holds_playhead(tenths) { @elapsed += tenths }
   }
 
   @playing_id = none

@@ -17,7 +17,10 @@ live clip: Clip? = if @is_audible { trial.current.clip_at(player.heard) } else {
 live cue = @clip.map(it => (it.start, it.block.kind, it.block.title()))
 
 // Whether this is the last tenth of a clip that nobody interrupts.
-pub live is_ending = @clip is some(clip) and clip.is_whole() and player.heard == clip.end - 1
+live is_ending = @clip is some(clip) and clip.is_whole() and player.heard == clip.end - 1
+
+// The tenths for which the playhead has waited at the clip's end, since the voice last started.
+var waited = 0.0
 
 pub fn toggle() { @is_on = not @is_on }
 
@@ -29,11 +32,14 @@ task read_aloud {
   restart on @cue
 
   Speaker.hush()
+  @waited = 0.0
   playing = @clip else return
   block = playing.block
   if not block.kind.is_spoken { return }
 
-  (_, to_come) = story.split_words(Clip { ..playing, end: player.heard })
+  // The playhead may be far ahead of what the voice has said, so a warning always starts over.
+  from = if block.kind == :warning { playing.start } else { player.heard }
+  (_, to_come) = story.split_words(Clip { ..playing, end: from })
   rate = F64(speaking_time(block.title())) / F64(block.length)
   Speaker.speak(to_come, rate.clamp(0.8, 1.6))
 }
@@ -49,9 +55,10 @@ task sound_presses {
 
 // A browser's voice may be slower than the clip that it stands in for. The playhead then waits at
 // the clip's end, so that a warning isn't cut off. It doesn't wait forever, in case the voice is
-// stuck.
-pub fn needs_longer(tenths_waited: F64) -> Bool {
+// stuck. Returns whether the playhead has to spend this frame's `tenths` waiting.
+pub fn holds_playhead(tenths: F64) -> Bool {
   playing = @clip else return false
+  @waited = if @is_ending { @waited + tenths } else { 0.0 }
   patience = 20 + 2 * speaking_time(playing.block.title())
-  @is_ending and tenths_waited < F64(patience) and Speaker.is_speaking()
+  @is_ending and @waited <= F64(patience) and Speaker.is_speaking()
 }
