@@ -54,6 +54,10 @@ pub fn swipe(tab: BrowserTab, target: Str, x: F64, y: F64, right: F64, down: F64
 // How far down the page is scrolled, in pixels.
 pub fn scrolled(tab: BrowserTab) -> F64 { -tab.bounding_box(css(".app")).y }
 
+// Every character that Unicode calls white space, and the no-break space that has no width.
+pub const spaces = " \t\n\u{b}\u{c}\r\u{85}\u{a0}\u{1680}\u{2000}\u{2001}\u{2002}\u{2003}\u{2004}"
+  + "\u{2005}\u{2006}\u{2007}\u{2008}\u{2009}\u{200a}\u{2028}\u{2029}\u{202f}\u{205f}\u{3000}\u{feff}"
+
 pub const crop = 1
 pub const problem = 2
 const weed_advice = 3

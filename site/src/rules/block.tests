@@ -1,3 +1,5 @@
+import ../helpers { spaces }
+
 // Each of these takes `tenths` to say, wherever it stands in a sentence.
 table Piece    | written: Str | tenths: Int | needs_spaces: Bool {
   chinese      | "农药"       | 4           | false
@@ -36,4 +38,11 @@ test "punctuation among characters isn't a word, but between spaces it is" {
 test "an estimate is always a length that a block can have" {
   expect speaking_time(each("", " \n")) == 1
   expect speaking_time(each("药", "ม", "spray ").repeat(3001)) == 3000
+}
+
+test "every kind of space parts words as an ordinary one does" {
+  for space in spaces.chars {
+    expect speaking_time("Always wear gloves and a mask to spray.".replace(" ", "{space}")) == 32
+    expect speaking_time("{space}Maize{space}— {space}农药{space}1,500{space}") == 4 * 4
+  }
 }

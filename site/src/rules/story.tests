@@ -1,3 +1,4 @@
+import ../helpers { spaces }
 import ../sample
 import ./block { Block }
 import ./call { replay }
@@ -15,6 +16,15 @@ test "a word counts as heard once all of it has been played" {
   expect split_words(Clip { block, start: 5, end: 5 }) == ("", "één two six")
   expect split_words(Clip { block, start: 5, end: each(15, 24) }) == ("één", "two six")
   expect split_words(Clip { block, start: 5, end: 35 }) == ("één two six", "")
+}
+
+test "a clip is cut at the same word, whatever kind of space it has" {
+  for space in spaces.chars {
+    words = "Always wear gloves and a mask to spray.".replace(" ", "{space}")
+    block = Block { id: 1, kind: :phrase, rule: :counted, length: 32, words }
+    expect split_words(Clip { block, start: 0, end: 16 })
+      == ("Always wear gloves", "and a mask to spray.")
+  }
 }
 
 test "every way of being ignored has its own reason" {

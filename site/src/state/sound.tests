@@ -220,3 +220,14 @@ test "a voice that's started again while the clock waits gets all of its time ag
   if is_reworded { tab.type("Words", long_warning) } else { take_break(tab, :mute) }
   expect_whole_warning_then_advice(tab)
 }
+
+test "a phrase resumes at the playhead's word, whatever kind of space it has"
+    with test_tabs, Speaker = FakeSpeaker { is_quick: true } {
+  space = each(" ", "\u{a0}", "\u{3000}")
+  tab = open_tab("/")
+  tab.click(css("#block-2 .summary"))
+  tab.type("Words", "For pests, press 1. For planting, press 2.".replace(" ", space))
+  tab.type("Playhead", "40")
+  tab.click("Play")
+  expect last_words() == "planting, press 2."
+}

@@ -100,3 +100,17 @@ test "a burst of typing is one step to undo" {
   tab.click("Redo")
   expect tab.texts(css(".block-title"))[0] == "Hello."
 }
+
+// Amina's first press is then set to arrive 1.6 s into the phrase.
+test "pasted words are fitted and cut at their spaces, and are saved as they were pasted" {
+  words = "Always\u{a0}wear\u{202f}gloves\u{3000}and a\u{a0} mask\u{a0}to\u{a0}spray."
+  tab = open_tab("/")
+  tab.click(css("#block-2 .summary"))
+  tab.type("Words", "")
+  tab.paste("Words", words)
+  tab.click("Fit to words (3.2 s)")
+  tab.type("Pressed at", "2.8")
+  expect tab.texts(css(".transcript del"))[0] == "and a mask to spray."
+  tab.click("Download")
+  expect tab.downloads()[0].text().contains(words)
+}
