@@ -241,6 +241,8 @@ These are **only tested.**
   press as it opens, and when the selection or the window's width changes.
 - A clip is words and a length, and not a recording, so the word at which it's cut is an estimate.
   It's made only at spaces, so a cut Chinese or Thai sentence is struck out whole.
+- **Every kind of space parts words,** including no-break and ideographic ones, and they're saved as
+  they were typed or pasted. A zero-width space (U+200B) isn't white space, and parts nothing.
 - **The time that words take to say is a rough estimate:** 0.2 s for each Chinese or Japanese
   character, 0.1 s for each Thai, Lao, Khmer or Burmese one (marks included), and 0.4 s for each
   other word. A word or a number among such characters counts as a word, and punctuation such as "。"

@@ -72,7 +72,7 @@ const word_time = 4
 
 // This is rough. It goes by characters where a script is written without spaces, and else by words.
 pub fn speaking_time(words: Str) -> Length {
-  words.words().list().sum(time_between_spaces).clamp(1, longest_block)
+  unicode.words(words).sum(time_between_spaces).clamp(1, longest_block)
 }
 
 fn time_between_spaces(run: Str) -> Int {

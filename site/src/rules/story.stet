@@ -1,4 +1,5 @@
 // A call in words: what the caller heard, and what the system made of each press.
+import unicode
 import ./call { Call, Lapse, most_tries }
 import ./cue { Cue }
 import ./findings { Mark, mark_of, turn_heard }
@@ -10,7 +11,8 @@ import ./turn { Clip, Turn }
 // Splits a clip's words into those that were played and those that weren't. There's no recording to
 // go by, so this supposes that letters are spoken at an even pace.
 pub fn split_words(clip: Clip) -> (Text, Text) {
-  words = clip.block.title().words().list().map(word => Text(word))
+  title = clip.block.title()
+  words = unicode.words(title).map(word => Text(word))
   letters = words.sum(word => word.char_count())
   var spoken = 0, count = 0
   for word in words {
