@@ -212,8 +212,11 @@ These are **only tested.**
 - All that the page draws and says, including the flags, reasons, verdicts, the strip, "Out of time"
   and the limit's mark, and its editing, dragging, undo, saving and files, including how older work
   opens.
+- That a drag changes only what was dragged, and that a swipe from a slider changes nothing. Both use
+  Chromium's emulated touch, and no real phone has been tried.
 - Playback, with a fake voice, which has to say what the phone shows as a call is dialed into or
-  edited. Nobody has listened to the real voice or the key tones.
+  edited, and all of a warning wherever it starts in one. Nobody has listened to the real voice or
+  the key tones.
 
 ## What the brief left open
 
@@ -263,7 +266,8 @@ says why cues change nothing but the moments, and until_limit.stet why the limit
 before it. Both rest on agreement.stet. receiver.tests has the slow model.
 
 Moving a cued press shifts all the rest of the call, so the timeline draws only what's near the
-view.
+view. Draw any slider with views/slider.stet, and call `drag.claim_touch` on anything that's dragged
+along the timeline, or a finger will change the work by accident.
 
 It uses Stet's look, icons, data_table, sortable and its dragging, undo, uploads, tabs, menus,
 dialog, toasts, tooltips and shortcuts. It leaves out two parts that might fit. extra/zoomable
