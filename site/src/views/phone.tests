@@ -12,6 +12,7 @@ test "the phone shows what the caller hears at the playhead" {
     expect tab.texts(css(".caption")) == [caption]
   }
 
+  tab.scroll_by(css("#scroller"), -1000, 0)
   tab.point_at(css(".ruler"), 152, 10)
   tab.pointer_down()
   tab.pointer_up()

@@ -33,8 +33,9 @@ pub fn Sight.meets(self, start: Int, end: Int) -> Bool { start <= @end and @star
 // `scale` is in pixels for each tenth of a second.
 pub view Timeline(call: Call, zones: List<Zone>, scale: Int) {
   live last_arrival = call.outcomes.last()?.press.arrives_at(call.delay) else 0
+  live call_span = max(call.length + call.delay, @last_arrival) + spare_time
   live strip_end = if zones.last() is some(zone) { zone.last + 1 + call.delay } else { 0 }
-  live needed = max(max(call.length + call.delay, @last_arrival), @strip_end) + spare_time
+  live needed = max(@call_span, @strip_end + spare_time)
 
   // If the lanes shrank during a drag, they would scroll away under the pointer. Just grabbing a
   // press could shrink them, since that selects it and so changes the strip.
@@ -85,7 +86,7 @@ pub view Timeline(call: Call, zones: List<Zone>, scale: Int) {
         if call.limit is some(limit) and @sight.meets(limit, limit) {
           <LimitMark limit={limit} span={@span} scale={scale}/>
         }
-        <Playhead scale={scale}/>
+        <Playhead call_span={@call_span} scale={scale}/>
       </div>
     </div>
   </div>

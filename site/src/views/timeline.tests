@@ -102,3 +102,11 @@ test "the limit is marked wherever the timeline reaches, and never lengthens it"
   tab.type("Call limit", "1800.0")
   expect tab.count(css(".limit")) == 0
 }
+
+test "the playhead turns no further than the call's end, though the strip goes on" {
+  tab = open_tab("/")
+  tab.resize(390, 844)
+  tab.type("Playhead", "168")
+  (frame, playhead) = (tab.bounding_box(css("#scroller")), tab.bounding_box(css(".playhead")))
+  expect frame.x + frame.width / 2.0 < playhead.x < frame.x + frame.width
+}
