@@ -4,7 +4,7 @@ import ../state/player
 // The scroller's padding, on both sides together. See timeline.css.
 const padding = 32
 
-// `call_span` is how much of the timeline the call needs, in tenths. Only the strip goes on past it.
+// `call_span` is how many tenths of the timeline the call needs. Only the strip goes on past it.
 pub view Playhead(call_span: Int, scale: Int) {
   // When the playhead leaves the part of the timeline that shows, turn to the next screenful.
   task stay_in_view {
