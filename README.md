@@ -34,13 +34,13 @@ mend it.
   60 s for the call limit. For a time that reaches its end, it grows by as much again, though never
   while it's held. An arrow key moves the time by 0.1 s. If what you type is refused, the time goes
   back to what it was when you began typing there, and so do Undo and Redo. That typing lasts until
-  you leave the field.
+  you leave the field. A comma in a typed time is a decimal point.
 - **Read the preview:** what the caller heard, what the system understood, and the call time.
 - **Play the call** in the browser's voice, or choose **Call it yourself** and dial as you listen.
   Undo and Redo never start a call playing.
 
 Your work is kept in the browser, and can be downloaded and opened as a file. The browser keeps one
-menu, and Undo lasts only until a reload or an edit in another tab. So **New** and **Open** ask
+menu, and Undo keeps 200 steps, until a reload or an edit in another tab. So **New** and **Open** ask
 before they replace anything but the untouched sample or a blank menu.
 
 ## Cues
@@ -239,7 +239,7 @@ These are **only tested.**
 - The call time runs until the system hangs up, which the caller hears one delay later. The system
   gives up rather than play a question a fourth time since the last answer.
 - Times are in tenths of a second. A block lasts up to 5 minutes, the delay is up to 2 seconds, and
-  presses fall in the first 30 minutes.
+  presses fall in the first 30 minutes. A click on the track after that puts the press at their end.
 - The callers' tabs scroll once they need more than 150 px. The timeline scrolls to the selected
   press as it opens, and when the selection or the window's width changes.
 - A clip is words and a length, and not a recording, so the word at which it's cut is an estimate.
@@ -249,7 +249,9 @@ These are **only tested.**
 - **The time that words take to say is a rough estimate:** 0.2 s for each Chinese or Japanese
   character, 0.1 s for each Thai, Lao, Khmer or Burmese one (marks included), and 0.4 s for each
   other word. A word or a number among such characters counts as a word, and punctuation such as "。"
-  as nothing. "Fit to words" offers this time.
+  as nothing. "Fit to words" offers this time. A sentence of Tibetan, or of Amharic with "፡" between
+  its words, is timed as one word.
+- The voice isn't told the menu's language.
 - If the browser's voice is slower than a clip that plays whole, playback waits for it. After 2 s
   more than twice that estimate, it takes the voice to be stuck.
 - **Whenever the voice starts partway through a safety warning, it begins at the first word:** after
