@@ -1,4 +1,4 @@
-// Small menus for page tests to open.
+// What the tests share: small menus, ways to open the page, and ways to read it.
 import json
 import test_tabs { BrowserTab, css, open_blank_tab, open_tab }
 import ./rules/block { Block, Kind, Length, PressRule }
@@ -28,18 +28,35 @@ pub fn open_menu(
   open_project(Project { menu: Menu { questions }, callers: [caller] })
 }
 
-pub fn open_project(project: Project) -> BrowserTab {
+pub fn open_project(project: Project) -> BrowserTab { open_saved(json.encode(project)) }
+
+// Opens the page in a browser that has kept `text` as her work.
+pub fn open_saved(text: Str) -> BrowserTab {
   tab = open_tab("/")
-  tab.store(:local, "project", json.encode(project))
+  tab.store(:local, "project", text)
   tab.reload()
   tab
 }
 
-// The sample, on a touch screen where a second is 30 px.
-pub fn open_on_phone() -> BrowserTab {
+// Opens a file in a browser that has none of the test's work. A second file needs its own
+// `browser`.
+pub fn open_file(contents: [u8], browser: Str = "other") -> BrowserTab {
+  tab = open_tab("/", browser: browser)
+  choose_file(tab, "line.json", contents)
+  tab
+}
+
+// Gives a file to the "Open" button.
+pub fn choose_file(tab: BrowserTab, name: Str, contents: [u8]) {
+  tab.add_file(name, "application/json", contents)
+  tab.type(css("input[type=file]"), name)
+}
+
+// The sample, on a touch screen. Up to a width of 480 px, a second is 30 px.
+pub fn open_on_phone(width: Int = 390, height: Int = 844) -> BrowserTab {
   tab = open_blank_tab()
   tab.add_touch_screen()
-  tab.resize(390, 844)
+  tab.resize(width, height)
   tab.visit("/")
   tab
 }

@@ -1,15 +1,10 @@
 import ../helpers { timely_presses, weed_line }
+import ../older_work { sample_before_limit, sample_before_switches }
 import ../sample
 import ./call { replay }
 import ./caller { Press }
 
-// The sample, byte for byte as the page kept and downloaded it before questions had the switch.
-const older_sample: Str = embed "../sample_v1.json"
-
-// The same, from just before there was a call limit.
-const unlimited_sample: Str = embed "../sample_v3.json"
-
-expect parse(unlimited_sample) == sample.advice_line()
+expect parse(sample_before_limit) == sample.advice_line()
 expect sample.advice_line().menu.limit is none and sample.blank().menu.limit is none
 expect parse(json.encode(sample.advice_line())) == sample.advice_line()
 expect parse(json.encode(sample.blank())) == sample.blank()
@@ -56,7 +51,7 @@ fn advice_in(text: Str) -> List<Text> {
 }
 
 test "the older sample opens as today's without its cues, with its four pieces of advice" {
-  expect advice_in(older_sample)
+  expect advice_in(sample_before_switches)
     == ["Maize pests", "Bean pests", "Planting maize", "Planting beans"]
   var line = sample.advice_line()
   for edit caller in line.callers {
@@ -69,13 +64,13 @@ test "the older sample opens as today's without its cues, with its four pieces o
     })
   }
 
-  expect parse(older_sample) == line
+  expect parse(sample_before_switches) == line
 }
 
 test "in older work, each question with no choices is advice, unless calls start there" {
   greeting = `{"id":9,"name":"Greeting","otherwise":1,"starts_fresh":true}`
   goodbye = `{"id":8,"name":"Goodbye"}`
-  text = older_sample.replace(`"questions":[`, "\"questions\":[{greeting},{goodbye},")
+  text = sample_before_switches.replace(`"questions":[`, "\"questions\":[{greeting},{goodbye},")
   expect advice_in(text)
     == ["Goodbye", "Maize pests", "Bean pests", "Planting maize", "Planting beans"]
   expect parse(text)?.menu.questions.first()

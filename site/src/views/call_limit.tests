@@ -1,11 +1,9 @@
 import test_tabs { BrowserTab, css, open_tab, wait }
-import ../helpers { open_project, summary, timely_presses, weed_line }
+import ../helpers { open_file, open_project, summary, timely_presses, weed_line }
+import ../older_work { sample_before_limit }
 import ../rules/caller { Press }
 
 with test_tabs
-
-// The sample as the page downloaded it just before there was a limit.
-const unlimited_sample: Str = embed "../sample_v3.json"
 
 fn call_times(tab: BrowserTab) -> List<Text> { tab.texts(css(".call-time")) }
 
@@ -15,20 +13,13 @@ fn expect_sample_with_no_limit(tab: BrowserTab) {
   expect call_times(tab) == ["16.4 s", "13.0 s", "25.2 s", "16.2 s"]
 }
 
-fn open_file(body: [u8]) -> BrowserTab {
-  tab = open_tab("/", browser: "other")
-  tab.add_file("line.json", "application/json", body)
-  tab.type(css("input[type=file]"), "line.json")
-  tab
-}
-
 test "the limit is off in the sample, in older work and in a new menu" {
   set_time_limit(120s)
   tab = open_tab("/")
   expect_sample_with_no_limit(tab)
 
   // The new name tells it from the sample that was there.
-  older = open_file(unlimited_sample.replace("Topic", "Subject").bytes)
+  older = open_file(sample_before_limit.replace("Topic", "Subject").bytes)
   expect older.value("Question name") == "Subject"
   expect_sample_with_no_limit(older)
 

@@ -1,13 +1,12 @@
 import test_tabs { BrowserTab, css, open_tab }
-import ../helpers { blocks_of, open_menu, open_project }
+import ../helpers { blocks_of, open_file, open_menu, open_project, open_saved }
+import ../older_work { sample_before_switches }
 import ../rules/block { Block }
 import ../rules/caller { Caller, HeardTime }
 import ../rules/menu { Choice, PhoneKey, Question }
 import ../sample
 
 with test_tabs
-
-const older_sample: Str = embed "../sample_v1.json"
 
 test "each caller's card has their call time, their result and their flags" {
   tab = open_tab("/")
@@ -95,10 +94,7 @@ test "advice that's switched off counts only as a goal, and stays off when kept 
   expect_maize_is_off(tab)
 
   tab.click("Download")
-  other = open_tab("/", browser: "other")
-  other.add_file("line.json", "application/json", tab.downloads()[0].body)
-  other.type(css("input[type=file]"), "line.json")
-  expect_maize_is_off(other)
+  expect_maize_is_off(open_file(tab.downloads()[0].body))
 }
 
 fn expect_maize_is_off(tab: BrowserTab) {
@@ -114,17 +110,8 @@ fn marked_as_advice(tab: BrowserTab) -> List<Text> {
 
 test "the older sample keeps its verdicts, from the browser or from a file" {
   // The new name tells it from the sample that the page would fall back on.
-  text = older_sample.replace("Topic", "Subject")
-  is_file = each(false, true)
-  tab = open_tab("/")
-  if is_file {
-    tab.add_file("older.json", "application/json", text.bytes)
-    tab.type(css("input[type=file]"), "older.json")
-  } else {
-    tab.store(:local, "project", text)
-    tab.reload()
-  }
-
+  text = sample_before_switches.replace("Topic", "Subject")
+  tab = if each(false, true) { open_file(text.bytes) } else { open_saved(text) }
   expect tab.value("Question name") == "Subject"
   expect marked_as_advice(tab) == ["Maize pests", "Bean pests", "Planting maize", "Planting beans"]
   expect tab.texts(css("[role=tab] .tag:first-child"))

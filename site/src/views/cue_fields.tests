@@ -1,8 +1,9 @@
 import test_tabs { BrowserTab, css, open_tab }
 import ../helpers {
-  crop, cue_and_wait, cued, open_project, phrase, pressed_at, problem, summary, timely_presses,
-  weed_line, window,
+  crop, cue_and_wait, cued, open_file, open_project, phrase, pressed_at, problem, summary,
+  timely_presses, weed_line, window,
 }
+import ../older_work { weed_line_before_cues }
 import ../rules/menu { Question }
 
 with test_tabs
@@ -225,20 +226,10 @@ test "the timeline shows the selected press's wait, from where the caller hears 
   expect tab.count(css(".track .wait")) == 0
 }
 
-// This is byte for byte as the page downloaded it before there were cues.
-const older_file: Str = embed "../weed_line_v2.json"
-
-fn open_file(contents: [u8], browser: Str = "tab") -> BrowserTab {
-  tab = open_tab("/", browser: browser)
-  tab.add_file("line.json", "application/json", contents)
-  tab.type(css("input[type=file]"), "line.json")
-  tab
-}
-
 fn both_cues(tab: BrowserTab) -> [(Text, Text); 2] { [cue_and_wait(tab, 1), cue_and_wait(tab, 2)] }
 
 test "older work opens with its presses timed from the start, where they stay" {
-  tab = open_file(older_file.bytes)
+  tab = open_file(weed_line_before_cues.bytes)
   expect both_cues(tab) == [(start, "5.0"), (start, "10.0")]
   tab.click(css("#press-1"))
   expect tab.is_visible("Made 2.0 s sooner, this press would lose the right advice.")
@@ -248,7 +239,7 @@ test "older work opens with its presses timed from the start, where they stay" {
 
 test "cueing all the presses is one step, and the cues are saved, downloaded and copied" {
   set_time_limit(120s)
-  tab = open_file(older_file.bytes)
+  tab = open_file(weed_line_before_cues.bytes)
   tab.click("Cue all presses")
   expect pressed_at(tab) == ["5.0 s", "10.0 s"] and tab.is_disabled("Cue all presses")
   tab.click("Undo")
@@ -259,7 +250,7 @@ test "cueing all the presses is one step, and the cues are saved, downloaded and
   tab.click("Callers")
   tab.click("Copy this caller")
   tab.click("Download")
-  for either in [tab, open_file(tab.downloads()[0].body, browser: "other")] {
+  for either in [tab, open_file(tab.downloads()[0].body, browser: "third")] {
     expect both_cues(either) == [(crop_window, "1.0"), (problem_window, "1.0")]
   }
 

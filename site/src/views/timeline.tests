@@ -1,5 +1,5 @@
-import test_tabs { BrowserTab, css, open_blank_tab, open_tab }
-import ../helpers { crop, cued, open_project, weed_line, window }
+import test_tabs { BrowserTab, css, open_tab }
+import ../helpers { crop, cued, open_on_phone, open_project, weed_line, window }
 
 with test_tabs
 
@@ -47,10 +47,7 @@ fn expect_press_in_sight(tab: BrowserTab) {
 
 test "on a phone, the timeline opens with the selected press in sight, however late that is" {
   set_time_limit(120s)
-  tab = open_blank_tab()
-  tab.add_touch_screen()
-  tab.resize(each(360, 500), 740)
-  tab.visit("/")
+  tab = open_on_phone(width: each(360, 500), height: 740)
   expect_press_in_sight(tab)
   tab.type("Pressed at", "60")
   tab.reload()

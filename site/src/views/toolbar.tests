@@ -1,5 +1,6 @@
 import json
 import test_tabs { BrowserTab, css, open_tab }
+import ../helpers { choose_file, open_saved }
 import ../sample
 
 with test_tabs
@@ -22,9 +23,7 @@ test "Undo can't erase another tab's work" {
 }
 
 test "saved work that can't be read is reported" {
-  tab = open_tab("/")
-  tab.store(:local, "project", "damaged")
-  tab.reload()
+  tab = open_saved("damaged")
   expect tab.has_text(css(".alert"), "couldn’t be read") and tab.value("Question name") == "Topic"
 }
 
@@ -48,7 +47,7 @@ test "starting a blank menu doesn't silently lose the only copy of her work" {
 
 fn ask_for(tab: BrowserTab, replacement: Str) {
   if replacement.ends_with(".json") {
-    tab.type(css("input[type=file]"), replacement)
+    choose_file(tab, replacement, json.encode(sample.blank()).replace("First", "Other").bytes)
   } else {
     tab.click("New")
     tab.click(replacement)
@@ -60,8 +59,6 @@ test "no work is replaced without a yes, whatever it is and whatever would repla
   field = each("Question name", "Caller’s name")
   replacement = each("Start a blank menu", "Start from the sample", "other.json")
   tab = open_tab("/")
-  other = json.encode(sample.blank()).replace("First", "Other")
-  tab.add_file("other.json", "application/json", other.bytes)
   tab.type(field, "Mine")
   mine = tab.stored(:local, "project")
 
@@ -81,20 +78,17 @@ test "opening the work that's already there doesn't send her to Undo" {
   tab = open_tab("/")
   tab.type("Question name", "Subject")
   tab.click("Download")
-  tab.add_file("line.json", "application/json", tab.downloads()[0].body)
-  tab.type(css("input[type=file]"), "line.json")
+  choose_file(tab, "line.json", tab.downloads()[0].body)
   expect tab.is_visible("Opened line.json.")
 }
 
 test "a file is opened and downloaded, and a bad one changes nothing" {
   tab = open_tab("/")
   text = json.encode(sample.advice_line()).replace("Topic", "Subject")
-  tab.add_file("notes.json", "application/json", "not a menu".bytes)
-  tab.add_file("line.json", "application/json", text.bytes)
-  tab.type(css("input[type=file]"), "notes.json")
+  choose_file(tab, "notes.json", "not a menu".bytes)
   expect tab.is_visible("That file isn’t a menu that this page can read.")
     and tab.is_disabled("Undo")
-  tab.type(css("input[type=file]"), "line.json")
+  choose_file(tab, "line.json", text.bytes)
   expect tab.value("Question name") == "Subject"
   tab.click("Download")
   expect tab.downloads()[0].body == text.bytes
