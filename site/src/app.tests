@@ -1,5 +1,5 @@
 import test_tabs { BrowserTab, css, open_tab }
-import ./helpers { open_on_phone, pressed_at, scrolled, summary }
+import ./helpers { choose_caller, open_on_phone, pressed_at, scrolled, summary }
 
 with test_tabs
 
@@ -20,40 +20,41 @@ test "doing what the help suggests gets every caller the right advice" {
 }
 
 test "each mend gets its own caller the right advice" {
-  (place, clip, change) = each(
-    (1, "Listening window", "Length"),
-    (2, "Which crop is it?", "Ignored"),
-    (3, "Farm advice line.", "Remembered"),
+  (name, clip, change) = each(
+    ("Amina", "Listening window", "Length"),
+    ("Joseph", "Which crop is it?", "Ignored"),
+    ("Wanjiru", "Farm advice line.", "Remembered"),
   )
   tab = open_tab("/")
   tab.click(css(".played .clip", text: clip))
   if change == "Length" { tab.type(change, "3") } else { tab.click(change) }
 
   // Wanjiru still dials ahead, so her second press is flagged.
-  expect tab.texts(css("[role=tab]:nth-child({place}) .tag")).join(", ")
-    == if place == 3 { "Right advice, 1 flagged" } else { "Right advice" }
+  expect summary(tab, of: name)[1..].join(", ")
+    == if name == "Wanjiru" { "Right advice, 1 flagged" } else { "Right advice" }
 }
 
 test "a longer greeting spoils only the caller who dials from memory" {
   tab = open_tab("/")
   tab.click(css("#block-1 .summary"))
   tab.type("Length", "6.0")
-  for (place, time, verdict) in [
-    (1, "20.8 s", "Wrong advice"), (2, "17.4 s", "Wrong advice"), (4, "20.6 s", "Right advice"),
+  for (name, time, verdict) in [
+    ("Amina", "20.8 s", "Wrong advice"), ("Joseph", "17.4 s", "Wrong advice"),
+    ("Grace", "20.6 s", "Right advice"),
   ] {
-    tab.click(css("[role=tab]:nth-child({place})"))
+    choose_caller(tab, name)
     expect summary(tab)[..2] == [time, verdict]
   }
 
-  tab.click(css("[role=tab]:nth-child(3)"))
+  choose_caller(tab, "Wanjiru")
   expect pressed_at(tab) == ["0.7 s", "2.3 s"]
 }
 
 test "at 1440 by 900, each sample caller's call time breakdown is in sight" {
   tab = open_tab("/")
   tab.resize(1440, 900)
-  for place in 1..=4 {
-    tab.click(css("[role=tab]:nth-child({place})"))
+  for name in ["Amina", "Joseph", "Wanjiru", "Grace"] {
+    choose_caller(tab, name)
     for target in [css(".parts"), "Call it yourself"] {
       box = tab.bounding_box(target)
       expect box.y + box.height <= 900.0

@@ -127,10 +127,28 @@ pub fn timely_presses() -> List<Press> {
   [cued(1, :one, crop, window, 10), cued(2, :two, problem, window, 10)]
 }
 
-// The shown caller's call time, verdict and counts.
-pub fn summary(tab: BrowserTab) -> List<Text> {
-  tab.texts(css("[role=tab][aria-selected=true] :is(.call-time, .tag)"))
+// The CSS selector for the tab of the caller whose name ends with `name`, or else of the shown one.
+pub fn caller_tab(tab: BrowserTab, name: Str? = none) -> Text {
+  wanted = name else return "[role=tab][aria-selected=true]"
+  place = tab.texts(css("[role=tab] strong")).find_where(title => title.ends_with(wanted))
+    else panic("no such caller")
+  "[role=tab]:nth-child({place + 1})"
 }
+
+pub fn choose_caller(tab: BrowserTab, name: Str) { tab.click(css(caller_tab(tab, name: name))) }
+
+// The call time, the verdict and the counts on a caller's tab.
+pub fn summary(tab: BrowserTab, of: Str? = none) -> List<Text> {
+  tab.texts(css("{caller_tab(tab, name: of)} :is(.call-time, .tag)"))
+}
+
+pub fn call_times(tab: BrowserTab) -> List<Text> { tab.texts(css(".call-time")) }
+
+// The questions that were played, each with what the system understood.
+pub fn route(tab: BrowserTab) -> List<Text> { tab.texts(css(".route li")) }
+
+// Each press's mark and its sentence.
+pub fn results(tab: BrowserTab) -> List<Text> { tab.texts(css(".ledger .result")) }
 
 pub fn pressed_at(tab: BrowserTab) -> List<Text> { tab.texts(css(".ledger td:nth-child(2)")) }
 

@@ -1,5 +1,5 @@
 import test_tabs { BrowserTab, css, open_tab }
-import ../helpers { open_on_phone, pressed_at, scrolled, summary, swipe }
+import ../helpers { caller_tab, open_on_phone, pressed_at, route, scrolled, summary, swipe }
 import ../rules/project_file
 import ../sample
 
@@ -45,7 +45,7 @@ test "a press that's deleted while it's held stays deleted" {
 test "a window can be dragged out past the press that then ends it" {
   tab = open_tab("/")
   pull(tab, ".grip.kind-window", 50)
-  expect tab.texts(css(".route li"))[0] == "Topic: Pests"
+  expect route(tab)[0] == "Topic: Pests"
   tab.point_at(css(".ruler"), 449, 70)
   tab.pointer_up()
   expect tab.texts(css("#block-3 .length")) == ["4.0 s"]
@@ -64,7 +64,7 @@ test "the strip's sentence follows a dragged window once it's dropped, and follo
 test "the strip's sentence agrees with the verdict while a window is being dragged" {
   tab = open_tab("/")
   pull(tab, ".grip.kind-window", 50)
-  expect tab.texts(css("[aria-selected=true] .tag")) == ["Right advice"]
+  expect summary(tab)[1..] == ["Right advice"]
   expect tab.texts(css(".selected p"))
     == ["Made 0.6 s later, this press would lose the right advice."]
 }
@@ -120,7 +120,7 @@ test "a short drag by finger moves Grace's press, and adds none" {
   (pixels, first, second, call_time) =
     each((6.0, "5.9 s", "11.2 s", "16.4 s"), (12.0, "6.1 s", "11.4 s", "16.6 s"))
   tab = open_on_phone()
-  tab.tap(css("[role=tab]:nth-child(4)"))
+  tab.tap(css(caller_tab(tab, name: "Grace")))
   for x in [3.0, 13.0, 23.0] {
     swipe(tab, css("#press-1"), x, 16, pixels, 0)
     expect pressed_at(tab) == [first, second] and summary(tab) == [call_time, "Right advice"]
@@ -138,7 +138,7 @@ test "a short drag of a clip's edge by finger sets its length, and leaves the pa
 
 test "a tap adds a press on the track, selects a press, or opens a clip" {
   tab = open_on_phone()
-  tab.tap(css("[role=tab]:nth-child(4)"))
+  tab.tap(css(caller_tab(tab, name: "Grace")))
   tab.tap(css("#press-1"))
   expect tab.is_focused("2 at 5.7 s: Used") and tab.value("Pressed at") == "5.7"
   expect tab.is_disabled("Undo")
@@ -153,7 +153,7 @@ test "a tap adds a press on the track, selects a press, or opens a clip" {
 
 test "a tap selects a press even if the finger rolls along the key" {
   tab = open_on_phone()
-  tab.tap(css("[role=tab]:nth-child(4)"))
+  tab.tap(css(caller_tab(tab, name: "Grace")))
   swipe(tab, css("#press-1"), 13, 12, 1, 8)
   expect tab.value("Pressed at") == "5.7" and tab.is_disabled("Undo")
 }
@@ -198,7 +198,7 @@ test "any drag of a press by finger moves just that press, in one step" {
   place = each(0..line.callers.size)
   caller = line.callers[place]
   tab = open_on_phone()
-  tab.tap(css("[role=tab]:nth-child({place + 1})"))
+  tab.tap(css(caller_tab(tab, name: caller.name)))
   for index, press in caller.presses {
     key = css("#press-{press.id}")
     before = replay(line.menu, caller).made(press.id) else panic("the sample's presses are made")

@@ -1,4 +1,5 @@
 import test_tabs { css, open_tab }
+import ../helpers { choose_caller, route, summary }
 
 with test_tabs
 
@@ -9,7 +10,7 @@ test "a longer window catches the hesitant caller's press" {
   expect tab.texts(css(".result .tag")) == ["Crossed questions", "Ignored"]
   tab.type("Length slider", "25")
   expect tab.value("Length") == "2.5" and tab.texts(css(".open .full-length")) == ["7.5 s"]
-  expect tab.texts(css(".route li")) == ["Topic: Pests", "Crop with pests: Beans", "Bean pests"]
+  expect route(tab) == ["Topic: Pests", "Crop with pests: Beans", "Bean pests"]
 }
 
 test "not remembering early presses saves the hasty caller" {
@@ -17,12 +18,12 @@ test "not remembering early presses saves the hasty caller" {
   tab.click("Edit Crop with pests")
   tab.click(css("#block-1 .summary"))
   tab.click("Ignored")
-  expect tab.texts(css("[role=tab]:nth-child(2) .tag")) == ["Right advice"]
+  expect summary(tab, of: "Joseph")[1..] == ["Right advice"]
 }
 
 test "a phrase that's marked as a warning can't be interrupted any more" {
   tab = open_tab("/")
-  tab.click(css("[role=tab]:nth-child(2)"))
+  choose_caller(tab, "Joseph")
   tab.click(css("#block-2 .summary"))
   tab.click("This is a safety warning")
   expect tab.is_disabled("Counts")

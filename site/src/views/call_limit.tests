@@ -1,11 +1,12 @@
 import test_tabs { BrowserTab, css, open_tab, wait }
-import ../helpers { open_file, open_project, summary, timely_presses, weed_line }
+import ../helpers {
+  call_times, caller_tab, choose_caller, open_file, open_project, results, route, summary,
+  timely_presses, weed_line,
+}
 import ../older_work { sample_before_limit }
 import ../rules/caller { Press }
 
 with test_tabs
-
-fn call_times(tab: BrowserTab) -> List<Text> { tab.texts(css(".call-time")) }
 
 fn expect_sample_with_no_limit(tab: BrowserTab) {
   expect tab.value("Call limit") == "" and tab.is_disabled("Turn off the call limit")
@@ -89,28 +90,19 @@ test "a time outside 1.0 s to 1800.0 s is refused, and the limit stays as it was
 const at_limit = "The system hangs up at the call limit."
 const too_late = "Ignored The call was over before it arrived."
 
-fn choose_caller(tab: BrowserTab, place: Int) { tab.click(css("[role=tab]:nth-child({place})")) }
-
-fn tags_of(tab: BrowserTab, place: Int) -> List<Text> {
-  tab.texts(css("[role=tab]:nth-child({place}) .tag"))
-}
-
 // The last line of what the caller heard: its time, and its words.
 fn last_heard(tab: BrowserTab) -> List<Text> {
   tab.texts(css(".transcript li:last-child :is(time, p)"))
 }
 
-fn results(tab: BrowserTab) -> List<Text> { tab.texts(css(".ledger .result")) }
-
-fn route(tab: BrowserTab) -> List<Text> { tab.texts(css(".route li")) }
-
 test "in the sample, a limit of 20.0 s ends only Wanjiru's call" {
   set_time_limit(120s)
   tab = open_tab("/")
   tab.type("Call limit", "20.0")
-  expect tags_of(tab, 1) == ["Wrong advice", "1 flagged"] and tags_of(tab, 2) == tags_of(tab, 1)
-  expect tags_of(tab, 4) == ["Right advice"]
-  choose_caller(tab, 3)
+  expect summary(tab, of: "Amina") == ["16.4 s", "Wrong advice", "1 flagged"]
+  expect summary(tab, of: "Joseph") == ["13.0 s", "Wrong advice", "1 flagged"]
+  expect summary(tab, of: "Grace") == ["16.2 s", "Right advice"]
+  choose_caller(tab, "Wanjiru")
   expect summary(tab) == ["20.0 s", "No advice", "Out of time"]
   expect tab.texts(css(".parts dd")) == ["14.0 s", "0.0 s", "0.0 s", "6.0 s"]
   expect tab.texts(css(".transcript del")).last() == "press 1. For beans, press 2."
@@ -122,13 +114,13 @@ test "in the sample, a limit of 12.7 s ends every call, and each has its usual v
   tab = open_tab("/")
   tab.type("Call limit", "12.7")
   expect call_times(tab) == ["12.7 s", "12.7 s", "12.7 s", "12.7 s"]
-  expect tags_of(tab, 1) == ["No advice", "Out of time", "1 flagged"]
-  expect tags_of(tab, 2) == ["Wrong advice", "Out of time", "1 flagged"]
-  expect tags_of(tab, 3) == ["No advice", "Out of time"]
-  expect tags_of(tab, 4) == ["Right advice", "Out of time"]
+  expect summary(tab, of: "Amina") == ["12.7 s", "No advice", "Out of time", "1 flagged"]
+  expect summary(tab, of: "Joseph") == ["12.7 s", "Wrong advice", "Out of time", "1 flagged"]
+  expect summary(tab, of: "Wanjiru") == ["12.7 s", "No advice", "Out of time"]
+  expect summary(tab, of: "Grace") == ["12.7 s", "Right advice", "Out of time"]
   expect results(tab)[0].starts_with("Crossed questions") and results(tab)[1] == too_late
   tab.type("Call limit", "12.6")
-  expect tags_of(tab, 4) == ["No advice", "Out of time"]
+  expect summary(tab, of: "Grace") == ["12.6 s", "No advice", "Out of time"]
 }
 
 test "a call that ends by itself on the limit isn't Out of time, and advice that's cut may count" {
@@ -232,11 +224,12 @@ test "Out of time costs a tab none of its verdict, and moves nothing" {
   set_time_limit(120s)
   tab = open_tab("/")
   tab.resize(each(1440, 360), 900)
-  verdict = css("[role=tab]:nth-child(2) .verdict-wrong")
+  joseph = caller_tab(tab, name: "Joseph")
+  verdict = css("{joseph} .verdict-wrong")
   before = (tab.bounding_box(verdict), tab.bounding_box(css(".caller-tabs")))
   tab.type("Call limit", "12.7")
   tab.scroll_by(css("header"), 0, -5000)
   frame = tab.bounding_box(css(".caller-tabs"))
   expect (tab.bounding_box(verdict), frame) == before
-  expect tab.bounding_box(css("[role=tab]:nth-child(2) .out-of-time")).y >= frame.y
+  expect tab.bounding_box(css("{joseph} .out-of-time")).y >= frame.y
 }

@@ -1,5 +1,8 @@
 import test_tabs { BrowserTab, css, open_tab }
-import ../helpers { blocks_of, open_file, open_menu, open_project, open_saved }
+import ../helpers {
+  blocks_of, call_times, caller_tab, choose_caller, open_file, open_menu, open_project, open_saved,
+  route, summary,
+}
 import ../older_work { sample_before_switches }
 import ../rules/block { Block }
 import ../rules/caller { Caller, HeardTime }
@@ -10,16 +13,9 @@ with test_tabs
 
 test "each caller's card has their call time, their result and their flags" {
   tab = open_tab("/")
-  expect tab.texts(css(".call-time")) == ["16.4 s", "13.0 s", "25.2 s", "16.2 s"]
+  expect call_times(tab) == ["16.4 s", "13.0 s", "25.2 s", "16.2 s"]
   expect tab.texts(css("[role=tab] .tag"))
     == ["Wrong advice", "1 flagged", "Wrong advice", "1 flagged", "No advice", "Right advice"]
-}
-
-// A caller's call time, verdict and any flags.
-fn card(tab: BrowserTab, name: Str) -> List<Text> {
-  place = tab.texts(css("[role=tab] strong")).find_where(title => title.ends_with(name))
-    else panic("no such caller")
-  tab.texts(css("[role=tab]:nth-child({place + 1}) :is(.call-time, .tag)"))
 }
 
 // Adds a question with one 2.0 s phrase, for callers who don't answer "Crop to plant".
@@ -36,9 +32,9 @@ fn add_for_no_answer(tab: BrowserTab, name: Str, afterward: Str) {
 test "an apology isn't advice, on a card or along the strip" {
   tab = open_tab("/")
   add_for_no_answer(tab, "Sorry", "Crop to plant")
-  expect card(tab, "Wanjiru") == ["31.2 s", "No advice"]
+  expect summary(tab, of: "Wanjiru") == ["31.2 s", "No advice"]
 
-  tab.click(css("[role=tab]:nth-child(4)"))
+  choose_caller(tab, "Grace")
   tab.click("1 at 11.0 s: Used")
 
   // A tenth is 5px, so these begin at 5.7 s, 13.3 s and 15.3 s.
@@ -50,12 +46,12 @@ test "an apology isn't advice, on a card or along the strip" {
 test "a goodbye is advice only while its switch is on" {
   tab = open_tab("/")
   add_for_no_answer(tab, "Goodbye", "Hang up")
-  expect card(tab, "Wanjiru") == ["12.0 s", "No advice"]
+  expect summary(tab, of: "Wanjiru") == ["12.0 s", "No advice"]
   tab.click("Edit Goodbye")
   tab.click("This is advice")
-  expect card(tab, "Wanjiru") == ["12.0 s", "Wrong advice"]
+  expect summary(tab, of: "Wanjiru") == ["12.0 s", "Wrong advice"]
   tab.click("Undo")
-  expect card(tab, "Wanjiru") == ["12.0 s", "No advice"]
+  expect summary(tab, of: "Wanjiru") == ["12.0 s", "No advice"]
 }
 
 test "the wrong crop's advice is still wrong when it offers a choice" {
@@ -64,8 +60,8 @@ test "the wrong crop's advice is still wrong when it offers a choice" {
   tab.click("Add a choice")
   tab.type("Key for choice 1", "9")
   tab.type("After 9", "Maize pests")
-  expect card(tab, "Amina") == ["16.4 s", "Wrong advice", "1 flagged"]
-  expect card(tab, "Joseph") == ["13.0 s", "Wrong advice", "1 flagged"]
+  expect summary(tab, of: "Amina") == ["16.4 s", "Wrong advice", "1 flagged"]
+  expect summary(tab, of: "Joseph") == ["13.0 s", "Wrong advice", "1 flagged"]
 }
 
 test "the wrong crop's advice is still wrong when the right crop's follows" {
@@ -75,8 +71,8 @@ test "the wrong crop's advice is still wrong when the right crop's follows" {
   tab.click("Dial 2")
   tab.click(css("#press-3"))
   tab.type("Pressed at", "20.0")
-  expect tab.texts(css(".route li"))[2..] == ["Maize pests", "Crop with pests: Beans", "Bean pests"]
-  expect card(tab, "Amina") == ["28.4 s", "Wrong advice", "1 flagged"]
+  expect route(tab)[2..] == ["Maize pests", "Crop with pests: Beans", "Bean pests"]
+  expect summary(tab, of: "Amina") == ["28.4 s", "Wrong advice", "1 flagged"]
 
   tab.click(css("#press-2"))
   expect tab.is_visible("Made 5.5 s sooner, this press would get the right advice.")
@@ -99,9 +95,9 @@ test "advice that's switched off counts only as a goal, and stays off when kept 
 
 fn expect_maize_is_off(tab: BrowserTab) {
   expect marked_as_advice(tab) == ["Bean pests", "Planting beans"]
-  expect card(tab, "Amina") == ["16.4 s", "No advice", "1 flagged"]
-  expect card(tab, "Joseph") == ["13.0 s", "No advice", "1 flagged"]
-  expect card(tab, "Grace") == ["16.2 s", "Right advice"]
+  expect summary(tab, of: "Amina") == ["16.4 s", "No advice", "1 flagged"]
+  expect summary(tab, of: "Joseph") == ["13.0 s", "No advice", "1 flagged"]
+  expect summary(tab, of: "Grace") == ["16.2 s", "Right advice"]
 }
 
 fn marked_as_advice(tab: BrowserTab) -> List<Text> {
@@ -150,38 +146,39 @@ const maize_was_cut = "“Maize advice” was cut too short to count."
 
 test "advice that a double press skips doesn't count, until a second of it is played" {
   tab = open_menu(advice_menu(), [(:one, 30), (:one, 33)], goal: maize)
-  expect card(tab, "Farmer") == ["4.0 s", "No advice", "1 flagged"]
+  expect summary(tab, of: "Farmer") == ["4.0 s", "No advice", "1 flagged"]
   expect tab.is_visible(maize_was_cut)
   tab.click(css("#press-2"))
   expect tab.is_visible("Made 1.7 s later, this press would get the right advice.")
   tab.type("Pressed at", "4.9")
-  expect card(tab, "Farmer")[1] == "No advice" and tab.is_visible(maize_was_cut)
+  expect summary(tab, of: "Farmer")[1] == "No advice" and tab.is_visible(maize_was_cut)
   tab.type("Pressed at", "5.0")
-  expect card(tab, "Farmer")[1] == "Right advice" and not tab.is_visible(maize_was_cut)
+  expect summary(tab, of: "Farmer")[1] == "Right advice" and not tab.is_visible(maize_was_cut)
 }
 
 test "a safety warning doesn't make skipped advice count" {
   var questions = advice_menu()
   questions[1].blocks.push(Block { id: 2, kind: :warning, rule: :ignored, length: 30 })
   tab = open_menu(questions, [(:one, 30), (:one, 33)], goal: maize)
-  expect card(tab, "Farmer") == ["7.0 s", "No advice", "1 flagged"]
+  expect summary(tab, of: "Farmer") == ["7.0 s", "No advice", "1 flagged"]
   expect tab.is_visible("in full") and tab.is_visible(maize_was_cut)
 }
 
 test "advice that's skipped is passed over, and later advice decides even if it's brief" {
   tab = open_menu(advice_menu(after_maize: beans), [(:one, 30), (:one, 33)], goal: beans)
-  expect card(tab, "Farmer") == ["4.6 s", "Right advice", "1 flagged"]
+  expect summary(tab, of: "Farmer") == ["4.6 s", "Right advice", "1 flagged"]
   expect tab.is_visible(maize_was_cut)
   tab.click(css("#press-2"))
   tab.type("Pressed at", "5.0")
-  expect card(tab, "Farmer") == ["5.6 s", "Wrong advice"] and not tab.is_visible(maize_was_cut)
+  expect summary(tab, of: "Farmer") == ["5.6 s", "Wrong advice"]
+    and not tab.is_visible(maize_was_cut)
 }
 
 test "each playing is judged alone, and only one before the verdict is said to be too short" {
   // Maize advice starts at 4.0 s, and again at each press after that.
   keys = [30, 46, 52, 70, 71].map(heard => (PhoneKey.one, HeardTime(heard)))
   tab = open_menu(advice_menu(after_maize: maize), keys, goal: maize)
-  expect card(tab, "Farmer")[1] == "Right advice"
+  expect summary(tab, of: "Farmer")[1] == "Right advice"
   expect tab.texts(css(".passed-over")) == [maize_was_cut, maize_was_cut]
   tab.type("Wants", "Nothing in particular")
   expect tab.count(css(".passed-over")) == 0
@@ -197,7 +194,7 @@ test "twenty callers' tabs take 150 px, and scroll to the one that's chosen" {
   tab.click("Callers")
   tab.click("Add a caller")
   frame = tab.bounding_box(css(".caller-tabs"))
-  chosen = tab.bounding_box(css("[role=tab][aria-selected=true]"))
+  chosen = tab.bounding_box(css(caller_tab(tab)))
   expect frame.height == 150.0
   expect frame.y <= chosen.y and chosen.y + chosen.height <= frame.y + frame.height
 }

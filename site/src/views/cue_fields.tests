@@ -1,6 +1,6 @@
 import test_tabs { BrowserTab, css, open_tab }
 import ../helpers {
-  crop, cue_and_wait, cued, open_file, open_project, phrase, pressed_at, problem, summary,
+  crop, cue_and_wait, cued, open_file, open_project, phrase, pressed_at, problem, route, summary,
   timely_presses, weed_line, window,
 }
 import ../older_work { weed_line_before_cues }
@@ -62,10 +62,10 @@ test "a press doesn't wait for a question that has only just begun" {
 
   dial(tab, "1", 74)
   expect cue_and_wait(tab, 1) == (crop_window, "3.4")
-  expect tab.texts(css(".route li")) == ["Crop: no answer", "Crop: Maize", "Problem: no answer"]
+  expect route(tab) == ["Crop: no answer", "Crop: Maize", "Problem: no answer"]
   set_length(tab, window, "4.0")
   expect pressed_at(tab) == ["7.4 s"]
-  expect tab.texts(css(".route li")) == ["Crop: Maize", "Problem: no answer"]
+  expect route(tab) == ["Crop: Maize", "Problem: no answer"]
 }
 
 test "a press follows its clip when the clips are reordered" {

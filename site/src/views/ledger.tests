@@ -1,7 +1,7 @@
 import test_tabs { css, open_tab }
 import ../helpers {
-  blocks_of, crop, cued, open_menu, open_project, phrase, pressed_at, problem, summary,
-  timely_presses, weed_line, window,
+  blocks_of, choose_caller, crop, cued, open_menu, open_project, phrase, pressed_at, problem,
+  results, route, summary, timely_presses, weed_line, window,
 }
 import ../rules/menu { Choice, Question }
 
@@ -9,12 +9,11 @@ with test_tabs
 
 test "each press has a row, with its times and what became of it" {
   tab = open_tab("/")
-  expect tab.texts(css(".route li"))
-    == ["Topic: no answer", "Crop with pests: Maize", "Maize pests"]
-  expect tab.texts(css(".ledger td:nth-child(2)")) == ["7.0 s", "12.4 s"]
+  expect route(tab) == ["Topic: no answer", "Crop with pests: Maize", "Maize pests"]
+  expect pressed_at(tab) == ["7.0 s", "12.4 s"]
   expect tab.texts(css(".ledger td:nth-child(3)")) == ["7.4 s", "12.8 s"]
   expect tab.texts(css(".symbol")) == ["1", "2"]
-  expect tab.texts(css(".result")) == [
+  expect results(tab) == [
     "Crossed questions It was made during “Topic”, but remembered for 1.0 s and taken as Maize in “Crop with pests”.",
     "Ignored It arrived during a phrase in “Maize pests” that can’t be interrupted.",
   ]
@@ -22,9 +21,9 @@ test "each press has a row, with its times and what became of it" {
 
 test "the second half of a double press is flagged" {
   tab = open_tab("/")
-  tab.click(css("[role=tab]:nth-child(2)"))
+  choose_caller(tab, "Joseph")
   expect tab.texts(css(".result .tag")) == ["Used", "Crossed questions", "Ignored"]
-  expect tab.texts(css(".result"))[0] == "Used It was taken as Pests in “Topic”."
+  expect results(tab)[0] == "Used It was taken as Pests in “Topic”."
 }
 
 // "Crop" ends at 7.0 s, and the beep after it at 7.3 s.
@@ -55,7 +54,7 @@ fn beep_menu(after_beep: Int) -> List<Question> {
 
 test "a beep between two questions doesn't hide a press that just missed the first" {
   tab = open_menu(beep_menu(3), [(:two, 74)])
-  expect tab.texts(css(".result")) == [
+  expect results(tab) == [
     "Suspiciously soon It was taken as Weeds in “Problem”, when the caller had heard just 0.1 s of that.",
   ]
 
@@ -67,13 +66,13 @@ test "a beep between two questions doesn't hide a press that just missed the fir
 
 test "a press isn't suspicious if the beep leads back to the question that it missed" {
   tab = open_menu(beep_menu(1), [(:two, 74)])
-  expect tab.texts(css(".result")) == ["Used It was taken as Beans in “Crop”."]
+  expect results(tab) == ["Used It was taken as Beans in “Crop”."]
 }
 
 test "a press whose cue is skipped isn't made, until the cue is heard again" {
   tab = open_project(weed_line(timely_presses() + [cued(3, :two, problem, phrase, 10)]))
   expect pressed_at(tab) == ["5.0 s", "6.0 s", "–"] and tab.count(css(".press")) == 2
-  expect tab.texts(css(".result"))[2] == "Not made Its cue was never heard. Select"
+  expect results(tab)[2] == "Not made Its cue was never heard. Select"
   expect summary(tab) == ["11.0 s", "Right advice", "1 not made"]
   tab.click(css("#press-3"))
   tab.click("Remove press")
@@ -86,7 +85,7 @@ test "a press whose clip is deleted isn't made, and doesn't take to a new clip" 
   tab.click(css("#block-2 .summary"))
   for button in ["Remove block", "Add a listening window"] {
     tab.click(button)
-    expect tab.texts(css(".result"))[1] == "Not made Its clip was deleted. Select"
+    expect results(tab)[1] == "Not made Its clip was deleted. Select"
     expect summary(tab)
       == [if button == "Remove block" { "9.0 s" } else { "12.0 s" }, "No advice", "1 not made"]
   }
@@ -109,7 +108,7 @@ test "a press whose question is deleted isn't made, and doesn't take to a new qu
   }
 
   tab.reload()
-  expect tab.texts(css(".result"))
+  expect results(tab)
     == ["Not made Its cue was never heard. Select", "Not made Its question was deleted. Select"]
   expect summary(tab) == ["5.0 s", "No advice", "2 not made"]
 }
@@ -120,7 +119,7 @@ test "a press is made up to the end of the first 30 minutes, and no later" {
     cued(2, :two, crop, window, 17_961),
   ]))
   expect pressed_at(tab) == ["1800.0 s", "–"]
-  expect tab.texts(css(".result"))[1] == "Not made It would fall after the first 30 minutes. Select"
+  expect results(tab)[1] == "Not made It would fall after the first 30 minutes. Select"
 }
 
 test "a press that isn't made is selected from its row, has no strip, and can be removed" {

@@ -1,5 +1,7 @@
 import test_tabs { BrowserTab, css, open_tab }
-import ../helpers { blocks_of, open_menu, open_project, timely_presses, weed_line }
+import ../helpers {
+  blocks_of, choose_caller, open_menu, open_project, summary, timely_presses, weed_line,
+}
 import ../rules/menu { Choice, Question }
 import ../rules/tenths { decimal }
 
@@ -38,7 +40,7 @@ fn pixels(style: Str, property: Str) -> Int {
 test "the stretches meet, and a press that's put at either end of one gets its verdict" {
   set_time_limit(120s)
   tab = open_tab("/")
-  tab.click(css("[role=tab]:nth-child(2)"))
+  choose_caller(tab, "Joseph")
   tab.click(css("#press-2"))
   tab.type("Line delay", "0.7")
   labels = tab.texts(css(".zone"))
@@ -51,7 +53,7 @@ test "the stretches meet, and a press that's put at either end of one gets its v
     expect place == 0 or start == spans[place - 1].1
     for made_at in [start, end - 1] {
       tab.type("Pressed at", decimal(made_at))
-      expect tab.texts(css("[role=tab]:nth-child(2) .tag"))[0] == labels[place]
+      expect summary(tab, of: "Joseph")[1] == labels[place]
     }
   }
 }
@@ -80,7 +82,7 @@ fn expect_ends_to_scroll_into_view(tab: BrowserTab) {
 
 fn select_graces_second_press_under_a_limit(tab: BrowserTab) {
   tab.type("Call limit", "20.0")
-  tab.click(css("[role=tab]:nth-child(4)"))
+  choose_caller(tab, "Grace")
   tab.click(css("#press-2"))
 }
 

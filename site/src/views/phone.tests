@@ -1,4 +1,5 @@
 import test_tabs { css, open_tab, wait }
+import ../helpers { choose_caller, route }
 
 with test_tabs
 
@@ -41,7 +42,7 @@ test "choosing another caller stops the call" {
   tab = open_tab("/")
   tab.click("Play")
   wait(1s)
-  tab.click(css("[role=tab]:nth-child(2)"))
+  choose_caller(tab, "Joseph")
   expect tab.is_visible("Play Hasty Joseph’s call.")
 }
 
@@ -56,8 +57,7 @@ test "your own call is recorded as a new caller, from the keypad or the keyboard
   tab.click("Dial 2")
   wait(3s)
   tab.press("2")
-  expect tab.texts(css(".route li"))
-    == ["Topic: Planting", "Crop to plant: Beans", "Planting beans"]
+  expect route(tab) == ["Topic: Planting", "Crop to plant: Beans", "Planting beans"]
   tab.press("ctrl+z")
   expect tab.texts(css(".press")) == ["2"] and tab.value("Caller’s name") == "You"
 }
@@ -89,7 +89,7 @@ test "a keypad's key edits the call only if Ctrl, Alt and Meta are all up" {
 
 test "the timeline scrolls to keep the playhead in view" {
   tab = open_tab("/")
-  tab.click(css("[role=tab]:nth-child(3)"))
+  choose_caller(tab, "Wanjiru")
   tab.type("Playhead", "250")
   (frame, playhead) = (tab.bounding_box(css("#scroller")), tab.bounding_box(css(".playhead")))
   expect frame.x < playhead.x < frame.x + frame.width

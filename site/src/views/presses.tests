@@ -1,4 +1,5 @@
 import test_tabs { css, open_tab }
+import ../helpers { choose_caller, route }
 
 with test_tabs
 
@@ -10,7 +11,7 @@ test "a click on the track adds a press there, which the keyboard can change, mo
   expect tab.is_focused("1 at 3.0 s: Used")
   tab.press("2")
   tab.press("right")
-  expect tab.is_focused("2 at 3.1 s: Used") and tab.texts(css(".route li"))[0] == "Topic: Planting"
+  expect tab.is_focused("2 at 3.1 s: Used") and route(tab)[0] == "Topic: Planting"
   for _ in 0..4 { tab.press("shift+left") }
   expect tab.is_focused("2 at 0.4 s: Ignored")
   tab.press("delete")
@@ -34,7 +35,7 @@ test "a selection doesn't carry over to another caller's press" {
   tab = open_tab("/")
   tab.click(css("#press-1"))
   expect tab.is_visible("Remove press")
-  tab.click(css("[role=tab]:nth-child(2)"))
+  choose_caller(tab, "Joseph")
   expect not tab.is_visible("Remove press")
 }
 

@@ -1,4 +1,5 @@
 import test_tabs { css, open_tab }
+import ../helpers { choose_caller, results, route, summary }
 
 with test_tabs
 
@@ -7,8 +8,7 @@ test "repeating the topic, in place of moving on, saves the hesitant caller" {
   tab.type("With no answer", "Topic")
   tab.click(css("#block-1 .summary"))
   tab.click("Remembered")
-  expect tab.texts(css(".route li"))
-    == ["Topic: no answer", "Topic: Pests", "Crop with pests: Beans", "Bean pests"]
+  expect route(tab) == ["Topic: no answer", "Topic: Pests", "Crop with pests: Beans", "Bean pests"]
 }
 
 test "a new question says what it lacks, until it's complete" {
@@ -24,20 +24,20 @@ test "a new question says what it lacks, until it's complete" {
   tab.click("Add a choice")
   expect tab.texts(css(".problem")) == ["It has choices, but no moment when a press counts."]
   tab.click("Add a listening window")
-  expect tab.count(css(".problem")) == 0 and tab.texts(css(".route li"))[0] == "Region: no answer"
+  expect tab.count(css(".problem")) == 0 and route(tab)[0] == "Region: no answer"
   tab.click("Remove choice 1")
   expect tab.texts(css(".problem")) == ["It listens, but has no choices."]
 }
 
 test "a choice's key, meaning and destination can be changed, but no key is offered twice" {
   tab = open_tab("/")
-  tab.click(css("[role=tab]:nth-child(2)"))
+  choose_caller(tab, "Joseph")
   tab.type("Meaning of 1", "Insects")
   tab.type("After 1", "Bean pests")
-  expect tab.texts(css(".route li")) == ["Topic: Insects", "Bean pests"]
+  expect route(tab) == ["Topic: Insects", "Bean pests"]
   expect not tab.texts(css("[aria-label='Key for Insects'] option")).has("2")
   tab.type("Key for Insects", "#")
-  expect tab.texts(css(".result"))[0] == "Ignored This key isn’t a choice in “Topic”."
+  expect results(tab)[0] == "Ignored This key isn’t a choice in “Topic”."
 }
 
 test "a question can forget the presses that were remembered before it" {
@@ -47,7 +47,7 @@ test "a question can forget the presses that were remembered before it" {
   tab.click("Remembered")
   tab.click("Edit Crop with pests")
   tab.click("Forget presses remembered from before")
-  expect tab.texts(css(".result"))[0]
+  expect results(tab)[0]
     == "Ignored It was remembered, but “Crop with pests” forgets earlier presses."
 }
 
@@ -57,7 +57,7 @@ test "a deleted question's links and goals don't pass to a new one" {
   tab.click("Delete question")
   tab.click("Add a question")
   expect tab.is_visible("No caller can get here.")
-  expect tab.texts(css("[role=tab]:nth-child(4) .tag")) == ["No goal set"]
+  expect summary(tab, of: "Grace")[1..] == ["No goal set"]
 }
 
 test "the last question can't be deleted" {
@@ -67,7 +67,7 @@ test "the last question can't be deleted" {
     tab.click(css(".question:first-of-type .heading"))
   }
 
-  expect tab.is_disabled("Delete question") and tab.texts(css(".route li")) == ["Planting beans"]
+  expect tab.is_disabled("Delete question") and route(tab) == ["Planting beans"]
 }
 
 test "any question can be marked as advice, which shows while it's folded and can be undone" {

@@ -1,5 +1,5 @@
 import test_tabs { BrowserTab, css, open_tab }
-import ../helpers { crop, cued, open_on_phone, open_project, weed_line, window }
+import ../helpers { choose_caller, crop, cued, open_on_phone, open_project, weed_line, window }
 
 with test_tabs
 
@@ -7,10 +7,10 @@ test "the timeline shows the chosen caller's questions, and the rule under each 
   tab = open_tab("/")
   expect tab.texts(css(".turn")) == ["Topic", "Crop with pests → Maize", "Maize pests"]
   expect tab.texts(css(".rule")) == ["Ignored", "Counts", "Remembered", "Ignored"]
-  tab.click(css("[role=tab]:nth-child(4)"))
+  choose_caller(tab, "Grace")
   expect tab.texts(css(".turn")) == ["Topic → Planting", "Crop to plant → Maize", "Planting maize"]
   expect tab.texts(css(".played .cut")) == ["Listening window", "Listening window"]
-  tab.click(css("[role=tab]:nth-child(2)"))
+  choose_caller(tab, "Joseph")
   expect tab.texts(css(".played .cut")) == ["For pests, press 1. For…"]
 }
 
