@@ -1,7 +1,19 @@
 import test_tabs { BrowserTab, css, open_tab }
-import ./helpers { choose_caller, open_on_phone, pressed_at, scrolled, summary }
+import ./helpers { choose_caller, open_on_phone, pressed_at, route, scrolled, summary }
 
 with test_tabs
+
+test "the example in README.md runs as shown" {
+  tab = open_tab("/")
+  expect summary(tab) == ["16.4 s", "Wrong advice", "1 flagged"]
+  expect pressed_at(tab) == ["7.0 s", "12.4 s"]
+
+  tab.click(css(".played .clip", text: "Listening window"))
+  tab.type("Length", "3.0")
+  expect pressed_at(tab) == ["7.0 s", "12.8 s"]
+  expect route(tab) == ["Topic: Pests", "Crop with pests: Beans", "Bean pests"]
+  expect summary(tab) == ["21.2 s", "Right advice"]
+}
 
 test "doing what the help suggests gets every caller the right advice" {
   tab = open_tab("/")

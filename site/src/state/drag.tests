@@ -1,5 +1,7 @@
 import test_tabs { BrowserTab, css, open_tab }
-import ../helpers { caller_tab, open_on_phone, pressed_at, route, scrolled, summary, swipe }
+import ../helpers {
+  caller_tab, cue_and_wait, open_on_phone, pressed_at, route, scrolled, summary, swipe,
+}
 import ../rules/project_file
 import ../sample
 
@@ -49,6 +51,23 @@ test "a window can be dragged out past the press that then ends it" {
   tab.point_at(css(".ruler"), 449, 70)
   tab.pointer_up()
   expect tab.texts(css("#block-3 .length")) == ["4.0 s"]
+}
+
+// The greeting's edge is at 1.6 s.
+test "a clip that's dragged back past its start lasts a tenth" {
+  tab = open_tab("/")
+  pull(tab, ".grip[style='left: 80px;']", -120)
+  tab.pointer_up()
+  expect tab.texts(css("#block-1 .length")) == ["0.1 s"] and pressed_at(tab) == ["5.5 s", "10.9 s"]
+  expect summary(tab) == ["14.9 s", "Wrong advice", "1 flagged"]
+}
+
+test "a press that's dragged back past the first sound stops there, and is timed from the start" {
+  tab = open_tab("/")
+  pull(tab, "#press-1", -400)
+  tab.pointer_up()
+  expect pressed_at(tab) == ["0.4 s", "12.4 s"] and summary(tab) == ["20.8 s", "Right advice"]
+  expect cue_and_wait(tab, 1) == ("The start of the call, at 0.4 s", "0.0")
 }
 
 // Amina's first press arrives at 7.4 s, and the window then runs until 8.0 s.

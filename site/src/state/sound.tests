@@ -25,6 +25,22 @@ test "each phrase that's heard is spoken once, and each press has its tone"
   expect Speaker.beep.calls.map(call => call.args.phone_key) == [:one]
 }
 
+// The greeting's words are put at 1.2 s.
+test "the voice is paced to fit its clip, from 0.8 to 1.6 times its usual pace"
+    with test_tabs, Speaker = FakeSpeaker { is_quick: true } {
+  set_time_limit(120s)
+  (length, rate) = each(("1.6", 0.8), ("1.2", 1.0), ("1.0", 1.2), ("0.5", 1.6))
+  tab = open_tab("/")
+  tab.set_frame_rate(10)
+  tab.click(css("#block-1 .summary"))
+  expect tab.is_visible("Fit to words (1.2 s)")
+  tab.type("Length", length)
+  tab.click("Play")
+  wait(700ms)
+  expect Speaker.speak.calls.map(call => (call.args.words, call.args.rate))
+    == [("Farm advice line.", rate)]
+}
+
 test "the playhead waits for a slow voice to finish a warning, but not forever"
     with test_tabs, Speaker = FakeSpeaker { is_quick: false } {
   set_time_limit(120s)

@@ -87,6 +87,17 @@ test "a time outside 1.0 s to 1800.0 s is refused, and the limit stays as it was
   }
 }
 
+test "a comma in a typed limit is a decimal point, even before three digits" {
+  tab = open_tab("/")
+  tab.type("Call limit", "1,200")
+  tab.press("tab")
+  expect tab.value("Call limit") == "1.2"
+  expect summary(tab, of: "Amina") == ["1.2 s", "No advice", "Out of time", "2 not made"]
+  expect summary(tab, of: "Joseph") == ["1.2 s", "No advice", "Out of time", "3 not made"]
+  expect summary(tab, of: "Wanjiru") == ["1.2 s", "No advice", "Out of time"]
+  expect summary(tab, of: "Grace") == ["1.2 s", "No advice", "Out of time", "2 not made"]
+}
+
 const at_limit = "The system hangs up at the call limit."
 const too_late = "Ignored The call was over before it arrived."
 

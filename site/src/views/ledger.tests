@@ -1,7 +1,7 @@
 import test_tabs { css, open_tab }
 import ../helpers {
-  blocks_of, choose_caller, crop, cued, open_menu, open_project, phrase, pressed_at, problem,
-  results, route, summary, timely_presses, weed_line, window,
+  blocks_of, caller_tab, choose_caller, crop, cued, open_menu, open_project, phrase, pressed_at,
+  problem, results, route, summary, timely_presses, weed_line, window,
 }
 import ../rules/menu { Choice, Question }
 
@@ -24,6 +24,16 @@ test "the second half of a double press is flagged" {
   choose_caller(tab, "Joseph")
   expect tab.texts(css(".result .tag")) == ["Used", "Crossed questions", "Ignored"]
   expect results(tab)[0] == "Used It was taken as Pests in “Topic”."
+}
+
+test "a caller, a question and a choice that have no name are each called something" {
+  tab = open_tab("/")
+  choose_caller(tab, "Grace")
+  tab.type("Caller’s name", "  ")
+  tab.type("Question name", "")
+  tab.type("Meaning of 2", "")
+  expect tab.texts(css("{caller_tab(tab)} strong")) == ["Unnamed caller"]
+  expect results(tab)[0] == "Used It was taken as choice 2 in “Untitled”."
 }
 
 // "Crop" ends at 7.0 s, and the beep after it at 7.3 s.

@@ -1,5 +1,5 @@
 import test_tabs { css, open_tab, wait }
-import ../helpers { choose_caller, route }
+import ../helpers { choose_caller, cue_and_wait, pressed_at, results, route, summary }
 
 with test_tabs
 
@@ -147,4 +147,21 @@ test "the keypad puts a press exactly at the playhead" {
   tab.type("Playhead", "30")
   tab.click("Dial 2")
   expect tab.is_visible("2 at 3.0 s: Used")
+}
+
+test "going back to the start stops the call, and a key that's dialed then waits for the first sound" {
+  tab = open_tab("/")
+  tab.type("Playhead", "100")
+  tab.click("Play")
+  expect tab.texts(css(".play")) == ["Pause"]
+  tab.click("Back to the start")
+  wait(1s)
+  expect tab.texts(css(".play")) == ["Play"] and tab.texts(css(".clock")) == ["0.0 s"]
+
+  tab.click("Dial 2")
+  expect pressed_at(tab) == ["0.4 s", "7.0 s", "12.4 s"]
+  expect cue_and_wait(tab, 3) == ("The start of the call, at 0.4 s", "0.0")
+  expect results(tab)[0]
+    == "Ignored It arrived during a phrase in “Topic” that can’t be interrupted."
+  expect summary(tab) == ["16.4 s", "Wrong advice", "1 flagged"]
 }

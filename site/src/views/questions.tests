@@ -1,4 +1,4 @@
-import test_tabs { css, open_tab }
+import test_tabs { BrowserTab, css, open_tab }
 import ../helpers { choose_caller, results, route, summary }
 
 with test_tabs
@@ -38,6 +38,20 @@ test "a choice's key, meaning and destination can be changed, but no key is offe
   expect not tab.texts(css("[aria-label='Key for Insects'] option")).has("2")
   tab.type("Key for Insects", "#")
   expect results(tab)[0] == "Ignored This key isn’t a choice in “Topic”."
+}
+
+fn keys_offered(tab: BrowserTab) -> Text {
+  tab.texts(css(".choice > select:first-child option:checked")).join(" ")
+}
+
+test "a new choice goes last, and takes the first key that's free until none is" {
+  set_time_limit(120s)
+  tab = open_tab("/")
+  for _ in 0..10 { tab.click("Add a choice") }
+  expect keys_offered(tab) == "1 2 3 4 5 6 7 8 9 * 0 #" and tab.is_disabled("Add a choice")
+  tab.click("Remove choice 5")
+  tab.click("Add a choice")
+  expect keys_offered(tab) == "1 2 3 4 6 7 8 9 * 0 # 5"
 }
 
 test "a question can forget the presses that were remembered before it" {
