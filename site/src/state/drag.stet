@@ -1,14 +1,15 @@
 // Dragging a press, or the end of a clip, along the timeline. Until the drop it's only a draft.
-import page
 import extra/sortable/dragging
 import ../rules/call { replay }
 import ../rules/cueing
 import ../rules/project { Project }
+import ./viewport { along_lanes }
 import ./work
 
 pub type Grip = press(caller_id: Int, press_id: Int) | clip_end(question_id: Int, block_id: Int)
 
-// `x` is where the pointer went down, and `scale` is in pixels for each tenth of a second.
+// `x` is where the pointer went down. It's measured along the lanes, which keeps a drag right if
+// they're scrolled partway through. `scale` is in pixels for each tenth of a second.
 data Grab { grip: Grip, x: F64, scale: Int }
 
 var held: Grab? = none
@@ -48,9 +49,6 @@ task abandon_on_escape {
   work.drop_draft()
   @gesture.stop()
 }
-
-// Measuring from the lanes keeps a drag right if they're scrolled partway through.
-fn along_lanes(client_x: F64) -> F64 { client_x - (page.rect("#lanes")?.x else 0.0) }
 
 fn lift(grab: Grab) {
   @held = grab

@@ -1,6 +1,5 @@
 // The track that holds a caller's presses, and the fields for the one that's selected.
 import icons { Icon }
-import page
 import ../rules/call { Call }
 import ../rules/caller { Delay, MadePress, Press, latest_press }
 import ../rules/findings { flag_of, mark_of }
@@ -11,6 +10,7 @@ import ../state/drag
 import ../state/player
 import ../state/screen
 import ../state/trial
+import ../state/viewport
 import ./seconds_field { SecondsField }
 
 pub view PressLane(call: Call, scale: Int) {
@@ -24,7 +24,8 @@ pub view PressLane(call: Call, scale: Int) {
     restart on trial.made?.id, screen.width
 
     await next_draw()
-    scroll_to_selected()
+    if drag.is_pressed or player.is_playing { return }
+    viewport.center_on(".press[aria-pressed=true]")
   }
 
   <div class="track" tabindex="-1">
@@ -41,15 +42,6 @@ pub view PressLane(call: Call, scale: Int) {
       <PressKey call={call} outcome={outcome} scale={scale}/>
     }
   </div>
-}
-
-fn scroll_to_selected() {
-  key = page.rect(".press[aria-pressed=true]") else return
-  (some(frame), some(lanes)) = (page.rect("#scroller"), page.rect("#lanes")) else return
-  is_in_sight = frame.x <= key.x and key.x + key.width <= frame.x + frame.width
-  if is_in_sight or drag.is_pressed or player.is_playing { return }
-
-  Window.scroll("scroller", (key.x - lanes.x - frame.width / 2.0).to_int() else return, 0)
 }
 
 view PressKey(call: Call, outcome: Outcome, scale: Int) {

@@ -13,7 +13,7 @@
 }
 
 .names small { color: var(--muted-foreground); font-size: inherit; font-weight: 400 }
-.scroller { overflow-x: auto; padding: 0 16px 4px; scrollbar-width: thin; user-select: none }
+.scroller { overflow-x: auto; padding-bottom: 4px; scrollbar-width: thin; user-select: none }
 
 .scroller > .lanes {
   min-width: 100%;

@@ -9,52 +9,21 @@ import ../rules/turn { Clip }
 import ../state/drag
 import ../state/editor
 import ../state/player
-import ../state/screen
+import ../state/viewport { Sight }
 import ./leeway_strip { LeewayStrip }
 import ./playhead { Playhead }
 import ./presses { PressLane }
 import ./wires { Wires }
 
-// There's always room to put a press a little after the call's end.
-const spare_time = 10
-
-// Moving a press shifts the whole rest of a call whose presses have cues. So the lanes are drawn
-// only within about this many pixels of what's in view.
-const margin = 300
-
 // The pixels that the limit's label needs.
 const label_width = 80
 
-// The part of the call that's drawn, in tenths.
-pub data Sight { start: Int, end: Int }
-
-pub fn Sight.meets(self, start: Int, end: Int) -> Bool { start <= @end and @start <= end }
-
 // `scale` is in pixels for each tenth of a second.
 pub view Timeline(call: Call, zones: List<Zone>, scale: Int) {
-  live last_arrival = call.outcomes.last()?.press.arrives_at(call.delay) else 0
-  live call_span = max(call.length + call.delay, @last_arrival) + spare_time
-  live strip_end = if zones.last() is some(zone) { zone.last + 1 + call.delay } else { 0 }
-  live needed = max(@call_span, @strip_end + spare_time)
-
-  // If the lanes shrank during a drag, they would scroll away under the pointer. Just grabbing a
-  // press could shrink them, since that selects it and so changes the strip.
-  var span_when_grabbed = 0
-  live span = if drag.is_pressed { max(@needed, @span_when_grabbed) } else { @needed }
-
-  task follow_span {
-    run while not drag.is_pressed
-    restart on @needed
-
-    @span_when_grabbed = @needed
-  }
-
-  // This counts whole margins, so that most scrolling draws nothing.
-  var scrolled = 0
-  live sight = Sight {
-    start: (@scrolled - 1) * margin / scale,
-    end: ((@scrolled + 2) * margin + screen.width) / scale,
-  }
+  live length = viewport.length(call, zones, drag.is_pressed)
+  live scrolling = viewport.scrolling(scale)
+  live span = @length.span
+  live sight = @scrolling.sight
 
   <div class="timeline">
     <div class="lanes names" aria-hidden="true">
@@ -72,7 +41,8 @@ pub view Timeline(call: Call, zones: List<Zone>, scale: Int) {
     <div
       id="scroller"
       class="scroller"
-      on.scroll={@scrolled = (event.left / F64(margin)).floor().to_int() else return}
+      style.padding-inline="{viewport.padding}px"
+      on.scroll={@scrolling.follow(event.left)}
     >
       <div id="lanes" class="lanes" style.width="{@span * scale}px" style.--second="{10 * scale}px">
         <Ruler span={@span} sight={@sight} scale={scale}/>
@@ -86,7 +56,7 @@ pub view Timeline(call: Call, zones: List<Zone>, scale: Int) {
         if call.limit is some(limit) and @sight.meets(limit, limit) {
           <LimitMark limit={limit} span={@span} scale={scale}/>
         }
-        <Playhead call_span={@call_span} scale={scale}/>
+        <Playhead call_span={@length.call_span} scale={scale}/>
       </div>
     </div>
   </div>

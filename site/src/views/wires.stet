@@ -3,7 +3,7 @@
 import ../rules/call { Call }
 import ../rules/findings { mark_of }
 import ../rules/receiver { Outcome }
-import ./timeline { Sight }
+import ../state/viewport { Sight }
 
 // These heights are in pixels below the top of the line's lane. See timeline.css.
 const system_side = -2
