@@ -268,8 +268,7 @@ says why cues change nothing but the moments, and until_limit.stet why the limit
 before it. Both rest on agreement.stet. receiver.tests has the slow model.
 
 Moving a cued press shifts all the rest of the call, so the timeline draws only what's near the
-view. Draw any slider with views/slider.stet, and call `drag.claim_touch` on anything that's dragged
-along the timeline, or a finger will change the work by accident.
+view. Draw any slider with views/slider.stet, or a finger will change the work by accident.
 
 It uses Stet's look, icons, data_table, sortable and its dragging, undo, uploads, tabs, menus,
 dialog, toasts, tooltips and shortcuts. It leaves out two parts that might fit. extra/zoomable

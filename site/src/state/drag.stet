@@ -1,4 +1,5 @@
 // Dragging a press, or the end of a clip, along the timeline. Until the drop it's only a draft.
+// Whatever can be dragged is drawn as a DragHandle or a DragButton, and nothing else starts a drag.
 import extra/sortable/dragging
 import ../rules/call { replay }
 import ../rules/cueing
@@ -15,7 +16,7 @@ data Grab { grip: Grip, x: F64, scale: Int }
 var held: Grab? = none
 
 // Whether the latest grab has shifted anything. If it hasn't, it's a tap, however unsteady.
-pub var has_shifted = false
+var has_shifted = false
 
 live gesture = dragging.drag<Grab>(
   on.lift: lift(value),
@@ -26,7 +27,23 @@ live gesture = dragging.drag<Grab>(
 
 pub live is_pressed = @gesture.is_pressed
 
-pub fn begin(grip: Grip, scale: Int, event: PointerEvent) {
+pub view DragHandle(grip: Grip, scale: Int, ...div) {
+  <div ... on.pointerdown={begin(grip, scale, event)} on.touchstart={claim_touch(event)}></div>
+}
+
+// A finger's tap brings no click or focus, since its touch is claimed. `on.tap` comes instead.
+pub view DragButton(grip: Grip, scale: Int, children: view(), on.tap, ...button) {
+  <button
+    ...
+    on.pointerdown={begin(grip, scale, event)}
+    on.touchstart={claim_touch(event)}
+    on.touchend={if not @has_shifted { on.tap() }}
+  >
+    children()
+  </button>
+}
+
+fn begin(grip: Grip, scale: Int, event: PointerEvent) {
   @has_shifted = false
 
   // A finger needn't rest first, and a mouse has to move a little, so that a click moves nothing.
@@ -37,10 +54,10 @@ pub fn begin(grip: Grip, scale: Int, event: PointerEvent) {
   )
 }
 
-// Whatever can be dragged calls this as a touch starts on it. A browser would otherwise take a
-// short drag for a tap as well, and click whatever had by then come to be where the finger went
-// down. The touch's end is too late, since a clip's edge may have left the page by then.
-pub fn claim_touch(event: BasicEvent) { event.prevent_default() }
+// A browser would otherwise take a short drag for a tap as well, and click whatever had by then
+// come to be where the finger went down. The touch's end is too late, since a clip's edge may have
+// left the page by then.
+fn claim_touch(event: BasicEvent) { event.prevent_default() }
 
 task abandon_on_escape {
   run while @gesture.is_lifted

@@ -6,7 +6,7 @@ import ../rules/findings { flag_of, mark_of }
 import ../rules/menu { PhoneKey }
 import ../rules/receiver { Outcome }
 import ../rules/tenths { seconds }
-import ../state/drag
+import ../state/drag { DragButton }
 import ../state/player
 import ../state/screen
 import ../state/trial
@@ -49,13 +49,14 @@ view PressKey(call: Call, outcome: Outcome, scale: Int) {
   live mark = mark_of(call, outcome)
   live made_at = @press.made_at(call.delay)
 
-  // A finger's tap brings no click or focus of its own, since its touch is claimed.
   fn select() {
     trial.select_press(@press.id)
     Window.focus("press-{@press.id}")
   }
 
-  <button
+  <DragButton
+    grip={:press(trial.caller.id, @press.id)}
+    scale={scale}
     id="press-{@press.id}"
     class="plain press mark-{@mark.name}"
     style.left="{@made_at * scale}px"
@@ -64,13 +65,11 @@ view PressKey(call: Call, outcome: Outcome, scale: Int) {
     on.click={trial.select_press(@press.id)}
     on.focus={trial.select_press(@press.id)}
     on.keydown={edit_by_key(event)}
-    on.pointerdown={drag.begin(:press(trial.caller.id, @press.id), scale, event)}
-    on.touchstart={drag.claim_touch(event)}
-    on.touchend={if not drag.has_shifted { select() }}
+    on.tap={select()}
   >
     {@press.phone_key.symbol}
     if flag_of(call, outcome) is not none { <span class="flag"><Icon name={icons.flag}/></span> }
-  </button>
+  </DragButton>
 }
 
 fn edit_by_key(event: KeyEvent) {

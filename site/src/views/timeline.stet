@@ -6,7 +6,7 @@ import ../rules/leeway { Zone }
 import ../rules/story
 import ../rules/tenths { seconds }
 import ../rules/turn { Clip }
-import ../state/drag
+import ../state/drag { DragHandle }
 import ../state/editor
 import ../state/player
 import ../state/viewport { Sight }
@@ -131,12 +131,12 @@ view EditableClip(question_id: Int, clip: Clip, scale: Int) {
     on.click={open()}
   />
   if clip.is_whole() {
-    <div
+    <DragHandle
+      grip={:clip_end(question_id, clip.block.id)}
+      scale={scale}
       class="grip kind-{clip.block.kind.name}"
       style.left="{clip.end * scale}px"
-      on.pointerdown={drag.begin(:clip_end(question_id, clip.block.id), scale, event)}
-      on.touchstart={drag.claim_touch(event)}
-    ></div>
+    />
   }
 }
 
