@@ -18,11 +18,12 @@ import ./views/transcript { CallTime, Transcript }
 with Speaker = BrowserSpeaker {}
 
 view Page() {
+  // Anywhere on the page, the focus or the pointer can end a step of Undo. See rules/history.stet.
   <div
     class="app"
     on.keydown={commands.hear(event)}
-    on.focusout={work.end_step()}
-    on.pointerdown={work.end_step_unless_held()}
+    on.focusout={work.note_gesture(:moved_focus)}
+    on.pointerdown={work.note_gesture(:put_pointer_down)}
   >
     <header>
       <span class="logo"><Icon name={icons.phone_call}/></span>

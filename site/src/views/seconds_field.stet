@@ -39,7 +39,7 @@ pub view SecondsField(
     if @typing is none { @before_typing = tenths }
     @typed = text
     if time_for(text) is some(time) { on.set(time) } else { on.turn_off() }
-    work.hold_step()
+    work.note_gesture(:typed_time)
   }
 
   live thumb = tenths else least
@@ -62,7 +62,7 @@ pub view SecondsField(
       on.pointerup={@held_end = none}
       on.pointercancel={@held_end = none}
       on.keydown={@held_end = none}
-      on.pull={work.end_step()}
+      on.pull={work.note_gesture(:pulled_slider)}
       on.slide={
         @typed = none
         on.set(value)
