@@ -18,8 +18,8 @@ pub view Phone() {
     <Slider
       aria-label="Playhead"
       aria-valuetext={seconds(player.now)}
-      min="0"
-      max={player.end}
+      least={0}
+      most={player.end}
       thumb={player.now}
       on.slide={player.seek(value)}
     />

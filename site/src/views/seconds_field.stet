@@ -44,24 +44,15 @@ pub view SecondsField(
 
   live thumb = tenths else least
 
-  // The slider ends past its time, so that there's always room for one more tenth.
-  live fitted_end = min((@thumb / usual_most + 1) * usual_most, most)
-
-  // If the scale changed while the slider was held, the time would run away from the pointer.
-  var held_end: Int? = none
-
   <div class="seconds" class.off={tenths is none}>
     <span class="name">{label}</span>
     <Slider
       aria-label="{label} slider"
       aria-valuetext={if tenths is none { "Off" } else { "{decimal(@thumb)} seconds" }}
-      min={least}
-      max={max(@held_end else @fitted_end, @thumb)}
+      least={least}
+      most={most}
+      usual_most={usual_most}
       thumb={@thumb}
-      on.pointerdown={@held_end = @fitted_end}
-      on.pointerup={@held_end = none}
-      on.pointercancel={@held_end = none}
-      on.keydown={@held_end = none}
       on.pull={work.note_gesture(:pulled_slider)}
       on.slide={
         @typed = none

@@ -8,34 +8,60 @@ const sure_distance = 16.0
 // thumb.
 data Landing { x: F64, y: F64, thumb: Int? = none }
 
-type Mode = direct | undecided(Landing) | scrolling
+// How far a pointer has got with the slider. `end` is the end of the scale that it came down on.
+type Touch = idle | undecided(landing: Landing, end: Int?) | sliding(end: Int?) | scrolling
 
+// With a `usual_most`, the scale only goes that far, so that it stays fine enough to use. It grows
+// by as much again for a thumb that reaches its end, up to `most`.
 // `on.pull` comes as a mouse goes down or a touch proves to be meant, before its first `on.slide`.
-pub view Slider(thumb: Int, on.pull, on.slide: Int, ...input) {
-  var mode = Mode.direct
+pub view Slider(
+  thumb: Int,
+  least: Int,
+  most: Int,
+  usual_most: Int? = none,
+  on.pull,
+  on.slide: Int,
+  ...input,
+) {
+  var touch = Touch.idle
+
+  // This is past the thumb, so that there's always room for one more step.
+  live fitted_end: Int? = usual_most.map(usual => min((thumb / usual + 1) * usual, most))
+
+  // If the scale changed while the slider was held, the thumb would run away from the pointer.
+  live scale_end: Int? = if @touch is :undecided(_, end) | :sliding(end) {
+    end
+  } else {
+    @fitted_end
+  }
 
   fn press(event: PointerEvent) {
-    @mode = :undecided(Landing { x: event.client_x, y: event.client_y })
+    @touch = :undecided(Landing { x: event.client_x, y: event.client_y }, @fitted_end)
     if not event.touch and not event.pen { accept() }
   }
 
   fn follow(event: PointerEvent) {
-    :undecided(landing) = @mode else return
+    :undecided(landing, _) = @touch else return
     (along, across) = ((event.client_x - landing.x).abs(), (event.client_y - landing.y).abs())
     if along - across >= sure_distance { accept() }
   }
 
   fn accept() {
-    :undecided(landing) = copy @mode else return
-    @mode = :direct
+    :undecided(landing, end) = copy @touch else return
+    @touch = :sliding(end)
     on.pull()
     if landing.thumb is some(moved) { on.slide(moved) }
   }
 
+  fn release() {
+    accept()
+    if @touch is :sliding(_) { @touch = :idle }
+  }
+
   fn hear(moved: Int) {
-    match @mode {
-      :direct => on.slide(moved)
-      :undecided(landing) => @mode = :undecided(Landing { ..landing, thumb: moved })
+    match @touch {
+      :idle | :sliding(_) => on.slide(moved)
+      :undecided(landing, end) => @touch = :undecided(Landing { ..landing, thumb: moved }, end)
       // In a diagonal swipe, the browser goes on moving the thumb as it scrolls.
       :scrolling => {}
     }
@@ -44,14 +70,16 @@ pub view Slider(thumb: Int, on.pull, on.slide: Int, ...input) {
   <input
     type="range"
     ...
+    min={least}
+    max={max(@scale_end else most, thumb)}
     value={thumb}
     on.pointerdown={press(event)}
     on.pointermove={follow(event)}
-    on.pointerup={accept()}
-    on.pointercancel={@mode = :scrolling}
-    on.touchend={@mode = :direct}
-    on.touchcancel={@mode = :direct}
-    on.keydown={@mode = :direct}
+    on.pointerup={release()}
+    on.pointercancel={@touch = :scrolling}
+    on.touchend={@touch = :idle}
+    on.touchcancel={@touch = :idle}
+    on.keydown={@touch = :idle}
     on.input={hear(value)}
   />
 }
