@@ -1,5 +1,6 @@
 import test_tabs { BrowserTab, css, open_tab }
 import ../helpers { open_on_phone, scrolled, swipe }
+import ../rules/tenths { read_seconds }
 
 with test_tabs
 
