@@ -265,7 +265,7 @@ them. Begin with receiver.stet, turn.stet, call.stet and findings.stet, in rules
 schedule.stet makes each press as its cue is heard, and cueing.stet gives presses their cues.
 reasons.stet says what makes a reason true, and call_ends.stet why a replay ends. same_call.stet
 says why cues change nothing but the moments, and until_limit.stet why the limit changes nothing
-before it. Both rest on agreement.stet. receiver.tests has the slow model.
+before it. Both rest on agreement.stet. slow_model/ has the slow model.
 
 Moving a cued press shifts all the rest of the call, so the timeline draws only what's near the
 view. Draw any slider with views/slider.stet, or a finger will change the work by accident.
