@@ -1,7 +1,7 @@
 // A call is one caller's way through a menu. Everything that the preview shows is read from it.
 import ./block { Block, Kind, PressRule }
 import ./caller { Caller, Delay, MadePress, Press, latest_press }
-import ./cue { Cue, Hearing, Hearings, start_in }
+import ./cue { Cue, Hearing, Hearings, Onset, start_in }
 import ./limit { CallLimit, is_before_limit }
 import ./menu { Menu, Question }
 import ./reasons {
@@ -13,7 +13,8 @@ import ./receiver {
 }
 import ./schedule { are_on_cue, moment_of }
 import ./turn {
-  Clip, Turn, fate_at, have_arrived, is_cut_properly, is_played_properly, onsets_in, play_turn,
+  Clip, Turn, fate_at, first_onsets, have_arrived, is_cut_properly, is_played_properly, onset_of,
+  onsets_in, play_turn,
 }
 
 part agreement
@@ -249,7 +250,7 @@ pub fn Call.lapse_of(self, press: Press) -> Lapse? {
   claim (result is none) == (moment_of(press, @hearings.all) is not none)
   claim match result {
     some(:never_heard) => press.cue is :clip(cue)
-      and every hearing in @hearings.all { hearing.cue != cue }
+      and every hearing in @hearings.all { hearing.cue() != cue }
     some(:clip_deleted) => press.cue == :deleted_clip
     some(:question_deleted) => press.cue == :deleted_question
     some(:too_late) =>
@@ -333,7 +334,7 @@ pub proof fn cued_presses_follow_a_clip_that_was_played(menu: Menu, caller: Call
     }
   } by {
     if caller.presses[outcome.press.place].cue is :clip(cue) {
-      place = call.hearings.all.find_where(hearing => hearing.cue == cue) else never
+      place = call.hearings.all.find_where(hearing => hearing.cue() == cue) else never
       onset = call.hearings.onsets()[place]
       prove call.turns.flat_map(onsets_in).has(onset)
       turn = call.turns.first_where(other => onsets_in(other).has(onset)) else never

@@ -13,7 +13,7 @@ fn with_usual_cue(call: Call, press: Press, heard: HeardTime) -> Press {
   claim (result.cue == :start)
     == every hearing in call.hearings.all { not could_prompt(hearing, heard) }
   claim result.cue == :start or any i, hearing in call.hearings.all {
-    result.cue == :clip(hearing.cue)
+    result.cue == :clip(hearing.cue())
       and could_prompt(hearing, heard)
       and every later in i + 1..call.hearings.all.size {
         not could_prompt(call.hearings.all[later], heard)
@@ -21,14 +21,14 @@ fn with_usual_cue(call: Call, press: Press, heard: HeardTime) -> Press {
   }
 
   hearing = call.hearings.all.last_where(
-    it => it.start < heard and it.question_start <= heard - reaction_time
+    it => it.onset.start < heard and it.onset.question_start <= heard - reaction_time
   ) else return press.timed_from_start(heard)
 
-  Press { ..press, cue: :clip(hearing.cue), wait: heard - hearing.start }
+  Press { ..press, cue: :clip(hearing.cue()), wait: heard - hearing.onset.start }
 }
 
 spec fn could_prompt(hearing: Hearing, heard: Int) -> Bool {
-  hearing.start < heard and heard - hearing.question_start >= 10
+  hearing.onset.start < heard and heard - hearing.onset.question_start >= 10
 }
 
 pub fn add_press(edit caller: Caller, menu: Menu, id: Int, phone_key: PhoneKey, heard: HeardTime) {
@@ -64,8 +64,8 @@ pub fn offered(call: Call, press: Press) -> List<(Cue, Int)> {
   made = call.made(press.id)
   var cues: List<(Cue, Int)> = [(:start, 0)]
   for hearing in call.hearings.all {
-    if made is some(moment) and hearing.start >= moment.heard { break }
-    cues.push((:clip(hearing.cue), hearing.start))
+    if made is some(moment) and hearing.onset.start >= moment.heard { break }
+    cues.push((:clip(hearing.cue()), hearing.onset.start))
   }
 
   cues

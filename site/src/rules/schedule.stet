@@ -1,6 +1,6 @@
 // Puts each press on the line once its moment is known: as the call starts, or as its cue is heard.
 import ./caller { MadePress, Press, latest_press }
-import ./cue { Cue, Hearing, Hearings, start_in }
+import ./cue { Cue, Hearing, Hearings, Onset, start_in }
 import ./receiver { Outcome, are_in_order, used_presses }
 
 // A press is made its wait after its cue, if that's heard and it falls in the first 30 minutes.
@@ -47,40 +47,36 @@ pub fn start_call(presses: [Press]) -> List<Outcome> {
   outcomes
 }
 
-// The caller hears a clip begin at `start`.
+// The caller hears a clip begin.
 pub fn hear_clip(
   edit outcomes: List<Outcome>,
   edit hearings: Hearings,
   presses: [Press],
-  question_id: Int,
-  block_id: Int,
-  start: Int,
-  question_start: Int,
+  onset: Onset,
 ) {
-  proved require start >= 0
+  proved require onset.start >= 0
     and are_in_order(outcomes)
     and are_on_cue(outcomes, presses, hearings.all)
   proved require every outcome in outcomes {
-    outcome.press.heard <= start or outcome.fate == :on_the_line
+    outcome.press.heard <= onset.start or outcome.fate == :on_the_line
   }
 
   claim are_in_order(outcomes) and are_on_cue(outcomes, presses, hearings.all)
-  claim adds_later_presses(outcomes, old outcomes, start)
+  claim adds_later_presses(outcomes, old outcomes, onset.start)
   claim used_presses(outcomes) == used_presses(old outcomes)
-  claim hearings.onsets()
-    == old hearings.onsets() + [(question_id, block_id, start, question_start)]
+  claim hearings.onsets() == old hearings.onsets() + [onset]
 
   spec before = hearings.all
-  cue = hearings.add(question_id, block_id, start, question_start)
+  cue = hearings.add(onset)
 
   // No cue is heard twice, so none of its presses has been made yet.
   prove start_in(before, :clip(cue)) is none
   prove every press in presses {
     start_in(hearings.all, press.cue)
-      == if press.cue == :clip(cue) { some(start) } else { start_in(before, press.cue) }
+      == if press.cue == :clip(cue) { some(onset.start) } else { start_in(before, press.cue) }
   }
 
-  make_presses(edit outcomes, presses, :clip(cue), start)
+  make_presses(edit outcomes, presses, :clip(cue), onset.start)
 }
 
 // Makes the presses that wait for `cue`, which the caller hears at `start`.

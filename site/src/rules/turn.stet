@@ -2,7 +2,7 @@
 // meets the call limit.
 import ./block { Block }
 import ./caller { Delay, Press }
-import ./cue { Hearings }
+import ./cue { Hearings, Onset }
 import ./limit { CallLimit, is_before_limit }
 import ./menu { Question }
 import ./reasons {
@@ -106,11 +106,21 @@ pub spec fn is_accounted_for(
   }
 }
 
-// What Hearings.onsets has for the clips that weren't skipped.
-pub spec fn onsets_in(turn: Turn) -> [(Int, Int, Int, Int)] {
-  turn.clips
-    .filter(clip => clip.start < clip.end)
-    .map(clip => (turn.question.id, clip.block.id, clip.start, turn.start))
+// The beginnings of the clips that weren't skipped.
+pub spec fn onsets_in(turn: Turn) -> [Onset] { first_onsets(turn, turn.clips.size) }
+
+// The same, for just the first `count` clips.
+pub spec fn first_onsets(turn: Turn, count: Int) -> [Onset] {
+  turn.clips[..count].filter(clip => clip.start < clip.end).map(clip => onset_of(clip, turn))
+}
+
+pub spec fn onset_of(clip: Clip, turn: Turn) -> Onset {
+  Onset {
+    question_id: turn.question.id,
+    block_id: clip.block.id,
+    start: clip.start,
+    question_start: turn.start,
+  }
 }
 
 // A press that's made during a turn goes in among those that were still on the line as it started.
@@ -215,15 +225,14 @@ pub fn play_turn(
 
     // A press that waits for this clip may arrive during it, so it has to be on the line first.
     if is_heard {
-      schedule.hear_clip(
-        edit outcomes,
-        edit hearings,
-        presses,
-        question.id,
-        block.id,
-        clip.start,
-        start,
-      )
+      onset = Onset {
+        question_id: question.id,
+        block_id: block.id,
+        start: clip.start,
+        question_start: start,
+      }
+
+      schedule.hear_clip(edit outcomes, edit hearings, presses, onset)
     }
 
     spec before = outcomes

@@ -109,10 +109,8 @@ proof fn begin_alike(menu: Menu, a: Call, b: Call, number: Int, time: Int) {
   agree_so_far(menu, a, b, number, time)
 }
 
-// The clips that begin before `time`, in the form that Hearings.onsets gives.
-spec fn early(onsets: [(Int, Int, Int, Int)], time: Int) -> [(Int, Int, Int, Int)] {
-  onsets.filter(onset => onset.2 < time)
-}
+// The clips that begin before `time`.
+spec fn early(onsets: [Onset], time: Int) -> [Onset] { onsets.filter(onset => onset.start < time) }
 
 proof fn same_onsets(a: Call, b: Call, time: Int) {
   require plays_like(a, b, time) and plays_like(b, a, time)
@@ -121,7 +119,7 @@ proof fn same_onsets(a: Call, b: Call, time: Int) {
   same_onsets_so_far(a, b, max(a.turns.size, b.turns.size), time)
 }
 
-spec fn onsets_so_far(call: Call, count: Int) -> [(Int, Int, Int, Int)] {
+spec fn onsets_so_far(call: Call, count: Int) -> [Onset] {
   call.turns[..min(count, call.turns.size)].flat_map(onsets_in)
 }
 
@@ -155,20 +153,13 @@ proof fn one_more_turn_of_onsets(call: Call, number: Int, time: Int) {
   prove if turn.start >= time { early(onsets_in(turn), time).size == 0 }
 }
 
-// What `onsets_in` has for the first `count` clips.
-spec fn first_onsets(turn: Turn, count: Int) -> [(Int, Int, Int, Int)] {
-  turn.clips[..count]
-    .filter(clip => clip.start < clip.end)
-    .map(clip => (turn.question.id, clip.block.id, clip.start, turn.start))
-}
-
 proof fn one_more_onset(turn: Turn, k: Int) {
   require 0 <= k < turn.clips.size
 
   spec clip = turn.clips[k]
   claim first_onsets(turn, k + 1)
     == if clip.start < clip.end {
-      first_onsets(turn, k) + [(turn.question.id, clip.block.id, clip.start, turn.start)]
+      first_onsets(turn, k) + [onset_of(clip, turn)]
     } else {
       first_onsets(turn, k)
     }
@@ -186,9 +177,9 @@ proof fn same_onsets_in(first: Turn, second: Turn, count: Int, time: Int) {
 }
 
 // Each clip begins after the one before it, from `from` until `to`.
-spec fn rise_within(onsets: [(Int, Int, Int, Int)], from: Int, to: Int) -> Bool {
+spec fn rise_within(onsets: [Onset], from: Int, to: Int) -> Bool {
   every later, onset in onsets {
-    from <= onset.2 < to and every earlier in 0..later { onsets[earlier].2 < onset.2 }
+    from <= onset.start < to and every earlier in 0..later { onsets[earlier].start < onset.start }
   }
 }
 
@@ -218,16 +209,15 @@ proof fn onsets_rise(call: Call, count: Int) {
   onsets_rise(call, count - 1)
   onsets_are_within(turn, turn.clips.size)
   prove call.turns[..count] == call.turns[..count - 1] + [turn]
-  prove onsets_so_far(call, count)
-    == onsets_so_far(call, count - 1) + first_onsets(turn, turn.clips.size)
+  prove onsets_so_far(call, count) == onsets_so_far(call, count - 1) + onsets_in(turn)
 }
 
-proof fn early_ones_come_first(onsets: [(Int, Int, Int, Int)], length: Int, time: Int) {
+proof fn early_ones_come_first(onsets: [Onset], length: Int, time: Int) {
   require rise_within(onsets, 0, length)
 
   spec count = early(onsets, time).size
   claim early(onsets, time) == onsets[..count]
-  claim every i, onset in onsets { (onset.2 < time) == (i < count) }
+  claim every i, onset in onsets { (onset.start < time) == (i < count) }
 
   last = onsets.last() else return
   early_ones_come_first(onsets[..onsets.size - 1], length, time)
