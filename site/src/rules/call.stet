@@ -20,6 +20,8 @@ import ./turn {
 part agreement
 part call_ends
 part same_call
+part same_cues
+part same_presses
 part until_limit
 
 // A menu may loop, so the system hangs up rather than play a question that has gone unanswered this
