@@ -2,7 +2,7 @@
 import json
 import test_tabs { BrowserTab, css, open_blank_tab, open_tab }
 import ./rules/block { Block, Kind, Length, PressRule }
-import ./rules/caller { Caller, HeardTime, Press }
+import ./rules/caller { Caller, HeardTime, Press, Wait }
 import ./rules/cue { ClipCue }
 import ./rules/menu { Choice, Menu, PhoneKey, Question }
 import ./rules/project { Project }
@@ -112,13 +112,7 @@ pub fn weed_line(presses: List<Press>) -> Project {
   }
 }
 
-pub fn cued(
-  id: Int,
-  phone_key: PhoneKey,
-  question_id: Int,
-  block_id: Int,
-  wait: HeardTime,
-) -> Press {
+pub fn cued(id: Int, phone_key: PhoneKey, question_id: Int, block_id: Int, wait: Wait) -> Press {
   Press { id, phone_key, cue: :clip(ClipCue { question_id, block_id, nth: 1 }), wait }
 }
 

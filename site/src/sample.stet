@@ -1,6 +1,6 @@
 // The advice line that the page opens with. It has faults on purpose, for its callers to fall into.
 import ./rules/block { Block, Length, PressRule }
-import ./rules/caller { Caller, Delay, HeardTime, Press }
+import ./rules/caller { Caller, Delay, Press, Wait }
 import ./rules/cue { ClipCue, Cue }
 import ./rules/menu { Choice, Menu, PhoneKey, Question }
 import ./rules/project { Project }
@@ -133,13 +133,7 @@ fn after(question_id: Int, block_id: Int) -> Cue {
   :clip(ClipCue { question_id, block_id, nth: 1 })
 }
 
-fn trial(
-  id: Int,
-  name: Str,
-  delay: Delay,
-  goal: Int,
-  keys: [(PhoneKey, Cue, HeardTime)],
-) -> Caller {
+fn trial(id: Int, name: Str, delay: Delay, goal: Int, keys: [(PhoneKey, Cue, Wait)]) -> Caller {
   var caller = Caller { id, name, delay, goal }
   for i, (phone_key, cue, wait) in keys {
     caller.presses.push(Press { id: i + 1, phone_key, cue, wait })

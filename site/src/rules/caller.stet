@@ -8,13 +8,15 @@ pub const latest_press = 18_000
 // The time that the line takes each way.
 pub type Delay = Int where 0 <= it <= longest_delay
 
-// Callers react to what they hear, so a press is timed from the first sound that reaches them. It
-// then stays beside the same word when the line's delay changes.
+// A moment at which a press can be made, counted from the first sound that reaches the caller.
 pub type HeardTime = Int where 0 <= it <= latest_press
+
+// How long after its cue a press is made.
+pub type Wait = Int where 0 <= it <= latest_press
 
 // A press as the designer plans it. Because one that has a cue waits at least a tenth, it can't
 // change whether that cue is heard.
-pub data Press { key id: Int, phone_key: PhoneKey, cue: Cue = :start, wait: HeardTime }
+pub data Press { key id: Int, phone_key: PhoneKey, cue: Cue = :start, wait: Wait }
   where cue == :start or wait >= 1
 
 pub Press is Json {

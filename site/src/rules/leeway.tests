@@ -47,9 +47,12 @@ test "the sentence passes over a change from one failure to another, and a tie g
   expect describe(found, 20) == "Made 1.1 s sooner, this press would get the right advice."
   expect describe(found, 21) == "Made 1.0 s later, this press would get the right advice."
   expect describe(found, 31) == "Made 0.1 s sooner, this press would lose the right advice."
+}
 
-  // A drag can take a press off the strip.
-  expect describe(found, 32) == ""
+// The strip follows its press, so on the page this happens only to a caller with no goal.
+test "there's no sentence for a moment that has no strip" {
+  expect describe([], 32) == ""
+  expect describe([Zone { first: 31, last: 31, verdict: :right }], 32) == ""
 }
 
 test "a press that makes no difference is described as such" {

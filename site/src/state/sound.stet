@@ -14,7 +14,7 @@ live clip: Clip? = if @is_audible { trial.current.clip_at(player.heard) } else {
 
 // A press or an edit can put other words at the same start, and the voice has to change to them. It
 // can also just move the clip's end, and that mustn't start its words again.
-live cue = @clip.map(it => (it.start, it.block.kind, it.block.title()))
+live speech = @clip.map(it => (it.start, it.block.kind, it.block.title()))
 
 // Whether this is the last tenth of a clip that nobody interrupts.
 live is_ending = @clip is some(clip) and clip.is_whole() and player.heard == clip.end - 1
@@ -29,7 +29,7 @@ pub fn beep(phone_key: PhoneKey) {
 }
 
 task read_aloud {
-  restart on @cue
+  restart on @speech
 
   Speaker.hush()
   @waited = 0.0
