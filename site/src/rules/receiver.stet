@@ -53,8 +53,8 @@ pub fn receive(
   // time.
   spec has_choice = any outcome in old outcomes {
     outcome.fate is :on_the_line | :remembered
-      and outcome.press.heard + 2 * delay < end
-      and any choice in question.choices { choice.phone_key == outcome.press.phone_key }
+      and arrival_of(outcome, delay) < end
+      and offers(question, outcome.press.phone_key)
   }
 
   claim (result is not none) == (block.rule == :counted and has_choice)
@@ -121,10 +121,7 @@ pub fn is_answered_at_once(
 
 pub fn forget(edit outcomes: List<Outcome>, turn: Int) {
   claim outcomes.size == old outcomes.size
-  claim every i, outcome in outcomes {
-    outcome.press == (old outcomes)[i].press and has_same_use(outcome.fate, (old outcomes)[i].fate)
-  }
-
+  claim every i, outcome in outcomes { outcome.press == (old outcomes)[i].press }
   claim every i, outcome in outcomes {
     before = (old outcomes)[i].fate
     outcome.fate == if before is :remembered { :ignored(turn, :forgotten) } else { before }
@@ -198,7 +195,7 @@ pub spec fn is_given_by(answer: Answer, outcomes: [Outcome], delay: Delay, turn:
   outcome.fate is :used(used_in)
     and used_in == turn
     and outcome.press.phone_key == answer.choice.phone_key
-    and outcome.press.heard + 2 * delay <= answer.at
+    and arrival_of(outcome, delay) <= answer.at
 }
 
 // Both were used in the same turn, or neither was used.
