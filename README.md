@@ -261,7 +261,7 @@ These are **only tested.**
 ## The code
 
 In site/src, rules/ has plain functions and their claims, state/ has the vars, and views/ draws
-them. Begin with receiver.stet, turn.stet, call.stet and findings.stet, in rules/. There,
+them. Begin with receiver.stet, turn.stet, call.stet, flags.stet and verdicts.stet, in rules/. There,
 schedule.stet makes each press as its cue is heard, and cueing.stet gives presses their cues.
 reasons.stet says what makes a reason true, and call_ends.stet why a replay ends. same_call.stet
 says why cues change nothing but the moments, and until_limit.stet why the limit changes nothing

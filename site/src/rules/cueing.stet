@@ -2,7 +2,7 @@
 import ./call { Call, replay }
 import ./caller { Caller, HeardTime, Press }
 import ./cue { Cue, Hearing }
-import ./findings { reaction_time }
+import ./flags { reaction_time }
 import ./menu { Menu, PhoneKey }
 import ./schedule { moment_of }
 

@@ -2,9 +2,9 @@
 // to every moment near its own, while the others follow their cues.
 import ./call { replay }
 import ./caller { Caller, HeardTime, MadePress, Press, latest_press }
-import ./findings { Verdict, verdict_of }
 import ./menu { Menu }
 import ./tenths { seconds }
+import ./verdicts { Verdict, verdict_of }
 
 // How far a press is moved, each way.
 const reach = 150

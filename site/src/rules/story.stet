@@ -2,7 +2,8 @@
 import unicode
 import ./call { Call, Lapse, most_tries }
 import ./cue { Cue }
-import ./findings { Mark, mark_of, turn_heard }
+import ./flags { turn_heard }
+import ./marks { Mark, mark_of }
 import ./menu { Menu }
 import ./receiver { Outcome, Reason }
 import ./tenths { seconds }

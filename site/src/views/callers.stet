@@ -3,8 +3,9 @@ import page
 import widgets/tabs
 import ../rules/call { replay }
 import ../rules/caller { Caller }
-import ../rules/findings { count_flags, verdict_of }
+import ../rules/flags { count_flags }
 import ../rules/tenths { seconds }
+import ../rules/verdicts { verdict_of }
 import ../state/trial
 import ../state/work
 

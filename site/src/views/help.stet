@@ -1,6 +1,6 @@
 import widgets/dialog
 import widgets/shortcuts
-import ../rules/findings { Mark }
+import ../rules/marks { Mark }
 import ../state/commands
 
 table meaning(mark: Mark) -> Str {

@@ -3,7 +3,7 @@ import fields
 import icons { Icon }
 import extra/data_table
 import ../rules/call { Call, Unmade }
-import ../rules/findings { Mark, mark_of }
+import ../rules/marks { Mark, mark_of }
 import ../rules/receiver { Outcome }
 import ../rules/story
 import ../rules/tenths { seconds }

@@ -2,7 +2,8 @@
 import icons { Icon }
 import ../rules/call { Call }
 import ../rules/caller { Delay, MadePress, Press, latest_press }
-import ../rules/findings { flag_of, mark_of }
+import ../rules/flags { flag_of }
+import ../rules/marks { mark_of }
 import ../rules/menu { PhoneKey }
 import ../rules/receiver { Outcome }
 import ../rules/tenths { seconds }

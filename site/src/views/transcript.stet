@@ -2,10 +2,10 @@
 import icons { Icon }
 import ../rules/block { Kind }
 import ../rules/call { Call }
-import ../rules/findings { passed_over }
 import ../rules/story
 import ../rules/tenths { seconds }
 import ../rules/turn { Clip }
+import ../rules/verdicts { passed_over }
 
 pub view Transcript(call: Call, goal: Int?) {
   live too_short = passed_over(call, goal)

@@ -1,7 +1,7 @@
 // The paths that presses take, from the caller's thumb to the place where the system deals with
 // them.
 import ../rules/call { Call }
-import ../rules/findings { mark_of }
+import ../rules/marks { mark_of }
 import ../rules/receiver { Outcome }
 import ../state/viewport { Sight }
 

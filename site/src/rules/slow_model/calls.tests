@@ -1,5 +1,5 @@
 import ../call { Call, replay }
-import ../findings { mark_of }
+import ../marks { mark_of }
 import ../receiver { Reason }
 import ./comparison { expect_match }
 import ./model { run_model }

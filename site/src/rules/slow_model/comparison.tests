@@ -1,6 +1,7 @@
 import ../call { Call, Lapse }
-import ../findings { count_flags, flag_of, passed_over, verdict_of }
+import ../flags { count_flags, flag_of }
 import ../story
+import ../verdicts { passed_over, verdict_of }
 import ./model { Model }
 
 // The call has the model's route, ending and verdict, and the same becomes of every press.

@@ -5,9 +5,10 @@ import ../block { Block }
 import ../call { Ending }
 import ../caller { Caller }
 import ../cue { ClipCue, Cue }
-import ../findings { Flag, Verdict }
+import ../flags { Flag }
 import ../menu { Choice, Menu, Question }
 import ../receiver { Fate, Reason }
+import ../verdicts { Verdict }
 
 // What the system plays for a tenth of a second. It's `is_soon` if a press that's made on hearing
 // it may be meant for the question before.

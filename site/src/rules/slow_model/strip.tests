@@ -1,7 +1,7 @@
 import ../call { replay }
 import ../caller { Press }
-import ../findings { Verdict }
 import ../leeway
+import ../verdicts { Verdict }
 import ./model { run_model, search_outward }
 import ./trials { cued_trial, even_trial, limited_trial }
 

@@ -1,5 +1,5 @@
 import ../call { replay }
-import ../findings { flag_of }
+import ../flags { flag_of }
 import ../turn { Turn }
 import ./comparison { expect_match }
 import ./model { run_model }
