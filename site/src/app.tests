@@ -1,5 +1,5 @@
 import test_tabs { BrowserTab, css, open_tab }
-import ./helpers { choose_caller, open_on_phone, pressed_at, route, scrolled, summary }
+import ./helpers { choose_caller, open_on_phone, pressed_at, results, route, scrolled, summary }
 
 with test_tabs
 
@@ -7,6 +7,9 @@ test "the example in README.md runs as shown" {
   tab = open_tab("/")
   expect summary(tab) == ["16.4 s", "Wrong advice", "1 flagged"]
   expect pressed_at(tab) == ["7.0 s", "12.4 s"]
+  expect results(tab)[0].ends_with(
+    "It was made during “Topic”, but remembered for 1.0 s and taken as Maize in “Crop with pests”."
+  )
 
   tab.click(css(".played .clip", text: "Listening window"))
   tab.type("Length", "3.0")
