@@ -13,8 +13,8 @@ import ./receiver {
 }
 import ./schedule { are_on_cue, moment_of }
 import ./turn {
-  Clip, Turn, fate_at, first_onsets, have_arrived, is_cut_properly, is_played_properly, onset_of,
-  onsets_in, play_turn,
+  Clip, Turn, fate_at, have_arrived, is_cut_properly, is_played_properly, onset_of, onsets_in,
+  play_turn,
 }
 
 part agreement

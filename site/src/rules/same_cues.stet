@@ -47,6 +47,11 @@ proof fn one_more_turn_of_onsets(call: Call, number: Int, time: Int) {
   prove if turn.start >= time { early(onsets_in(turn), time).size == 0 }
 }
 
+// The onsets among the first `count` clips.
+spec fn first_onsets(turn: Turn, count: Int) -> [Onset] {
+  onsets_in(Turn { ..turn, clips: turn.clips[..count] })
+}
+
 proof fn one_more_onset(turn: Turn, k: Int) {
   require 0 <= k < turn.clips.size
 

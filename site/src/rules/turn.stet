@@ -106,12 +106,10 @@ pub spec fn is_accounted_for(
   }
 }
 
-// The beginnings of the clips that weren't skipped.
-pub spec fn onsets_in(turn: Turn) -> [Onset] { first_onsets(turn, turn.clips.size) }
-
-// The same, for just the first `count` clips.
-pub spec fn first_onsets(turn: Turn, count: Int) -> [Onset] {
-  turn.clips[..count].filter(clip => clip.start < clip.end).map(clip => onset_of(clip, turn))
+// The beginnings of the clips that weren't skipped. Keep the filter and the map here: with them in
+// another spec function, the lemmas that call `replay` aren't proved.
+pub spec fn onsets_in(turn: Turn) -> [Onset] {
+  turn.clips.filter(clip => clip.start < clip.end).map(clip => onset_of(clip, turn))
 }
 
 pub spec fn onset_of(clip: Clip, turn: Turn) -> Onset {
