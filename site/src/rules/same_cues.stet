@@ -92,7 +92,6 @@ proof fn onsets_are_within(turn: Turn, count: Int) {
 
   if count == 0 { return }
   onsets_are_within(turn, count - 1)
-  one_more_onset(turn, count - 1)
 }
 
 proof fn onsets_rise(call: Call, count: Int) {
@@ -107,7 +106,6 @@ proof fn onsets_rise(call: Call, count: Int) {
   turn = call.turns[count - 1]
   onsets_rise(call, count - 1)
   onsets_are_within(turn, turn.clips.size)
-  prove call.turns[..count] == call.turns[..count - 1] + [turn]
   prove onsets_so_far(call, count) == onsets_so_far(call, count - 1) + onsets_in(turn)
 }
 

@@ -233,11 +233,6 @@ pub fn play_turn(
       schedule.hear_clip(edit outcomes, edit hearings, presses, onset)
     }
 
-    spec before = outcomes
-    prove every i, outcome in before {
-      is_accounted_for(fate_at(old outcomes, i), outcome, delay, number, so_far)
-    }
-
     if is_passed {
       clip.end = clip.start
     } else if receiver.receive(edit outcomes, delay, number, question, block, clip.start, clip.end)

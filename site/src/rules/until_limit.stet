@@ -80,7 +80,6 @@ proof fn same_presses_so_far(menu: Menu, caller: Caller, a: Call, b: Call, time:
   if time == 0 { return }
   earlier = time - 1
   same_presses_so_far(menu, caller, a, b, earlier)
-  prove are_alike_until(a, b, earlier)
 
   // So both play the same until a tenth ago, and give the same cues for this tenth's presses.
   same_playing(menu, a, b, earlier)
